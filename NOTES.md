@@ -1,0 +1,16 @@
+# Notes
+
+## Open questions
+1. **May a product's preferred area open up part of its family's forbidden zone?** SPEC.md says that no usable grasp is in a forbidden zone "of any rule that applies", and also that a product rule overrides a family rule where they overlap. We read an overridden rule as one that doesn't apply there, so the answer is yes, and only in the overlap. Since that takes a protection away, the report says so whenever it's true of a top choice. If a family's forbidden zones should be absolute, `overrides` in src/verdicts.stet is the place to change.
+2. **What is tilt measured from?** SPEC.md puts it "in the product's own coordinates", so it's measured from one of the product's axes (+z unless the rule names another), and not from gravity or the measured surface.
+3. **What has the top choice changed from?** After an edit, it's compared with the top choice under the sheet as it was before that edit. `rank` compares it with the planner's.
+4. **What do the planner's recordings look like?** SPEC.md gives no format, so README.md defines one. Every candidate is taken to be a suction grasp with one contact point.
+
+## Rules that must always hold
+1. The robot is never offered a grasp inside a zone that I forbade for that item, however the item lies.
+2. It's never offered a grasp that tilts more than I allowed.
+3. My product's rule beats its family's where the two overlap, and nowhere else.
+4. A sheet that contradicts itself is never saved or used. It comes back to me with a comment at both lines, and no scene is re-ranked.
+5. If I change nothing, I get exactly the same ranking again.
+6. Every candidate that the planner proposed is ranked or refused, and none is refused without a rule that says so.
+7. What I typed is never lost, and never replaces what a colleague saved in the meantime.
