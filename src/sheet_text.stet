@@ -1,0 +1,119 @@
+// A rule sheet as the operator writes it, with one rule on each line.
+import ./sheets { Conflict, Degrees, Effect, Rule, Sheet, Side, Tilt, TiltLimit }
+import ./zones { Millimeters, Span, Zone }
+
+pub data Complaint { line: Size, message: Text }
+
+// The complaints are in order, with at most one for each line.
+pub data Refused { complaints: List<Complaint> }
+
+data Mistake { message: Text }
+
+// Reads a range such as `-20..35.5`.
+fn parse_span(word: Str) -> Span {
+  (from, to) = word.cut_text("..")
+
+  // With three dots, `0...5` would be read as ending at half a millimeter.
+  if not word.contains("...")
+      and Millimeters.read(from) is some(low)
+      and Millimeters.read(to else "") is some(high) {
+    if low < high { return Span { low, high } }
+    fail Mistake { message: "the range {word} has to go from a lower number to a higher one" }
+  }
+
+  fail Mistake {
+    message: "{word} isn't a range of millimeters like -20..35.5, with up to 3 decimals",
+  }
+}
+
+// Reads words such as `x 0..10 z 5..8`.
+fn parse_zone(words: [Str]) -> Zone {
+  var zone = Zone {}, seen = List<Str>()
+  for pair in words.chunks(2) {
+    axis = pair[0]
+    if axis is not ("x" | "y" | "z") {
+      fail Mistake { message: "expected x, y or z, but found {axis}" }
+    }
+
+    if seen.has(axis) { fail Mistake { message: "{axis} is given twice" } }
+    seen.push(axis)
+
+    span =
+      parse_span(pair.get(1) else fail Mistake { message: "{axis} needs a range like -20..35.5" })
+    match axis {
+      "x" => zone.x = span
+      "y" => zone.y = span
+      else => zone.z = span
+    }
+  }
+
+  zone
+}
+
+fn parse_tilt(word: Str) -> Tilt? { Tilt.of(try Degrees.read(word)) }
+
+// Reads words such as `15 from -x`, and returns how many of them it used.
+fn parse_tilt_limit(words: [Str]) -> (TiltLimit, Size) {
+  largest = parse_tilt(words.first() else "")
+    else fail Mistake { message: "max-tilt needs 0 to 180 degrees, with up to 2 decimals" }
+  if words.get(1) != "from" { return (TiltLimit { largest }, 1) }
+
+  side = Side.all.first_where(side => words.get(2) == side.label)
+    else fail Mistake { message: "from needs one of +x, -x, +y, -y, +z and -z" }
+  (TiltLimit { largest, side }, 3)
+}
+
+// Returns none for a line that's blank or only a comment.
+fn parse_rule(line: Size, text: Str) -> Rule? {
+  // Some editors show a lone carriage return as a line break, so a comment could hide a rule.
+  if text.trim_end().has('\r') {
+    fail Mistake { message: "lines have to end with LF or CR LF" }
+  }
+
+  words = text.cut('#').0.words().list()
+  match try words.first() {
+    "forbid" => Rule { line, effect: :forbid, zone: parse_zone(words[1..]) }
+    "prefer" => Rule { line, effect: :prefer, zone: parse_zone(words[1..]) }
+    "max-tilt" => {
+      (limit, used) = parse_tilt_limit(words[1..])
+      Rule { line, effect: :max_tilt(limit), zone: parse_zone(words[1 + used..]) }
+    }
+    else => fail Mistake { message: "expected forbid, prefer or max-tilt, but found {words[0]}" }
+  }
+}
+
+pub fn degrees_text(degrees: Degrees) -> Text { degrees.text().without_trailing_zeros() }
+
+fn describe(effect: Effect) -> Text {
+  match effect {
+    :forbid => "forbids"
+    :prefer => "prefers"
+    :max_tilt(limit) => "sets max-tilt {degrees_text(limit.largest)} from {limit.side.label} in"
+  }
+}
+
+fn complain(conflict: Conflict) -> Complaint {
+  Complaint {
+    line: conflict.rule.line,
+    message: "disagrees with line {conflict.other.line}, which {describe(conflict.other.effect)} some of the same region",
+  }
+}
+
+// Fails with every line that can't be read, and every rule that disagrees with another.
+pub fn parse(text: Str) -> Sheet {
+  var rules = List<Rule>(), complaints = List<Complaint>()
+  for index, line in text.lines() {
+    parsed = parse_rule(index + 1, line) catch mistake {
+      complaints.push(Complaint { line: index + 1, message: mistake.message })
+      continue
+    }
+
+    if parsed is some(rule) { rules.push(rule) }
+  }
+
+  if complaints.is_empty() and Sheet.of(rules) is some(sheet) { return sheet }
+
+  complaints.append(sheets.conflicts(rules).map(complain))
+  complaints.sort_by(complaint => complaint.line)
+  fail Refused { complaints }
+}
