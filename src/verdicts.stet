@@ -1,0 +1,103 @@
+// What the rules say about one grasp.
+import ./sheets { Rule, Sheet, Side, Tilt }
+import ./zones { Point }
+
+// The two sheets that apply to an item. One that was never written is empty.
+pub data Rulebook { product: read Sheet, family: read Sheet }
+
+// A grasp in its product's coordinates. It has a tilt from each Side, in the order of that table.
+pub data Grasp { contact: Point, tilts: [Tilt; 6] }
+
+pub fn Grasp.tilt_from(self, side: Side) -> Tilt { @tilts[Int(side)] }
+
+pub type Scope = product | family
+
+// The rule behind a verdict.
+pub data Reason { scope: Scope, rule: Rule }
+
+pub type Verdict = preferred(Reason) | allowed | refused(Reason)
+
+// A zone that only touches the family's doesn't override it, even on the face that they share.
+fn overrides(product_rule: Rule, family_rule: Rule, point: Point) -> Bool {
+  product_rule.effect.has_same_subject(family_rule.effect)
+    and product_rule.zone.contains(point)
+    and product_rule.zone.overlaps(family_rule.zone)
+}
+
+// Finds the first rule that's in force at the point and passes the test, trying the product's
+// first.
+fn Rulebook.find(self, point: Point, test: fn(Rule) -> Bool) -> Reason? {
+  for rule in @product.rules {
+    if rule.zone.contains(point) and test(rule) { return Reason { scope: :product, rule } }
+  }
+
+  for rule in @family.rules {
+    if rule.zone.contains(point)
+        and test(rule)
+        and not @product.rules.any(own => overrides(own, rule, point)) {
+      return Reason { scope: :family, rule }
+    }
+  }
+
+  none
+}
+
+fn refuses(rule: Rule, grasp: Grasp) -> Bool {
+  match rule.effect {
+    :forbid => true
+    :prefer => false
+    :max_tilt(limit) => grasp.tilt_from(limit.side) > limit.largest
+  }
+}
+
+// The point is in one of the product's forbidden zones, or in a part of one of the family's that
+// the product doesn't prefer.
+pub spec fn is_forbidden(book: Rulebook, point: Point) -> Bool {
+  (any rule in book.product.rules { rule.effect is :forbid and rule.zone.contains(point) })
+    or any rule in book.family.rules {
+      rule.effect is :forbid and rule.zone.contains(point) and not any own in book.product.rules {
+        own.effect is :prefer and own.zone.contains(point) and own.zone.overlaps(rule.zone)
+      }
+    }
+}
+
+spec fn exceeds(grasp: Grasp, rule: Rule) -> Bool {
+  rule.effect is :max_tilt(limit)
+    and rule.zone.contains(grasp.contact)
+    and grasp.tilts[Int(limit.side)] > limit.largest
+}
+
+// The grasp exceeds the product's limit, or the family's where the product sets none.
+pub spec fn is_too_tilted(book: Rulebook, grasp: Grasp) -> Bool {
+  (any rule in book.product.rules { exceeds(grasp, rule) }) or any rule in book.family.rules {
+    exceeds(grasp, rule) and not any own in book.product.rules {
+      own.effect is :max_tilt(_)
+        and own.zone.contains(grasp.contact)
+        and own.zone.overlaps(rule.zone)
+    }
+  }
+}
+
+pub spec fn is_in_preferred_area(book: Rulebook, point: Point) -> Bool {
+  (any rule in book.product.rules { rule.effect is :prefer and rule.zone.contains(point) })
+    or any rule in book.family.rules { rule.effect is :prefer and rule.zone.contains(point) }
+}
+
+pub fn Rulebook.judge(self, grasp: Grasp) -> Verdict {
+  claim (result is :refused(_)) == (is_forbidden(self, grasp.contact) or is_too_tilted(self, grasp))
+  claim if result is not :refused(_) {
+    (result is :preferred(_)) == is_in_preferred_area(self, grasp.contact)
+  }
+
+  if @find(grasp.contact, rule => refuses(rule, grasp)) is some(reason) { return :refused(reason) }
+  if @find(grasp.contact, rule => rule.effect is :prefer) is some(reason) {
+    return :preferred(reason)
+  }
+
+  :allowed
+}
+
+// Finds a forbidden zone of the family that has this point, whether or not it's overridden there.
+pub fn Rulebook.family_ban(self, point: Point) -> Rule? {
+  @family.rules.first_where(rule => rule.effect is :forbid and rule.zone.contains(point))
+}
