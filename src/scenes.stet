@@ -9,17 +9,20 @@ import ./sheets { Degrees, Side, Tilt }
 import ./verdicts { Grasp }
 import ./zones { Millimeters, Point }
 
+// The planner's opinion of a grasp. Higher is better.
+pub type Score = F64 where it.is_finite()
+
 type Vector = vectors.Vec3<F64>
 
 data Recording is Json { items: List<RecordedItem> }
 data RecordedItem is Json { product: Text, pose: RecordedPose, grasps: List<RecordedGrasp> }
 data RecordedPose is Json { position_mm: [F64; 3], rotation: Quaternion }
-data RecordedGrasp is Json { id: Text, score: F64, contact_mm: [F64; 3], approach: [F64; 3] }
+data RecordedGrasp is Json { id: Text, score: Score, contact_mm: [F64; 3], approach: [F64; 3] }
 
 // The parts are named because tools disagree on whether w comes first or last.
 data Quaternion is Json { x: F64, y: F64, z: F64, w: F64 }
 
-pub data Candidate { id: Text, product: Text, score: F64, grasp: Grasp }
+pub data Candidate { id: Text, product: Text, score: Score, grasp: Grasp }
 
 pub data Damaged { message: Text }
 

@@ -1,0 +1,89 @@
+// Ranks a scene's candidates. Nothing here uses a port, so a ranking depends only on the scene, the
+// catalog and the rules.
+import ./catalog { Catalog, Owner }
+import ./scenes { Candidate }
+import ./sheets { Sheet }
+import ./verdicts { Rulebook, Verdict }
+
+// All of a cell's rules. An owner that isn't in `sheets` has none.
+pub data Policy { products: Catalog, sheets: Map<Owner, Sheet> = Map() }
+
+const no_rules = Sheet.empty()
+
+pub fn Policy.rulebook(self, product: Str) -> Rulebook {
+  Rulebook {
+    product: @sheets.get(Owner { scope: :product, name: product }) else no_rules,
+    family: if @products.family_of(product) is some(owner) {
+      @sheets.get(owner) else no_rules
+    } else {
+      no_rules
+    },
+  }
+}
+
+// A candidate, by its index in the scene, and what the rules say about it.
+pub data Entry { index: Size, verdict: Verdict }
+
+pub fn Entry.is_usable(self) -> Bool { @verdict is not :refused(_) }
+
+table tier(verdict: Verdict) -> Int {
+  :preferred(_) => 0
+  :allowed      => 1
+  :refused(_)   => 2
+}
+
+// Lists the preferred grasps, the other usable ones, and then the refused ones. Each group is in
+// order of the planner's score, and ties stay in the order that they were recorded.
+pub fn rank(candidates: [Candidate], policy: Policy) -> List<Entry> {
+  // No usable grasp is in a forbidden zone or tilts too far, and no other grasp is refused.
+  claim every entry in result {
+    entry.index < candidates.size and entry.is_usable() == is_safe(candidates[entry.index], policy)
+  }
+
+  // Each candidate appears exactly once.
+  claim is_permutation(result.map(entry => Int(entry.index)), range_list(0, candidates.size))
+
+  claim every entry in result {
+    if entry.is_usable() {
+      (entry.verdict is :preferred(_)) == is_preferred(candidates[entry.index], policy)
+    }
+  }
+
+  claim every i in 1..result.size { may_precede(result[i - 1], result[i], candidates) }
+
+  var entries = List.filled_by(candidates.size, index => Entry {
+    index,
+    verdict: policy.rulebook(candidates[index].product).judge(candidates[index].grasp),
+  })
+
+  entries.sort_by(entry => (tier(entry.verdict), -candidates[entry.index].score))
+  entries
+}
+
+spec fn is_safe(candidate: Candidate, policy: Policy) -> Bool {
+  book = policy.rulebook(candidate.product)
+  not verdicts.is_forbidden(book, candidate.grasp.contact)
+    and not verdicts.is_too_tilted(book, candidate.grasp)
+}
+
+spec fn is_preferred(candidate: Candidate, policy: Policy) -> Bool {
+  verdicts.is_in_preferred_area(policy.rulebook(candidate.product), candidate.grasp.contact)
+}
+
+spec fn may_precede(first: Entry, second: Entry, candidates: [Candidate]) -> Bool {
+  match (first.verdict, second.verdict) {
+    (:preferred(_), :allowed | :refused(_)) | (:allowed, :refused(_)) => true
+    (:allowed | :refused(_), :preferred(_)) | (:refused(_), :allowed) => false
+    else => first.index < candidates.size
+      and second.index < candidates.size
+      and candidates[first.index].score >= candidates[second.index].score
+  }
+}
+
+// Returns none if no grasp is usable.
+pub fn top_choice(ranked: [Entry]) -> Entry? {
+  claim if result is some(top) { top.is_usable() and ranked.has(top) }
+  claim (result is none) == ranked.all(entry => not entry.is_usable())
+
+  ranked.first_where(entry => entry.is_usable())
+}
