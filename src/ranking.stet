@@ -21,6 +21,10 @@ pub fn Policy.rulebook(self, product: Str) -> Rulebook {
   }
 }
 
+pub fn Policy.judge(self, candidate: Candidate) -> Verdict {
+  @rulebook(candidate.product).judge(candidate.grasp)
+}
+
 // A candidate, by its index in the scene, and what the rules say about it.
 pub data Entry { index: Size, verdict: Verdict }
 
@@ -53,7 +57,7 @@ pub fn rank(candidates: [Candidate], policy: Policy) -> List<Entry> {
 
   var entries = List.filled_by(candidates.size, index => Entry {
     index,
-    verdict: policy.rulebook(candidates[index].product).judge(candidates[index].grasp),
+    verdict: policy.judge(candidates[index]),
   })
 
   entries.sort_by(entry => (tier(entry.verdict), -candidates[entry.index].score))

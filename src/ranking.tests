@@ -1,22 +1,4 @@
-import ./scenes { Score }
-import ./sheet_text
-import ./verdicts { Grasp }
-import ./zones { Millimeters, Point }
-
-fn candidate(id: Str, product: Str, score: Score, x: Millimeters) -> Candidate {
-  grasp = Grasp { contact: Point { x, y: 0, z: 0 }, tilts: [90, 90, 90, 90, 0, 180] }
-  Candidate { id, product, score, grasp }
-}
-
-fn policy_with(tea: Str, cartons: Str) -> Policy {
-  Policy {
-    products: catalog.parse(`{"tea": "cartons", "cereal": "cartons", "cartons": null}`),
-    sheets: Map.of_pairs([
-      (Owner { scope: :product, name: "tea" }, sheet_text.parse(tea)),
-      (Owner { scope: :family, name: "cartons" }, sheet_text.parse(cartons)),
-    ]),
-  }
-}
+import ./samples { candidate, policy_with }
 
 fn order(candidates: [Candidate], policy: Policy) -> Text {
   rank(candidates, policy)

@@ -1,0 +1,104 @@
+// Tells the operator how a scene's top choice changed.
+import printf
+import unicode
+import ./catalog { Owner }
+import ./ranking { Entry, Policy }
+import ./scenes { Candidate }
+import ./sheet_text { degrees_text }
+import ./verdicts { Scope, Verdict }
+
+pub data Comparison { text: Text, has_changed: Bool }
+
+fn status(verdict: Verdict) -> Str {
+  match verdict {
+    :preferred(_) => "preferred"
+    :allowed => "usable"
+    :refused(reason) => if reason.rule.effect is :forbid { "forbidden" } else { "too tilted" }
+  }
+}
+
+// Says where a rule is, as in "family cartons, line 3".
+fn source(scope: Scope, line: Size, candidate: Candidate, policy: Policy) -> Text {
+  owner = match scope {
+    :product => Owner { scope, name: candidate.product }
+    :family => policy.products.family_of(candidate.product)
+      else panic("a family's rule only applies to a product that has a family")
+  }
+
+  "{owner.title()}, line {line}"
+}
+
+fn explain(verdict: Verdict, candidate: Candidate, policy: Policy) -> Text {
+  (:preferred(reason) | :refused(reason)) = verdict else return status(verdict)
+  place = source(reason.scope, reason.rule.line, candidate, policy)
+  :max_tilt(limit) = reason.rule.effect else return "{status(verdict)} ({place})"
+  tilt = degrees_text(candidate.grasp.tilt_from(limit.side))
+  "{status(verdict)}: {tilt} degrees, over {degrees_text(limit.largest)} ({place})"
+}
+
+fn id_text(candidate: Candidate) -> Text { printf.replace_control_chars(candidate.id) }
+
+fn choice_text(top: Entry?, candidates: [Candidate]) -> Text {
+  if top is some(entry) { id_text(candidates[entry.index]) } else { "no usable grasp" }
+}
+
+fn change_line(candidate: Candidate, before: Policy, after: Policy) -> Text {
+  was = before.judge(candidate)
+  now = after.judge(candidate)
+  history = if status(was) == status(now) { "" } else { " was {status(was)}, and" }
+  "  {id_text(candidate)}{history} is {explain(now, candidate, after)}\n"
+}
+
+// An override takes a protection away, so a top choice that depends on one is always pointed out.
+fn override_note(top: Candidate, policy: Policy) -> Text? {
+  ban = try policy.rulebook(top.product).family_ban(top.grasp.contact)
+  place = source(:family, ban.line, top, policy)
+  "  note: {id_text(top)} is in a forbidden zone ({place}) that product {top.product} overrides\n"
+}
+
+fn ranking_table(ranked: [Entry], candidates: [Candidate], policy: Policy) -> Text {
+  var rows = List<List<Text>>()
+  for position, entry in ranked {
+    candidate = candidates[entry.index]
+    rows.push([
+      if entry.is_usable() { "    {position + 1}." } else { "    -" },
+      candidate.id,
+      candidate.product,
+      "{candidate.score}",
+      explain(entry.verdict, candidate, policy),
+    ])
+  }
+
+  unicode.format_table(rows, [])
+}
+
+// With `is_full`, the text ends with the whole of the new ranking.
+pub fn compare(
+  scene: Str,
+  candidates: [Candidate],
+  before: Policy,
+  after: Policy,
+  is_full: Bool,
+) -> Comparison {
+  ranked = ranking.rank(candidates, after)
+  new_top = ranking.top_choice(ranked)
+  old_top = ranking.top_choice(ranking.rank(candidates, before))
+  has_changed = old_top?.index != new_top?.index
+
+  var text = "{printf.replace_control_chars(scene)}: {choice_text(old_top, candidates)}"
+  if has_changed {
+    text += " -> {choice_text(new_top, candidates)}\n"
+    for top in [old_top, new_top] {
+      if top is some(entry) { text += change_line(candidates[entry.index], before, after) }
+    }
+  } else {
+    text += ", unchanged\n"
+  }
+
+  if new_top is some(top) and override_note(candidates[top.index], after) is some(note) {
+    text += note
+  }
+
+  if is_full { text += ranking_table(ranked, candidates, after) }
+  Comparison { text, has_changed }
+}

@@ -1,0 +1,25 @@
+// Candidates and rules for tests.
+import ./catalog { Owner }
+import ./ranking { Policy }
+import ./scenes { Candidate, Score }
+import ./sheet_text
+import ./sheets { Tilt }
+import ./verdicts { Grasp }
+import ./zones { Millimeters, Point }
+
+// A grasp at a place along x, with this tilt from +z.
+pub fn candidate(id: Str, product: Str, score: Score, x: Millimeters, tilt: Tilt = 0) -> Candidate {
+  grasp = Grasp { contact: Point { x, y: 0, z: 0 }, tilts: [90, 90, 90, 90, tilt, 90] }
+  Candidate { id, product, score, grasp }
+}
+
+// The product named cartons has nothing to do with the family of that name.
+pub fn policy_with(tea: Str, cartons: Str) -> Policy {
+  Policy {
+    products: catalog.parse(`{"tea": "cartons", "cereal": "cartons", "cartons": null}`),
+    sheets: Map.of_pairs([
+      (Owner { scope: :product, name: "tea" }, sheet_text.parse(tea)),
+      (Owner { scope: :family, name: "cartons" }, sheet_text.parse(cartons)),
+    ]),
+  }
+}
