@@ -29,14 +29,3 @@ pub fn Catalog.has(self, owner: Owner) -> Bool {
 pub fn Catalog.family_of(self, product: Str) -> Owner? {
   Owner { scope: :family, name: try try @families.get(product) }
 }
-
-// Lists everything that can have a sheet, once each.
-pub fn Catalog.owners(self) -> List<Owner> {
-  var owners = Set<Owner>()
-  for product, family in @families {
-    owners.add(Owner { scope: :product, name: product })
-    if family is some(name) { owners.add(Owner { scope: :family, name }) }
-  }
-
-  owners.keys()
-}

@@ -1,8 +1,7 @@
 test "products and families have separate names" {
   catalog = parse(`{"cereal": "cartons", "tea": "cartons", "mug": null}`)
-  expect catalog.owners().map(owner => owner.title())
-    == ["product cereal", "family cartons", "product tea", "product mug"]
-  expect catalog.owners().all(owner => catalog.has(owner))
+  expect catalog.has(Owner { scope: :product, name: each("cereal", "tea", "mug") })
+  expect catalog.has(Owner { scope: :family, name: "cartons" })
   expect not catalog.has(Owner { scope: :product, name: "cartons" })
   expect not catalog.has(Owner { scope: :family, name: "cereal" })
   expect catalog.family_of("tea") == Owner { scope: :family, name: "cartons" }

@@ -1,0 +1,5 @@
+{
+  "cereal": "cartons",
+  "tea": "cartons",
+  "aspirin": "blister-packs"
+}

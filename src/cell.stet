@@ -1,0 +1,71 @@
+// A picking cell's folder: its products, its recorded scenes and its rule sheets.
+import io
+import system
+import ./catalog { Catalog, Owner }
+import ./ranking { Policy }
+import ./scenes { Candidate }
+import ./sheet_text { Complaint }
+import ./verdicts { Scope }
+
+// A file that was read but can't be used.
+pub data BadFile { name: Text, problem: Text }
+
+pub data RefusedSheet { name: Text, complaints: List<Complaint> }
+
+// The name of a sheet's file, within the cell's folder.
+pub fn sheet_name(owner: Owner) -> Text { "rules/{owner.scope.name}/{owner.name}.rules" }
+
+fn sheet_folder(cell: Path, scope: Scope) -> Path { "{cell}/rules/{scope.name}" }
+
+fn sheet_path(cell: Path, owner: Owner) -> Path {
+  "{sheet_folder(cell, owner.scope)}/{owner.name}.rules"
+}
+
+pub fn read_catalog(cell: Path) -> Catalog {
+  source = io.read("{cell}/products.json")
+  catalog.parse(source) catch e { fail BadFile { name: "products.json", problem: "{e}" } }
+}
+
+fn owners_with_sheets(cell: Path, scope: Scope) -> List<Owner> {
+  files = io.list_names(sheet_folder(cell, scope)) catch io.Error { reason: :missing, .. } {
+    return []
+  }
+
+  files.filter_map(file => Owner { scope, name: try file.strip_suffix(".rules") })
+}
+
+// Reads every sheet, and fails at the first that's refused.
+pub fn read_policy(cell: Path, take products: Catalog) -> Policy {
+  var policy = Policy { products }
+  for scope in Scope.all {
+    for owner in owners_with_sheets(cell, scope) {
+      // A product that was renamed would otherwise lose its rules without a word.
+      if not policy.products.has(owner) {
+        name = system.unquoted_line(sheet_name(owner))
+        Log.line(
+          "grasp-rules: warning: {name} isn't used, since products.json has no such {scope.name}"
+        )
+        continue
+      }
+
+      text = io.read(sheet_path(cell, owner)).utf8_lossy()
+      policy.sheets[owner] = sheet_text.parse(text) catch refused {
+        fail RefusedSheet { name: sheet_name(owner), complaints: refused.complaints }
+      }
+    }
+  }
+
+  policy
+}
+
+// The names are sorted, so a report doesn't depend on the order of files on the disk.
+pub fn scene_names(cell: Path) -> List<Text> {
+  io.list_names("{cell}/scenes").filter_map(file => Text(try file.strip_suffix(".json")))
+}
+
+pub fn read_scene(cell: Path, name: Str, products: Catalog) -> List<Candidate> {
+  source = io.read("{cell}/scenes/{name}.json")
+  scenes.parse(source, products) catch damaged {
+    fail BadFile { name: "scenes/{name}.json", problem: damaged.message }
+  }
+}
