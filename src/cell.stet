@@ -1,4 +1,5 @@
 // A picking cell's folder: its products, its recorded scenes and its rule sheets.
+import file_changes { Snapshot }
 import io
 import system
 import ./catalog { Catalog, Owner }
@@ -7,7 +8,7 @@ import ./scenes { Candidate }
 import ./sheet_text { Complaint }
 import ./verdicts { Scope }
 
-// A file that was read but can't be used.
+// A file that can't be used as it is.
 pub data BadFile { name: Text, problem: Text }
 
 pub data RefusedSheet { name: Text, complaints: List<Complaint> }
@@ -56,6 +57,25 @@ pub fn read_policy(cell: Path, take products: Catalog) -> Policy {
   }
 
   policy
+}
+
+// Reads a sheet that's about to be edited. Its bytes are none if it was never saved.
+pub fn snapshot_sheet(cell: Path, owner: Owner) -> Snapshot {
+  file_changes.snapshot(sheet_path(cell, owner))
+}
+
+// Fails if someone else has saved the sheet since the snapshot.
+pub fn save_sheet(cell: Path, owner: Owner, opened: Snapshot, text: Str) {
+  io.make_folders(sheet_folder(cell, owner.scope))
+  opened.replace_if_unchanged(
+    sheet_path(cell, owner),
+    text,
+  ) catch io.Error { reason: :changed, .. } {
+    fail BadFile {
+      name: sheet_name(owner),
+      problem: "someone else saved it while you were editing",
+    }
+  }
 }
 
 // The names are sorted, so a report doesn't depend on the order of files on the disk.

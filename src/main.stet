@@ -2,9 +2,12 @@
 import cli
 import io
 import system
+import ./catalog { Owner }
 import ./cell
+import ./editing
 import ./ranking { Policy }
 import ./report
+import ./sheet_text
 
 // Edits grasp rules, and shows how they change the top grasp in each recorded scene.
 data Options {
@@ -14,7 +17,9 @@ data Options {
 }
 
 type Command =
-  | rank  // rank the scenes by the saved sheets
+  | product(name: Text)  // edit a product's sheet, and re-rank the scenes
+  | family(name: Text)   // edit a family's sheet, and re-rank the scenes
+  | rank                 // rank the scenes by the saved sheets
 
 Options is cli.Cli { cell as "-C --cell FOLDER", command as "COMMAND" }
 
@@ -41,26 +46,74 @@ fn rank(folder: Path, is_full: Bool) {
   print_changes(folder, "the planner's", Policy { products: policy.products }, policy, is_full)
 }
 
+// Returns the sheet's text as it was before the edit.
+fn edit_sheet(folder: Path, owner: Owner) -> Text {
+  opened = cell.snapshot_sheet(folder, owner)
+  original = if opened.bytes is some(saved) {
+    editing.without_complaints(saved.utf8_lossy())
+  } else {
+    editing.template(owner)
+  }
+
+  var text = copy original
+  editing.revise(edit text) catch sheet_text.Refused(refused) {
+    fail cell.RefusedSheet { name: cell.sheet_name(owner), complaints: refused.complaints }
+  }
+
+  if text != original {
+    cell.save_sheet(folder, owner, opened, text)
+    tell("saved {cell.sheet_name(owner)}")
+  }
+
+  original
+}
+
+fn edit_and_rank(folder: Path, owner: Owner, is_full: Bool) {
+  products = cell.read_catalog(folder)
+  if not products.has(owner) {
+    fail cell.BadFile { name: "products.json", problem: "there's no {owner.title()}" }
+  }
+
+  original = edit_sheet(folder, owner)
+
+  // A sheet that was refused never had a ranking to compare with.
+  old_sheet = sheet_text.parse(original) catch _ { return rank(folder, is_full) }
+  after = cell.read_policy(folder, products)
+  var before = copy after
+  before.sheets[owner] = old_sheet
+  print_changes(folder, "the one before this edit", before, after, is_full)
+}
+
 fn run(command: Command, folder: Path, is_full: Bool) {
   match command {
+    :product(name) => edit_and_rank(folder, Owner { scope: :product, name }, is_full)
+    :family(name) => edit_and_rank(folder, Owner { scope: :family, name }, is_full)
     :rank => rank(folder, is_full)
   }
 }
 
-fn print_error(message: Str) { Log.line("grasp-rules: {system.unquoted_line(message)}") }
+fn tell(message: Str) { Log.line("grasp-rules: {system.unquoted_line(message)}") }
 
 fn give_up(message: Str) -> u8 {
-  print_error(message)
+  tell(message)
   exit_failed
 }
 
 fn report_refusal(refused: cell.RefusedSheet) -> u8 {
   for complaint in refused.complaints {
-    print_error("{refused.name}:{complaint.line}: {complaint.message}")
+    tell("{refused.name}:{complaint.line}: {complaint.message}")
   }
 
-  print_error("the sheet is refused, so no scene was re-ranked")
+  tell("the sheet is refused, so no scene was re-ranked")
   exit_refused
+}
+
+fn editor_message(failure: editing.EditorFailure) -> Text {
+  match failure {
+    :no_editor => "set VISUAL or EDITOR to your text editor"
+    :failed => "the editor failed, so the sheet wasn't saved"
+    :draft_left(path) => "the editor failed, so the sheet wasn't saved. What it wrote is in {path}"
+  }
 }
 
 fn main() -> u8 {
@@ -70,6 +123,7 @@ fn main() -> u8 {
     return match failure {
       cell.RefusedSheet(refused) => report_refusal(refused)
       cell.BadFile(bad) => give_up("{bad.name}: {bad.problem}")
+      editing.EditorFailure(e) => give_up(editor_message(e))
       io.Error(e) => give_up("{e.unquoted()}")
     }
   }

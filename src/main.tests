@@ -1,4 +1,5 @@
 // These tests run the real main on a simulated machine.
+import io
 import server/scenarios { CommandResult, read_file, run_command, start_command, write_file }
 
 const products = `{"tea": "cartons", "mug": null}`
@@ -17,11 +18,33 @@ const bin = `
 const tea_sheet = "rules/product/tea.rules"
 const cartons_sheet = "rules/family/cartons.rules"
 
+// Stands in for the shell that runs the editor. The nth time, it keeps what it was shown in
+// shown/n, and types what's in typed/n, if there's such a file. It fails if fail/n exists.
+fn fake_editor(_program: Str) -> u8 {
+  {
+    file: Path = "{Env.get("APP_FILE") else panic("std passes the file in this variable")}"
+    io.make_folders("shown")
+    turn = io.list_names("shown").size + 1
+    io.save("shown/{turn}", io.read(file))
+    if io.exists("typed/{turn}") { io.save(file, io.read("typed/{turn}")) }
+    if io.exists("fail/{turn}") { 1 } else { 0 }
+  } catch e {
+    panic("the fake editor failed: {e}")
+  }
+}
+
+// Sets what the operator types, each time that the editor opens.
+fn will_type(texts: [Str]) {
+  for index, text in texts { write_file("typed/{index + 1}", text) }
+}
+
 fn in_cell(scene: fn()) {
   scenarios.run(
     main,
     autostart: false,
-    files: [("products.json", products), ("scenes/bin.json", bin)],
+    settings: ["EDITOR=ed", "TMPDIR=temp"],
+    files: [("products.json", products), ("scenes/bin.json", bin), ("temp/keep", "")],
+    other_programs: fake_editor,
     scene,
   )
 }
@@ -88,5 +111,99 @@ test "a reader that goes away ends the tool with 141" with scenarios {
     process = start_command("rank")
     process.close_output()
     expect process.wait_for_exit(1m) == 141
+  })
+}
+
+test "an edit is saved, and compared with the sheet as it was" with scenarios {
+  in_cell(() => {
+    will_type(["forbid x 0..10\n", "forbid x 0..20\n"])
+    expect run_command("family cartons").stdout.contains("bin: a -> b")
+    expect read_file("shown/1") == editing.template(Owner { scope: :family, name: "cartons" })
+
+    expect run_command("family cartons") == CommandResult {
+      stderr: "grasp-rules: saved rules/family/cartons.rules\n",
+      stdout: """
+        Top choice in each scene, compared with the one before this edit:
+        bin: b -> c
+          b was usable, and is forbidden (family cartons, line 1)
+          c is usable
+        1 of 1 scene changed.
+
+        """,
+    }
+
+    expect read_file("shown/2") == "forbid x 0..10\n"
+    expect read_file(cartons_sheet) == "forbid x 0..20\n"
+  })
+}
+
+const clash = "forbid x 0..10\nprefer x 5..30\n"
+const clash_with_comments = """
+  forbid x 0..10  #! REFUSED: disagrees with line 2, which prefers some of the same region
+  prefer x 5..30  #! REFUSED: disagrees with line 1, which forbids some of the same region
+
+  """
+
+test "a refused sheet reopens with comments, which aren't saved" with scenarios {
+  in_cell(() => {
+    will_type([clash, clash_with_comments.replace("5..30", "20..30")])
+    result = run_command("product tea")
+    expect read_file("shown/2") == clash_with_comments
+    expect result.exit_code == 0 and result.stdout.contains("bin: a -> c")
+    expect read_file(tea_sheet) == "forbid x 0..10\nprefer x 20..30\n"
+  })
+}
+
+test "closing a refused sheet unchanged gives up, and nothing is saved or ranked" with scenarios {
+  in_cell(() => {
+    write_file(tea_sheet, "max-tilt 5\n")
+    will_type([clash])
+    result = run_command("product tea")
+    expect result.exit_code == 1 and result.stdout == ""
+    expect read_file("shown/2") == clash_with_comments and read_file("shown/3") is none
+    expect read_file(tea_sheet) == "max-tilt 5\n"
+  })
+}
+
+test "a sheet that was broken by hand opens with its comments, and can be mended" with scenarios {
+  in_cell(() => {
+    write_file(tea_sheet, clash)
+    will_type(["forbid x 0..10\n"])
+    result = run_command("product tea")
+    expect read_file("shown/1") == clash_with_comments
+    expect result.stdout.contains("compared with the planner's:\nbin: a -> b")
+  })
+}
+
+fn ranked_rows(result: CommandResult) -> List<Text> {
+  result.stdout.lines().filter_map(line => Text(try line.strip_prefix("    ")))
+}
+
+test "an unchanged sheet reproduces the ranking" with scenarios {
+  in_cell(() => {
+    will_type(["forbid x 0..10\nprefer x 20..30\n"])
+    first = run_command("--full product tea")
+    again = run_command("--full product tea")
+    expect again.exit_code == 0 and again.stderr == ""
+    expect again.stdout.contains("bin: c, unchanged")
+    expect ranked_rows(first).size == 3
+    expect ranked_rows(again) == ranked_rows(first)
+    expect ranked_rows(run_command("--full rank")) == ranked_rows(first)
+  })
+}
+
+test "only a product or family in the catalog has a sheet" with scenarios {
+  in_cell(() => {
+    expect run_command("product cartons") == failure("products.json: there's no product cartons")
+    expect run_command("family ../tea") == failure("products.json: there's no family ../tea")
+    expect read_file("shown/1") is none
+  })
+}
+
+test "an editor that fails changes nothing" with scenarios {
+  in_cell(() => {
+    write_file("fail/1", "")
+    expect run_command("product tea") == failure("the editor failed, so the sheet wasn't saved")
+    expect read_file(tea_sheet) is none
   })
 }

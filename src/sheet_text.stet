@@ -117,3 +117,9 @@ pub fn parse(text: Str) -> Sheet {
   complaints.sort_by(complaint => complaint.line)
   fail Refused { complaints }
 }
+
+// Returns no complaints if the sheet is accepted.
+pub fn complaints_about(text: Str) -> List<Complaint> {
+  _ = parse(text) catch refused { return refused.complaints }
+  []
+}

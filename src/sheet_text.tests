@@ -1,6 +1,5 @@
-fn complaints_about(text: Str) -> List<Text> {
-  _ = parse(text) catch refused { return refused.complaints.map(c => "{c.line}: {c.message}") }
-  []
+fn messages(text: Str) -> List<Text> {
+  complaints_about(text).map(complaint => "{complaint.line}: {complaint.message}")
 }
 
 fn span(low: Millimeters, high: Millimeters) -> Span { Span { low, high } }
@@ -38,44 +37,40 @@ test "any zone can be written and read back" (zone: Zone) {
 }
 
 test "a line that can't be read says what's wrong" {
-  expect complaints_about("forbit") == ["1: expected forbid, prefer or max-tilt, but found forbit"]
-  expect complaints_about("forbid label") == ["1: expected x, y or z, but found label"]
-  expect complaints_about("forbid x 1..2 x 3..4") == ["1: x is given twice"]
-  expect complaints_about("prefer x 1..2 y") == ["1: y needs a range like -20..35.5"]
-  expect complaints_about("max-tilt 5 from top")
-    == ["1: from needs one of +x, -x, +y, -y, +z and -z"]
-  expect complaints_about("# label\rforbid") == ["1: lines have to end with LF or CR LF"]
+  expect messages("forbit") == ["1: expected forbid, prefer or max-tilt, but found forbit"]
+  expect messages("forbid label") == ["1: expected x, y or z, but found label"]
+  expect messages("forbid x 1..2 x 3..4") == ["1: x is given twice"]
+  expect messages("prefer x 1..2 y") == ["1: y needs a range like -20..35.5"]
+  expect messages("max-tilt 5 from top") == ["1: from needs one of +x, -x, +y, -y, +z and -z"]
+  expect messages("# label\rforbid") == ["1: lines have to end with LF or CR LF"]
 }
 
 test "a range needs two exact numbers" {
   range = each("5", "1..", "..1", "0...5", "1..2..3", "0..0.0001", "0..1e99", "a..b", "1,5..2")
-  expect complaints_about("forbid x {range}")
+  expect messages("forbid x {range}")
     == ["1: {range} isn't a range of millimeters like -20..35.5, with up to 3 decimals"]
 }
 
 test "a zone can't be flat or inside out" {
   range = each("80..80", "2..1")
-  expect complaints_about("forbid z {range}")
+  expect messages("forbid z {range}")
     == ["1: the range {range} has to go from a lower number to a higher one"]
 }
 
 test "a tilt is from 0 to 180 degrees" {
-  expect complaints_about("max-tilt {each("0", "180")}").is_empty()
-  expect complaints_about("max-tilt {each("", "-1", "180.01", "1.001", "x 1..2")}")
+  expect messages("max-tilt {each("0", "180")}").is_empty()
+  expect messages("max-tilt {each("", "-1", "180.01", "1.001", "x 1..2")}")
     == ["1: max-tilt needs 0 to 180 degrees, with up to 2 decimals"]
 }
 
 test "disagreements and mistakes are all reported at once, in order" {
-  expect complaints_about(
-    "forbid x 0..10\nprefer x 5..20\nmax-tilt\nmax-tilt 10\nmax-tilt 7.5 y 0..1"
-  )
-    == [
-      "1: disagrees with line 2, which prefers some of the same region",
-      "2: disagrees with line 1, which forbids some of the same region",
-      "3: max-tilt needs 0 to 180 degrees, with up to 2 decimals",
-      "4: disagrees with line 5, which sets max-tilt 7.5 from +z in some of the same region",
-      "5: disagrees with line 4, which sets max-tilt 10 from +z in some of the same region",
-    ]
+  expect messages("forbid x 0..10\nprefer x 5..20\nmax-tilt\nmax-tilt 10\nmax-tilt 7.5 y 0..1") == [
+    "1: disagrees with line 2, which prefers some of the same region",
+    "2: disagrees with line 1, which forbids some of the same region",
+    "3: max-tilt needs 0 to 180 degrees, with up to 2 decimals",
+    "4: disagrees with line 5, which sets max-tilt 7.5 from +z in some of the same region",
+    "5: disagrees with line 4, which sets max-tilt 10 from +z in some of the same region",
+  ]
 }
 
 test "a damaged line is read as a rule or complained about, and never skipped" (

@@ -1,0 +1,64 @@
+// Has the operator edit a sheet until it's accepted.
+import io
+import user
+import ./catalog { Owner }
+import ./sheet_text { Complaint }
+
+// Complaints go at the ends of their lines, so the line numbers in them stay true.
+const marker = "#! REFUSED:"
+
+pub type EditorFailure = no_editor | failed | draft_left(Path)
+
+// What a sheet starts as, the first time that it's opened.
+pub fn template(owner: Owner) -> Text {
+  """
+    # Grasp rules for {owner.title()}, in the product's own coordinates.
+    #
+    #   forbid x 10..70 y -30..30 z -5..5   never grasp in this box
+    #   prefer x -60..-20                   try this box first
+    #   max-tilt 20                         at most 20 degrees from straight down the z axis
+    #   max-tilt 10 from -x x -85..-75      the same for another side, and only in a box
+    #
+    # Lengths are in millimeters. An axis that's left out has no bounds.
+    # A product's rule overrides its family's where the two overlap.
+
+    """
+}
+
+// Removes this program's comments, and ends every line with LF.
+pub fn without_complaints(text: Str) -> Text {
+  text.lines().map(line => "{line.cut_text(marker).0.trim_end()}\n").join("")
+}
+
+fn with_complaints(text: Str, complaints: [Complaint]) -> Text {
+  var lines = text.lines().map(line => Text(line))
+  for complaint in complaints {
+    lines[complaint.line - 1] += "  {marker} {complaint.message}"
+  }
+
+  lines.map(line => line + "\n").join("")
+}
+
+fn open_editor(text: Str) -> Text {
+  match user.any_editor(text, io.temp_folder(), ".rules") {
+    :saved(edited) => without_complaints(edited)
+    :no_editor => fail EditorFailure.no_editor
+    :failed(_) => fail EditorFailure.failed
+    :draft_left(path, _) => fail EditorFailure.draft_left(path)
+  }
+}
+
+// Opens the sheet, and reopens it for as long as it's refused. Closing a refused sheet without a
+// change gives up, and fails with its complaints. Even then, `text` is what the operator wrote
+// last.
+pub fn revise(edit text: Text) {
+  var complaints = sheet_text.complaints_about(text)
+  loop {
+    edited = open_editor(with_complaints(text, complaints))
+    has_changed = edited != text
+    text = edited
+    complaints = sheet_text.complaints_about(text)
+    if complaints.is_empty() { return }
+    if not has_changed { fail sheet_text.Refused { complaints } }
+  }
+}

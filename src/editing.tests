@@ -1,0 +1,30 @@
+test "a new sheet has no rules, and its examples are valid ones" {
+  text = template(Owner { scope: :product, name: "tea" })
+  expect sheet_text.parse(text).rules.is_empty()
+  expect without_complaints(text) == text
+
+  examples = text.lines().filter_map(line => line.strip_prefix("#   "))
+  expect examples.size == 4
+  for example in examples {
+    expect sheet_text.parse(example.cut_text("  ").0).rules.size == 1
+  }
+}
+
+test "both lines of a disagreement get a comment, and the operator's own comments stay" {
+  text = "# tea\nforbid x 0..10  # label\nmax-tilt 5\nprefer x 5..20\n"
+  shown = with_complaints(text, sheet_text.complaints_about(text))
+  expect shown == """
+    # tea
+    forbid x 0..10  # label  #! REFUSED: disagrees with line 4, which prefers some of the same region
+    max-tilt 5
+    prefer x 5..20  #! REFUSED: disagrees with line 2, which forbids some of the same region
+
+    """
+  expect without_complaints(shown) == text
+}
+
+// If this failed, an editor that changes nothing would be reopened for ever.
+test "comments always come off again" (lines: List<Text>) {
+  text = without_complaints(lines.join("\n"))
+  expect without_complaints(with_complaints(text, sheet_text.complaints_about(text))) == text
+}
