@@ -78,6 +78,28 @@ pub fn save_sheet(cell: Path, owner: Owner, opened: Snapshot, text: Str) {
   }
 }
 
+// An earlier save may have failed after its rename, and left a sheet that a power cut would undo.
+pub fn sync_sheet(cell: Path, owner: Owner) {
+  io.sync(sheet_path(cell, owner))
+  io.sync_parent(sheet_path(cell, owner))
+}
+
+// Keeps text that couldn't be saved as a sheet, under a name that no other draft has, and returns
+// that name.
+pub fn save_draft(cell: Path, owner: Owner, text: Str) -> Text {
+  io.make_folders("{cell}/rules/drafts")
+  var number = 0
+  loop {
+    number += 1
+    file = "{owner.scope.name}-{owner.name}-{number}.rules"
+    io.save_new("{cell}/rules/drafts/{file}", text) catch io.Error { reason: :exists, .. } {
+      continue
+    }
+
+    return "rules/drafts/{file}"
+  }
+}
+
 // The names are sorted, so a report doesn't depend on the order of files on the disk.
 pub fn scene_names(cell: Path) -> List<Text> {
   io.list_names("{cell}/scenes").filter_map(file => Text(try file.strip_suffix(".json")))

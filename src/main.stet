@@ -46,6 +46,16 @@ fn rank(folder: Path, is_full: Bool) {
   print_changes(folder, "the planner's", Policy { products: policy.products }, policy, is_full)
 }
 
+fn keep_draft(folder: Path, owner: Owner, text: Str) {
+  name = cell.save_draft(folder, owner, text) catch e {
+    tell("couldn't keep a draft ({e.unquoted()}), so here is what you wrote:")
+    io.print_error(text)
+    return
+  }
+
+  tell("what you wrote is kept in {name}")
+}
+
 // Returns the sheet's text as it was before the edit.
 fn edit_sheet(folder: Path, owner: Owner) -> Text {
   opened = cell.snapshot_sheet(folder, owner)
@@ -56,13 +66,20 @@ fn edit_sheet(folder: Path, owner: Owner) -> Text {
   }
 
   var text = copy original
-  editing.revise(edit text) catch sheet_text.Refused(refused) {
-    fail cell.RefusedSheet { name: cell.sheet_name(owner), complaints: refused.complaints }
-  }
+  {
+    editing.revise(edit text) catch sheet_text.Refused(refused) {
+      fail cell.RefusedSheet { name: cell.sheet_name(owner), complaints: refused.complaints }
+    }
 
-  if text != original {
-    cell.save_sheet(folder, owner, opened, text)
-    tell("saved {cell.sheet_name(owner)}")
+    if text != original {
+      cell.save_sheet(folder, owner, opened, text)
+      tell("saved {cell.sheet_name(owner)}")
+    } else if opened.bytes is not none {
+      cell.sync_sheet(folder, owner)
+    }
+  } catch failure {
+    if text != original { keep_draft(folder, owner, text) }
+    fail failure
   }
 
   original

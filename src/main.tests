@@ -1,6 +1,9 @@
 // These tests run the real main on a simulated machine.
 import io
-import server/scenarios { CommandResult, read_file, run_command, start_command, write_file }
+import tasks
+import server/scenarios {
+  CommandResult, read_file, run_command, start_command, check_all_or_nothing, wait, write_file,
+}
 
 const products = `{"tea": "cartons", "mug": null}`
 
@@ -18,14 +21,19 @@ const bin = `
 const tea_sheet = "rules/product/tea.rules"
 const cartons_sheet = "rules/family/cartons.rules"
 
+fn edited_file() -> Path {
+  "{Env.get("APP_FILE") else panic("std passes the file in this variable")}"
+}
+
 // Stands in for the shell that runs the editor. The nth time, it keeps what it was shown in
 // shown/n, and types what's in typed/n, if there's such a file. It fails if fail/n exists.
 fn fake_editor(_program: Str) -> u8 {
   {
-    file: Path = "{Env.get("APP_FILE") else panic("std passes the file in this variable")}"
+    file = edited_file()
     io.make_folders("shown")
     turn = io.list_names("shown").size + 1
     io.save("shown/{turn}", io.read(file))
+    _ = tasks.sleep(1s)
     if io.exists("typed/{turn}") { io.save(file, io.read("typed/{turn}")) }
     if io.exists("fail/{turn}") { 1 } else { 0 }
   } catch e {
@@ -162,6 +170,8 @@ test "closing a refused sheet unchanged gives up, and nothing is saved or ranked
     expect result.exit_code == 1 and result.stdout == ""
     expect read_file("shown/2") == clash_with_comments and read_file("shown/3") is none
     expect read_file(tea_sheet) == "max-tilt 5\n"
+    expect result.stderr.contains("what you wrote is kept in rules/drafts/product-tea-1.rules")
+    expect read_file("rules/drafts/product-tea-1.rules") == clash
   })
 }
 
@@ -206,4 +216,72 @@ test "an editor that fails changes nothing" with scenarios {
     expect run_command("product tea") == failure("the editor failed, so the sheet wasn't saved")
     expect read_file(tea_sheet) is none
   })
+}
+
+test "an editor that fails on the second try doesn't lose the first, or an older draft"
+    with scenarios {
+  in_cell(() => {
+    write_file("rules/drafts/product-tea-1.rules", "older")
+    will_type([clash])
+    write_file("fail/2", "")
+    expect run_command("product tea").exit_code == 2
+    expect read_file("rules/drafts/product-tea-1.rules") == "older"
+    expect read_file("rules/drafts/product-tea-2.rules") == clash
+  })
+}
+
+test "an editor that saves and then fails leaves its file" with scenarios {
+  in_cell(() => {
+    will_type(["forbid\n"])
+    write_file("fail/1", "")
+    result = run_command("product tea")
+    expect result.exit_code == 2 and read_file(tea_sheet) is none
+    expect read_file(result.stderr.words().last() else "") == "forbid\n"
+  })
+}
+
+test "if no file can be written, the text is printed" with scenarios {
+  in_cell(() => {
+    write_file("rules/drafts", "a file in the folder's way")
+    will_type([clash])
+    expect run_command("product tea").stderr.contains("here is what you wrote:\n{clash}")
+  })
+}
+
+test "of two operators who edit a sheet at once, one saves it and the other keeps a draft"
+    with scenarios {
+  in_cell(() => {
+    if each(true, false) { write_file(tea_sheet, "max-tilt 5\n") }
+    will_type(["forbid x 0..10\n", "forbid x 0..20\n"])
+    first = start_command("product tea")
+    wait(500ms)
+    second = start_command("product tea")
+    expect first.wait_for_exit(1m) == 0
+    expect second.wait_for_exit(1m) == 2
+    expect second.stdout() == "" and second.stderr().contains("someone else saved it")
+    expect read_file(tea_sheet) == "forbid x 0..10\n"
+    expect read_file("rules/drafts/product-tea-1.rules") == "forbid x 0..20\n"
+  })
+}
+
+test "whatever fails, a sheet is the old one or the new one" with scenarios {
+  files: List<(Str, [u8])> = [
+    ("products.json", products),
+    ("scenes/bin.json", bin),
+    (tea_sheet, "forbid x 0..10\n"),
+    ("temp/keep", ""),
+  ]
+  scenarios.run(
+    main,
+    autostart: false,
+    settings: ["EDITOR=ed", "TMPDIR=temp"],
+    files: files,
+    other_programs: widening_editor,
+    () => { check_all_or_nothing("product tea", reads: ["--full rank"]) },
+  )
+}
+
+fn widening_editor(_program: Str) -> u8 {
+  io.save(edited_file(), "forbid x 0..20\n") catch _ { return 1 }
+  0
 }
