@@ -52,6 +52,8 @@ fn open_editor(text: Str) -> Text {
 // change gives up, and fails with its complaints. Even then, `text` is what the operator wrote
 // last.
 pub fn revise(edit text: Text) {
+  claim if succeeds { sheet_text.parse(text) returned _ }
+
   var complaints = sheet_text.complaints_about(text)
   loop {
     edited = open_editor(with_complaints(text, complaints))

@@ -1,5 +1,6 @@
 // The command line: it runs a command, and turns each failure into a message and an exit code.
 import cli
+import file_changes
 import io
 import system
 import ./catalog { Owner }
@@ -8,6 +9,10 @@ import ./editing
 import ./ranking { Policy }
 import ./report
 import ./sheet_text
+
+// Only text that was accepted as a sheet is saved as one.
+claim before cell.save_sheet(_, _, _, text) { sheet_text.parse(text) returned _ }
+claim never uses file_changes.Snapshot.replace_if_unchanged except [cell.save_sheet]
 
 // Edits grasp rules, and shows how they change the top grasp in each recorded scene.
 data Options {
@@ -86,6 +91,9 @@ fn edit_sheet(folder: Path, owner: Owner) -> Text {
 }
 
 fn edit_and_rank(folder: Path, owner: Owner, is_full: Bool) {
+  // No scene is re-ranked after the operator gives up on a refused sheet.
+  claim before ranking.rank(_, _) { editing.revise returned _ }
+
   products = cell.read_catalog(folder)
   if not products.has(owner) {
     fail cell.BadFile { name: "products.json", problem: "there's no {owner.title()}" }
