@@ -5,6 +5,8 @@ import server/scenarios {
   CommandResult, read_file, run_command, start_command, check_all_or_nothing, wait, write_file,
 }
 
+import ./model { ModelGrasp, ModelPose, ModelRule }
+
 const products = `{"tea": "cartons", "mug": null}`
 
 // The tea is turned half way round, so a, b and c are at 5, 15 and 25 along its own x.
@@ -284,4 +286,33 @@ test "whatever fails, a sheet is the old one or the new one" with scenarios {
 fn widening_editor(_program: Str) -> u8 {
   io.save(edited_file(), "forbid x 0..20\n") catch _ { return 1 }
   0
+}
+
+type ModelSheet = List<ModelRule> where it.size <= 4
+
+test "rankings and refusals match the model" (
+  product: ModelSheet,
+  family: ModelSheet,
+  pose: ModelPose,
+  grasps: [ModelGrasp; 12],
+) with scenarios {
+  in_cell(() => {
+    write_file("scenes/bin.json", model.scene_file("tea", pose, grasps))
+    write_file(cartons_sheet, model.sheet_file(family))
+    will_type([model.sheet_file(product)])
+    result = run_command("--full product tea")
+    expect (read_file(tea_sheet) is none) == model.contradicts_itself(product)
+    if model.contradicts_itself(product) or model.contradicts_itself(family) {
+      expect result.exit_code == 1 and result.stdout == ""
+      return
+    }
+
+    ids = ranked_rows(result).map(row => {
+      words = row.words().list()
+      if words[0] == "-" { "-{words[1]}" } else { "{words[1]}" }
+    })
+
+    expect result.exit_code == 0
+    expect ids == model.expected_ranking(product, family, pose, grasps)
+  })
 }
