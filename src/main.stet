@@ -42,7 +42,7 @@ fn print_changes(folder: Path, baseline: Str, before: Policy, after: Policy, is_
     if comparison.has_changed { changed += 1 }
   }
 
-  text += "{changed} of {names.size.with_noun("scene", "scenes")} changed.\n"
+  text += "{changed.with_commas()} of {names.size.with_noun("scene", "scenes")} changed.\n"
   io.with_stdout(add => add(text))
 }
 

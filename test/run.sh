@@ -25,6 +25,48 @@ expect_exit 0 "$PROGRAM" --cell cell rank
 expect_text out 'bin-01: g1 -> g3'
 expect_text out '2 of 3 scenes changed.'
 
+# This editor first adds a rule that disagrees with the label's, and then mends it.
+cat > editor <<'END'
+if grep -q REFUSED "$1"; then
+  cp "$1" reopened
+  sed 's/-70[.][.]20/-70..-40/' reopened > "$1"
+else
+  echo 'prefer x -70..20' >> "$1"
+fi
+END
+unset VISUAL
+export EDITOR='sh editor'
+expect_exit 0 "$PROGRAM" --cell cell --full family cartons
+expect_text reopened '# shipping label  #! REFUSED: disagrees with line 4'
+expect_text reopened 'prefer x -70..20  #! REFUSED: disagrees with line 2'
+expect_text out 'bin-01: g3 -> g4'
+test "$(tail -n 1 cell/rules/family/cartons.rules)" = 'prefer x -70..-40'
+
+# An unchanged sheet gives the same ranking.
+grep '^    ' out > ranking
+export EDITOR=true
+expect_exit 0 "$PROGRAM" --cell cell --full family cartons
+expect_text out '0 of 3 scenes changed.'
+grep '^    ' out | diff ranking -
+
+# The first sheet of a cell creates its folders, and the scenes may be a link to another place.
+mkdir fresh
+cp cell/products.json fresh
+ln -s ../cell/scenes fresh/scenes
+export EDITOR='echo forbid >>'
+(cd fresh && expect_exit 0 "$PROGRAM" product tea && expect_text out 'bin-03: g1 -> no usable grasp')
+
+# An editor that never mends the sheet isn't reopened for ever.
+export EDITOR='printf "forbid\nprefer\n" >'
+expect_exit 1 "$PROGRAM" --cell cell product tea
+test ! -s out
+test ! -e cell/rules/product/tea.rules
+expect_text cell/rules/drafts/product-tea-1.rules prefer
+
+unset EDITOR
+expect_exit 2 "$PROGRAM" --cell cell product tea
+expect_text err 'set VISUAL or EDITOR'
+
 expect_exit 2 "$PROGRAM" rank
 expect_text err 'products.json: no such file or folder'
 
