@@ -14,3 +14,18 @@
 5. If I change nothing, I get exactly the same ranking again.
 6. Every candidate that the planner proposed is ranked or refused, and none is refused without a rule that says so.
 7. What I typed is never lost, and never replaces what a colleague saved in the meantime.
+
+## Other rules
+- Boxes that only touch neither disagree nor override each other. On the face that they share, a forbidden zone beats a preferred one, and both tilt limits hold.
+- A box can't be flat, since a measured contact point would almost never be in it.
+- A contact point is rounded to the nearest 0.001 mm, and a tilt to the nearest 0.01 degree, before the rules are applied. A sheet can't be more precise than that. A tilt that equals the limit is allowed.
+- Tilt limits from different sides count as different limits: on one sheet they disagree, and a product's replaces its family's.
+- A rule about tilt never overrides a rule about place, or the other way round.
+- A grasp is judged only by the rules of the item that it was proposed for, and not by a neighbor's.
+- Grasps with equal scores stay in the order that they were recorded. Scenes are listed by file name.
+- Any refused sheet, damaged scene or product that's missing from products.json stops the whole report. An accepted edit is saved before that, and stays saved.
+- A sheet for a product or family that isn't in products.json is left out, with a warning.
+- A saved sheet that was broken by hand opens with its comments. Once it's mended, top choices are compared with the planner's.
+- An empty sheet is valid, and has no rules. A sheet that wasn't changed isn't written.
+- Saving drops the `#! REFUSED:` comments and spaces at the ends of lines, and ends each line with LF.
+- If someone else saves a sheet while it's open, their version stays. That edit, or any other that can't be saved, goes to a new file in rules/drafts/, or to standard error if that fails too. If the editor saves and then exits with an error, the message names its temporary file. Drafts are never read or removed.
