@@ -1,8 +1,8 @@
 // The command line: it runs a command, and turns each failure into a message and an exit code.
 import cli
-import file_changes
 import io
 import system
+import user
 import ./catalog { Owner }
 import ./cell
 import ./editing
@@ -12,7 +12,14 @@ import ./sheet_text
 
 // Only text that was accepted as a sheet is saved as one.
 claim before cell.save_sheet(_, _, _, text) { sheet_text.parse(text) returned _ }
-claim never uses file_changes.Snapshot.replace_if_unchanged except [cell.save_sheet]
+
+claim never uses files except [
+  files.read,
+  cell.save_sheet,
+  cell.sync_sheet,
+  cell.save_draft,
+  user.any_editor,
+]
 
 // Edits grasp rules, and shows how they change the top grasp in each recorded scene.
 data Options {
