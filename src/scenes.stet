@@ -1,6 +1,5 @@
 // Recorded scenes. Each grasp is carried from the camera's coordinates into its item's, which is
 // the same as placing the item's zones in the scene, and lets the zones stay exact.
-import arrays
 import json { Json }
 import vectors
 import extra/space
@@ -32,7 +31,11 @@ fn vector(parts: [F64; 3]) -> Vector { Vector { x: parts[0], y: parts[1], z: par
 fn rescaled<n>(parts: [F64; n]) -> [F64; n] {
   var largest = 0.0
   for part in parts { largest = max(largest, part.abs()) }
-  if largest == 0.0 { parts } else { arrays.map(parts, part => part / largest) }
+  if largest == 0.0 { return parts }
+
+  var scaled = parts
+  for edit part in scaled { part /= largest }
+  scaled
 }
 
 // Returns the transform from the camera's coordinates to the product's, or none if the rotation is
@@ -66,7 +69,9 @@ fn RecordedGrasp.in_product(self, to_product: space.Pose<F64>) -> Grasp {
   direction = vector(rescaled(@approach)).normalize()
     else fail Damaged { message: "grasp {@id} has an approach with no direction" }
   approach = to_product.turn.rotate(direction)
-  Grasp { contact, tilts: arrays.map(Side.all, side => tilt(approach, side)) }
+  var tilts: [Tilt; 6] = [0; 6]
+  for side in Side.all { tilts[Int(side)] = tilt(approach, side) }
+  Grasp { contact, tilts }
 }
 
 // Returns a scene's candidates in the order that they were recorded.

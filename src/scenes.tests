@@ -25,6 +25,10 @@ test "a quarter turn about z puts the product's x along the camera's y" {
 
 type Micrometers = Int where -5_000_000 <= it <= 5_000_000
 
+fn millimeters(place: [Micrometers; 3]) -> [F64; 3] {
+  [F64(place[0]) / 1000.0, F64(place[1]) / 1000.0, F64(place[2]) / 1000.0]
+}
+
 // Turns the plane of two axes by plain trigonometry, with no quaternions.
 fn turned(place: [F64; 3], from: Size, toward: Size, angle: F64) -> [F64; 3] {
   var moved = place
@@ -42,8 +46,8 @@ test "however an item lies, a grasp on it comes back to the same point and tilt"
 ) {
   roll = F64(roll_degrees).to_radians()
   yaw = F64(yaw_degrees).to_radians()
-  position_mm = arrays.map(position, part => F64(part) / 1000.0)
-  offset = turned(turned(arrays.map(on_item, part => F64(part) / 1000.0), 1, 2, roll), 0, 1, yaw)
+  position_mm = millimeters(position)
+  offset = turned(turned(millimeters(on_item), 1, 2, roll), 0, 1, yaw)
   leaning = turned([0.0, 0.0, -1.0], 2, 0, F64(lean).to_radians())
   (cos_roll, sin_roll) = ((roll / 2.0).cos(), (roll / 2.0).sin())
   (cos_yaw, sin_yaw) = ((yaw / 2.0).cos(), (yaw / 2.0).sin())
