@@ -27,8 +27,15 @@ pub fn read_catalog(cell: Path) -> Catalog {
   catalog.parse(source) catch e { fail BadFile { name: "products.json", problem: "{e}" } }
 }
 
+fn is_broken_link(path: Path) -> Bool { io.exists(path) and io.stat(path) is none }
+
 fn owners_with_sheets(cell: Path, scope: Scope) -> List<Owner> {
   files = io.list_names(sheet_folder(cell, scope)) catch io.Error { reason: :missing, .. } {
+    // Sheets on a disk that isn't mounted mustn't pass for sheets that were never written.
+    if is_broken_link("{cell}/rules") or is_broken_link(sheet_folder(cell, scope)) {
+      fail BadFile { name: "rules/{scope.name}", problem: "it's behind a broken link" }
+    }
+
     return []
   }
 

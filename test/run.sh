@@ -56,6 +56,18 @@ ln -s ../cell/scenes fresh/scenes
 export EDITOR='echo forbid >>'
 (cd fresh && expect_exit 0 "$PROGRAM" product tea && expect_text out 'bin-03: g1 -> no usable grasp')
 
+# Sheets behind a broken link aren't taken for no sheets.
+cp -R "$example" unmounted
+rm -r unmounted/rules/family
+ln -s gone unmounted/rules/family
+expect_exit 2 "$PROGRAM" --cell unmounted rank
+expect_text err "rules/family: it's behind a broken link"
+rm -r unmounted/rules
+ln -s gone unmounted/rules
+expect_exit 2 "$PROGRAM" --cell unmounted rank
+expect_text err "rules/product: it's behind a broken link"
+test ! -s out
+
 # An editor that never mends the sheet isn't reopened for ever.
 export EDITOR='printf "forbid\nprefer\n" >'
 expect_exit 1 "$PROGRAM" --cell cell product tea
