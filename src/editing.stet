@@ -25,9 +25,21 @@ pub fn template(owner: Owner) -> Text {
     """
 }
 
+// A comment ends at a stray line break, since the operator may have written a rule after that.
+fn line_without_complaints(line: Str) -> Text {
+  var kept = "", rest = line
+  while rest.cut_text(marker) is (before, some(comment)) {
+    kept += before
+    rest = comment[(sheet_text.find_stray_break(comment) else comment.size)..]
+  }
+
+  kept += rest
+  kept.trim_end()
+}
+
 // Removes this program's comments, and ends every line with LF.
 pub fn without_complaints(text: Str) -> Text {
-  text.lines().map(line => "{line.cut_text(marker).0.trim_end()}\n").join("")
+  text.lines().map(line => "{line_without_complaints(line)}\n").join("")
 }
 
 fn with_complaints(text: Str, complaints: [Complaint]) -> Text {

@@ -28,3 +28,37 @@ test "comments always come off again" (lines: List<Text>) {
   text = without_complaints(lines.join("\n"))
   expect without_complaints(with_complaints(text, sheet_text.complaints_about(text))) == text
 }
+
+test "a rule that follows a complaint and a stray line break isn't removed with it" {
+  stray = each("\r", "\u{2028}")
+  text = "prefer x 80..90  #! REFUSED: one{stray}forbid x 0..9  #! REFUSED: two{stray}forbid y 0..9"
+  expect without_complaints(text) == "prefer x 80..90  {stray}forbid x 0..9  {stray}forbid y 0..9\n"
+}
+
+table Piece | text: Str {
+  forbid    | "forbid "
+  prefer    | "prefer "
+  box       | "x 0..9 "
+  comment   | "# "
+  complaint | "#! REFUSED: "
+  lf        | "\n"
+  cr        | "\r"
+  separator | "\u{2028}"
+}
+
+test "taking comments off never changes a sheet's rules, or hides a word" (pieces: List<Piece>) {
+  typed = pieces.map(piece => piece.text).join("")
+  text = without_complaints(typed)
+  expect without_complaints(with_complaints(text, sheet_text.complaints_about(text))) == text
+
+  // Each line, as an editor that breaks lines at any of these would show it, up to its comment.
+  expect words_outside_comments(text) == words_outside_comments(typed)
+
+  sheet = sheet_text.parse(typed) catch _ { return }
+  expect sheet_text.parse(text).rules == sheet.rules
+}
+
+fn words_outside_comments(text: Str) -> List<Text> {
+  shown = text.replace("\r", "\n").replace("\u{2028}", "\n")
+  shown.lines().flat_map(line => line.cut('#').0.words().map(word => Text(word)))
+}

@@ -63,10 +63,16 @@ fn parse_tilt_limit(words: [Str]) -> (TiltLimit, Size) {
   (TiltLimit { largest, side }, 3)
 }
 
+// Some editors show these as line breaks, so a comment that ran on past one could hide a rule.
+const stray_breaks: List<Text> = ["\r", "\u{85}", "\u{2028}", "\u{2029}"]
+
+pub fn find_stray_break(line: Str) -> Int? {
+  stray_breaks.filter_map(stray => line.bytes.find_bytes(stray)).min()
+}
+
 // Returns none for a line that's blank or only a comment.
 fn parse_rule(line: Size, text: Str) -> Rule? {
-  // Some editors show a lone carriage return as a line break, so a comment could hide a rule.
-  if text.trim_end().has('\r') {
+  if find_stray_break(text.trim_end()) is not none {
     fail Mistake { message: "lines have to end with LF or CR LF" }
   }
 

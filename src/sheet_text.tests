@@ -45,6 +45,11 @@ test "a line that can't be read says what's wrong" {
   expect messages("# label\rforbid") == ["1: lines have to end with LF or CR LF"]
 }
 
+test "a comment can't hide a rule behind another kind of line break" {
+  expect messages("# label{each("\r", "\u{85}", "\u{2028}", "\u{2029}")}forbid")
+    == ["1: lines have to end with LF or CR LF"]
+}
+
 test "a range needs two exact numbers" {
   range = each("5", "1..", "..1", "0...5", "1..2..3", "0..0.0001", "0..1e99", "a..b", "1,5..2")
   expect messages("forbid x {range}")
