@@ -22,6 +22,7 @@
 - Tilt limits from different sides count as different limits: on one sheet they disagree, and a product's replaces its family's.
 - A rule about tilt never overrides a rule about place, or the other way round.
 - A grasp is judged only by the rules of the item that it was proposed for, and not by a neighbor's.
+- If several rules in force refuse a grasp, or prefer it, the report names the first, and the product's sheet comes before the family's.
 - Grasps with equal scores stay in the order that they were recorded. Scenes are listed by file name.
 - Any refused sheet, damaged scene or product that's missing from products.json stops the whole report. An accepted edit is saved before that, and stays saved.
 - A cell with no rules folder has no rules. But a sheet or a folder of sheets that's a broken link stops the report.

@@ -5,7 +5,7 @@ import server/scenarios {
   CommandResult, read_file, run_command, start_command, check_all_or_nothing, wait, write_file,
 }
 
-import ./model { ModelGrasp, ModelPose, ModelRule }
+import ./model { Family, ModelItem, ModelSheet, ModelSheets, Product }
 
 const products = `{"tea": "cartons", "mug": null}`
 
@@ -288,31 +288,101 @@ fn widening_editor(_program: Str) -> u8 {
   0
 }
 
-type ModelSheet = List<ModelRule> where it.size <= 4
+type Edited = product(Product) | family(Family)
 
-test "rankings and refusals match the model" (
-  product: ModelSheet,
-  family: ModelSheet,
-  pose: ModelPose,
-  grasps: [ModelGrasp; 12],
+fn Edited.command(self) -> Text {
+  match self {
+    :product(product) => "product {product.name}"
+    :family(family) => "family {family.name}"
+  }
+}
+
+fn Edited.file(self) -> Text { "rules/{@command().replace(" ", "/")}.rules" }
+
+fn with_sheet(take sheets: ModelSheets, owner: Edited, sheet: ModelSheet) -> ModelSheets {
+  match owner {
+    :product(product) => sheets.products[Int(product)] = sheet
+    :family(family) => sheets.families[Int(family)] = sheet
+  }
+
+  sheets
+}
+
+// Writes the cell's files, and returns the sheets as they were saved. An empty sheet gets no file.
+fn write_model_cell(take sheets: ModelSheets, items: [ModelItem]) -> ModelSheets {
+  write_file("products.json", model.products_file)
+  write_file("scenes/bin.json", model.scene_file(items))
+  for product in Product.all {
+    write_mended(:product(product), edit sheets.products[Int(product)])
+  }
+
+  for family in Family.all {
+    write_mended(:family(family), edit sheets.families[Int(family)])
+  }
+
+  sheets
+}
+
+fn write_mended(owner: Edited, edit sheet: ModelSheet) {
+  sheet = model.mended(sheet)
+  if not sheet.is_empty() { write_file(owner.file(), model.sheet_file(sheet)) }
+}
+
+fn unpadded_rows(result: CommandResult) -> List<Text> {
+  ranked_rows(result).map(row => row.words().list().join(" "))
+}
+
+test "an edit's ranking, reasons and top choice match the model, and repeat" (
+  sheets: ModelSheets,
+  owner: Edited,
+  typed: ModelSheet,
+  items: [ModelItem; 4],
 ) with scenarios {
   in_cell(() => {
-    write_file("scenes/bin.json", model.scene_file("tea", pose, grasps))
-    write_file(cartons_sheet, model.sheet_file(family))
-    will_type([model.sheet_file(product)])
-    result = run_command("--full product tea")
-    expect (read_file(tea_sheet) is none) == model.contradicts_itself(product)
-    if model.contradicts_itself(product) or model.contradicts_itself(family) {
-      expect result.exit_code == 1 and result.stdout == ""
-      return
-    }
-
-    ids = ranked_rows(result).map(row => {
-      words = row.words().list()
-      if words[0] == "-" { "-{words[1]}" } else { "{words[1]}" }
-    })
-
+    before = write_model_cell(sheets, items)
+    after = with_sheet(before, owner, model.mended(typed))
+    will_type([model.sheet_file(model.mended(typed))])
+    result = run_command("--full {owner.command()}")
     expect result.exit_code == 0
-    expect ids == model.expected_ranking(product, family, pose, grasps)
+    expect read_file(owner.file()) == model.sheet_file(model.mended(typed))
+    expect unpadded_rows(result) == after.ranking(items)
+    expect result.stdout.lines()[1] == "bin: {model.headline(before, after, items)}"
+
+    again = run_command("--full {owner.command()}")
+    expect ranked_rows(again) == ranked_rows(result)
+    expect again.stdout.lines()[1] == "bin: {model.headline(after, after, items)}"
+  })
+}
+
+fn commented_lines(text: Str) -> List<Int> {
+  var numbers = List<Int>()
+  for index, line in text.lines() {
+    if line.contains("#! REFUSED: disagrees") { numbers.push(index + 1) }
+  }
+
+  numbers
+}
+
+test "refusals and their comments match the model" (
+  owner: Edited,
+  typed: ModelSheet,
+  other_owner: Edited,
+  saved: ModelSheet,
+) with scenarios {
+  if owner == other_owner { return }
+
+  in_cell(() => {
+    write_file("products.json", model.products_file)
+    write_file(other_owner.file(), model.sheet_file(saved))
+    will_type([model.sheet_file(typed)])
+    result = run_command(owner.command())
+    lines = model.contradicted_lines(typed)
+    expect commented_lines(read_file("shown/2") else "") == lines
+    expect (read_file(owner.file()) is none) == not lines.is_empty()
+    if lines.is_empty() and model.contradicted_lines(saved).is_empty() {
+      expect result.exit_code == 0
+    } else {
+      expect result.exit_code == 1 and result.stdout == ""
+    }
   })
 }

@@ -1,112 +1,263 @@
-// A slow model of SPEC.md, which calls none of the program's code. The product is a 4 by 4 grid,
-// and a region is a set of its squares. The model places each region in the scene, where the
-// program carries each grasp out of it.
+// A slow model of SPEC.md, which calls none of the program's code. A product is a block of 3 by 3
+// by 3 cubes, and a region is a set of points on a lattice that's twice as fine. So a contact can
+// be inside a cube, on a face, an edge or a corner, or outside the block. The model judges a grasp
+// on its product and then places it in the scene, where the program starts from the scene.
 
-pub type Coordinate = Int where 0 <= it <= 3
-pub type Kind = forbid | prefer | tilt_10 | tilt_30
+// The cubes' faces are at the even steps from 0 to 6.
+pub type Step = Int where -1 <= it <= 7
+pub type Cube = Int where 0 <= it <= 2
+pub type Small = Int where -2 <= it <= 2
 
-// It covers the squares between two corner squares.
-pub data ModelRule { kind: Kind, xs: (Coordinate, Coordinate), ys: (Coordinate, Coordinate) }
+const all_steps: List<Step> = [-1, 0, 1, 2, 3, 4, 5, 6, 7]
 
-// It touches the middle of a square, and tilts by 10 degrees for each step of `lean`.
-pub data ModelGrasp { x: Coordinate, y: Coordinate, lean: Coordinate, score: Coordinate }
+fn millimeters(step: Int) -> F64 { F64(step - 3) * 12.125 }
 
-pub data ModelPose { quarter_turns: Coordinate, shift: (i8, i8) }
-
-// Turns a vector about z.
-fn ModelPose.turn(self, x: F64, y: F64) -> (F64, F64) {
-  [(x, y), (-y, x), (-x, -y), (y, -x)][@quarter_turns]
+// Two of the products have the name of a family that they aren't in.
+pub table Product | family: Family? {
+  tea             | :cartons
+  cereal          | :cartons
+  cartons         | :tea
+  mug             | none
 }
 
-fn ModelPose.middle_of_square(self, x: Int, y: Int) -> (F64, F64) {
-  turned = @turn(F64(x) + 0.5, F64(y) + 0.5)
-  (turned.0 + F64(@shift.0), turned.1 + F64(@shift.1))
+pub type Family = cartons | tea
+
+pub const products_file = `{"tea": "cartons", "cereal": "cartons", "cartons": "tea", "mug": null}`
+
+pub table ModelSide | words: Str | axis: Size | sign: F64 {
+  unnamed           | ""         | 2          | 1.0
+  plus_x            | " from +x" | 0          | 1.0
+  minus_x           | " from -x" | 0          | -1.0
+  plus_y            | " from +y" | 1          | 1.0
+  minus_y           | " from -y" | 1          | -1.0
+  plus_z            | " from +z" | 2          | 1.0
+  minus_z           | " from -z" | 2          | -1.0
 }
 
-fn ModelRule.region(self, pose: ModelPose) -> List<(F64, F64)> {
-  var squares = List<(F64, F64)>()
-  for x in min(@xs.0, @xs.1)..=max(@xs.0, @xs.1) {
-    for y in min(@ys.0, @ys.1)..=max(@ys.0, @ys.1) { squares.push(pose.middle_of_square(x, y)) }
+// A grasp can tilt by exactly one of these.
+pub table Limit | degrees: Int {
+  right         | 90
+  half          | 45
+  wide          | 135
+}
+
+pub type Kind = forbid | prefer | tilt(Limit, ModelSide)
+
+// On each axis it reaches from one cube to another, or has no bounds.
+pub data ModelRule { kind: Kind, box: [(Cube, Cube)?; 3] }
+pub type ModelSheet = List<ModelRule> where it.size <= 4
+pub data ModelSheets { products: [ModelSheet; 4], families: [ModelSheet; 2] }
+
+pub type Direction = [Small; 3] where it.any(part => part != 0)
+pub data ModelGrasp { contact: [Step; 3], approach: Direction, score: Cube }
+
+// The w, x, y and z of a quaternion. These have all 24 ways to lay a box down, and many slants.
+pub type Turn = [Small; 4] where it.any(part => part != 0)
+pub data ModelItem { product: Product, turn: Turn, shift: [i16; 3], grasps: [ModelGrasp; 8] }
+
+fn faces(ends: (Cube, Cube)) -> (Int, Int) {
+  (2 * min(ends.0, ends.1), 2 * max(ends.0, ends.1) + 2)
+}
+
+fn ModelRule.steps(self, axis: Size) -> List<Step> {
+  (low, high) = faces(@box[axis] else return all_steps)
+  all_steps.filter(step => low <= step <= high)
+}
+
+fn ModelRule.covers(self, point: [Step; 3]) -> Bool {
+  [0, 1, 2].all(axis => @steps(axis).has(point[axis]))
+}
+
+// The odd steps are the middles of cubes.
+fn ModelRule.shares_a_cube(self, other: ModelRule) -> Bool {
+  [0, 1, 2].all(axis => @steps(axis).any(step => step % 2 != 0 and other.steps(axis).has(step)))
+}
+
+fn contradict(a: ModelRule, b: ModelRule) -> Bool {
+  a.shares_a_cube(b) and match (a.kind, b.kind) {
+    (:forbid, :prefer) | (:prefer, :forbid) => true
+    (:tilt(first, from), :tilt(second, other)) =>
+      first != second or from.axis != other.axis or from.sign != other.sign
+    else => false
+  }
+}
+
+// Every rule has a comment above it, so that its line isn't just its place in the list.
+fn line_of(index: Int) -> Int { 2 * index + 2 }
+
+pub fn contradicted_lines(rules: [ModelRule]) -> List<Int> {
+  var lines = List<Int>()
+  for index, rule in rules {
+    if rules.any(other => contradict(rule, other)) { lines.push(line_of(index)) }
   }
 
-  squares
+  lines
 }
 
-fn range(ends: (Coordinate, Coordinate)) -> Text {
-  "{min(ends.0, ends.1)}..{max(ends.0, ends.1) + 1}"
+// Leaves out each rule that contradicts an earlier one, since few generated sheets are accepted.
+pub fn mended(rules: [ModelRule]) -> ModelSheet {
+  var kept = List<ModelRule>()
+  for rule in rules {
+    if not kept.any(earlier => contradict(earlier, rule)) { kept.push(rule) }
+  }
+
+  kept
 }
 
 pub fn sheet_file(rules: [ModelRule]) -> Text {
-  rules
-    .map(
-      rule => "{rule.kind.name.replace("tilt_", "max-tilt ")} x {range(rule.xs)} y {range(rule.ys)}\n"
-    )
-    .join("")
-}
+  var text = ""
+  for rule in rules {
+    text += "# a rule\n"
+    text += match rule.kind {
+      :forbid => "forbid"
+      :prefer => "prefer"
+      :tilt(limit, side) => "max-tilt {limit.degrees}{side.words}"
+    }
 
-pub fn scene_file(product: Str, pose: ModelPose, grasps: [ModelGrasp]) -> Text {
-  var objects = List<Text>()
-  for id, grasp in grasps {
-    (x, y) = pose.middle_of_square(grasp.x, grasp.y)
-    lean = F64(grasp.lean * 10).to_radians()
-    (dx, dy) = pose.turn(lean.sin(), 0.0)
-    objects.push(
-      `{"id": "`
-        + "{id}\", \"score\": {grasp.score}, \"contact_mm\": [{x}, {y}, 0], \"approach\": [{dx}, {dy}, {-lean.cos()}]}"
-    )
+    for axis, name in ["x", "y", "z"] {
+      (low, high) = faces(rule.box[axis] else continue)
+      text += " {name} {millimeters(low)}..{millimeters(high)}"
+    }
+
+    text += "\n"
   }
 
-  half = F64(pose.quarter_turns * 45).to_radians()
+  text
+}
+
+// Hamilton's product.
+fn times(a: [F64; 4], b: [F64; 4]) -> [F64; 4] {
+  [
+    a[0] * b[0] - a[1] * b[1] - a[2] * b[2] - a[3] * b[3],
+    a[0] * b[1] + a[1] * b[0] + a[2] * b[3] - a[3] * b[2],
+    a[0] * b[2] - a[1] * b[3] + a[2] * b[0] + a[3] * b[1],
+    a[0] * b[3] + a[1] * b[2] - a[2] * b[1] + a[3] * b[0],
+  ]
+}
+
+fn length(parts: [Small]) -> F64 { F64(parts.sum(part => part * part)).sqrt() }
+
+fn ModelItem.rotation(self) -> [F64; 4] {
+  size = length(@turn)
+  [F64(@turn[0]) / size, F64(@turn[1]) / size, F64(@turn[2]) / size, F64(@turn[3]) / size]
+}
+
+// Turns a vector as the item is turned, moves it by `shift`, and writes it as JSON.
+fn ModelItem.placed(self, vector: [F64], shift: [i16; 3]) -> Text {
+  q = @rotation()
+  turned = times(times(q, [0.0, vector[0], vector[1], vector[2]]), [q[0], -q[1], -q[2], -q[3]])
+  "[{turned[1] + F64(shift[0])}, {turned[2] + F64(shift[1])}, {turned[3] + F64(shift[2])}]"
+}
+
+fn grasp_id(item: Int, grasp: Int) -> Text { "g{item}.{grasp}" }
+
+fn ModelItem.recording(self, number: Int) -> Text {
+  var grasps = List<Text>()
+  for index, grasp in @grasps {
+    grasps.push("""
+      \{"id": "{grasp_id(number, index)}", "score": {grasp.score},
+        "contact_mm": {@placed(grasp.contact.map(step => millimeters(step)), @shift)},
+        "approach": {@placed(grasp.approach.map(part => F64(part)), [0, 0, 0])}}
+      """)
+  }
+
+  q = @rotation()
   """
-    \{"items": [\{
-      "product": "{product}",
+    \{"product": "{@product.name}",
       "pose": \{
-        "position_mm": [{pose.shift.0}, {pose.shift.1}, 0],
-        "rotation": \{"x": 0, "y": 0, "z": {half.sin()}, "w": {half.cos()}}},
-      "grasps": [{objects.join(", ")}]}]}
+        "position_mm": {@placed([0.0, 0.0, 0.0], @shift)},
+        "rotation": \{"w": {q[0]}, "x": {q[1]}, "y": {q[2]}, "z": {q[3]}}},
+      "grasps": [{grasps.join(", ")}]}
     """
 }
 
-pub fn contradicts_itself(rules: [ModelRule]) -> Bool {
-  pose = ModelPose { quarter_turns: 0, shift: (0, 0) }
-  rules.any(a => rules.any(b => {
-    (a.kind, b.kind) is (:forbid, :prefer) | (:tilt_10, :tilt_30)
-      and a.region(pose).any(square => b.region(pose).has(square))
-  }))
+pub fn scene_file(items: [ModelItem]) -> Text {
+  var recordings = List<Text>()
+  for number, item in items { recordings.push(item.recording(number)) }
+  "\{\"items\": [{recordings.join(", ")}]}"
 }
 
-// Returns each grasp's id in ranked order, with a mark before each that's refused.
-pub fn expected_ranking(
-  product: [ModelRule],
-  family: [ModelRule],
-  pose: ModelPose,
-  grasps: [ModelGrasp],
-) -> List<Text> {
-  var preferred = List<Text>(), usable = List<Text>(), refused = List<Text>()
-  for score in reverse 0..4 {
-    for id, grasp in grasps {
-      if grasp.score != score { continue }
+// Returns the rules that are in force at a point, the product's first, and where each is written.
+fn ModelSheets.in_force(self, product: Product, point: [Step; 3]) -> List<(Kind, Text)> {
+  own = @products[Int(product)]
+  var found = List<(Kind, Text)>()
+  for index, rule in own {
+    if rule.covers(point) {
+      found.push((rule.kind, "(product {product.name}, line {line_of(index)})"))
+    }
+  }
 
-      // The product's rules are painted over the family's.
-      var place: Kind? = none, largest_tilt = 180
-      for rule in copy family + copy product {
-        if not rule.region(pose).has(pose.middle_of_square(grasp.x, grasp.y)) { continue }
-        match rule.kind {
-          :forbid | :prefer => place = rule.kind
-          :tilt_10 => largest_tilt = 10
-          :tilt_30 => largest_tilt = 30
-        }
-      }
+  family = product.family else return found
+  for index, rule in @families[Int(family)] {
+    is_overridden = own.any(other => {
+      other.covers(point)
+        and other.shares_a_cube(rule)
+        and (other.kind is :tilt(_, _)) == (rule.kind is :tilt(_, _))
+    })
 
-      if place == :forbid or grasp.lean * 10 > largest_tilt {
-        refused.push("-{id}")
-      } else if place == :prefer {
-        preferred.push("{id}")
-      } else {
-        usable.push("{id}")
+    if rule.covers(point) and not is_overridden {
+      found.push((rule.kind, "(family {family.name}, line {line_of(index)})"))
+    }
+  }
+
+  found
+}
+
+// In degrees, to the nearest hundredth.
+fn ModelGrasp.tilt_from(self, side: ModelSide) -> F64 {
+  cosine = -side.sign * F64(@approach[side.axis]) / length(@approach)
+  (cosine.acos().to_degrees() * 100.0).round() / 100.0
+}
+
+type Group = preferred | usable | refused
+
+fn ModelSheets.judge(self, product: Product, grasp: ModelGrasp) -> (Group, Text) {
+  rules = @in_force(product, grasp.contact)
+  for (kind, place) in rules {
+    if kind is :forbid { return (:refused, "forbidden {place}") }
+    if kind is :tilt(limit, side) and grasp.tilt_from(side) > F64(limit.degrees) {
+      return (:refused, "too tilted: {grasp.tilt_from(side)} degrees, over {limit.degrees} {place}")
+    }
+  }
+
+  for (kind, place) in rules {
+    if kind is :prefer { return (:preferred, "preferred {place}") }
+  }
+
+  (:usable, "usable")
+}
+
+// Returns the rows that --full prints, with one space between their columns.
+pub fn ModelSheets.ranking(self, items: [ModelItem]) -> List<Text> {
+  var judged = List<(Group, Int, Text)>()
+  for number, item in items {
+    for index, grasp in item.grasps {
+      (group, why) = @judge(item.product, grasp)
+      row = "{grasp_id(number, index)} {item.product.name} {grasp.score} {why}"
+      judged.push((group, grasp.score, row))
+    }
+  }
+
+  var rows = List<Text>()
+  for wanted in Group.all {
+    for wanted_score in [2, 1, 0] {
+      for (group, score, row) in judged {
+        if group != wanted or score != wanted_score { continue }
+        rows.push(if group is :refused { "- {row}" } else { "{rows.size + 1}. {row}" })
       }
     }
   }
 
-  preferred + usable + refused
+  rows
+}
+
+fn ModelSheets.top_choice(self, items: [ModelItem]) -> Text {
+  best = @ranking(items).first_where(row => row.starts_with("1. ")) else return "no usable grasp"
+  best.words().list()[1]
+}
+
+// What the report says after the scene's name.
+pub fn headline(before: ModelSheets, after: ModelSheets, items: [ModelItem]) -> Text {
+  (was, now) = (before.top_choice(items), after.top_choice(items))
+  if was == now { "{was}, unchanged" } else { "{was} -> {now}" }
 }
