@@ -2,15 +2,34 @@
 // catalog and the rules.
 import ./catalog { Catalog, Owner }
 import ./scenes { Candidate }
-import ./sheets { Sheet }
-import ./verdicts { Rulebook, Verdict }
+import ./sheets { Rule, Sheet }
+import ./verdicts { ItemRules, Rulebook, Verdict }
 
 // All of a cell's rules. An owner that isn't in `sheets` has none.
 pub data Policy { products: Catalog, sheets: Map<Owner, Sheet> = Map() }
 
 const no_rules = Sheet.empty()
 
+// The rules that were written for this owner.
+pub spec fn Policy.rules_of(self, owner: Owner) -> [Rule] {
+  if @sheets.get(owner) is some(sheet) { sheet.rules } else { [] }
+}
+
+// The rules that the claims judge an item by. The code finds them for itself, in `rulebook`.
+pub spec fn Policy.rules_for(self, product: Str) -> ItemRules {
+  ItemRules {
+    product: @rules_of(Owner { scope: :product, name: product }),
+    family: match @products.families.get(product) {
+      some(some(name)) => @rules_of(Owner { scope: :family, name })
+      else => []
+    },
+  }
+}
+
 pub fn Policy.rulebook(self, product: Str) -> Rulebook {
+  // An item gets all of its product's rules and its family's, and no others.
+  claim result.rules() == @rules_for(product)
+
   Rulebook {
     product: @sheets.get(Owner { scope: :product, name: product }) else no_rules,
     family: if @products.family_of(product) is some(owner) {
@@ -28,7 +47,11 @@ pub fn Policy.judge(self, candidate: Candidate) -> Verdict {
 // A candidate, by its index in the scene, and what the rules say about it.
 pub data Entry { index: Size, verdict: Verdict }
 
-pub fn Entry.is_usable(self) -> Bool { @verdict is not :refused(_) }
+pub fn Entry.is_usable(self) -> Bool {
+  claim result == (@verdict is :preferred(_) | :allowed)
+
+  @verdict is not :refused(_)
+}
 
 table tier(verdict: Verdict) -> Int {
   :preferred(_) => 0
@@ -42,6 +65,11 @@ pub fn rank(candidates: [Candidate], policy: Policy) -> List<Entry> {
   // No usable grasp is in a forbidden zone or tilts too far, and no other grasp is refused.
   claim every entry in result {
     entry.index < candidates.size and entry.is_usable() == is_safe(candidates[entry.index], policy)
+  }
+
+  // The robot is never offered a grasp in a zone that was forbidden for its item.
+  claim every entry in result {
+    if entry.is_usable() { not does_harm(candidates[entry.index], policy) }
   }
 
   // Each candidate appears exactly once.
@@ -65,13 +93,26 @@ pub fn rank(candidates: [Candidate], policy: Policy) -> List<Entry> {
 }
 
 spec fn is_safe(candidate: Candidate, policy: Policy) -> Bool {
-  book = policy.rulebook(candidate.product)
-  not verdicts.is_forbidden(book, candidate.grasp.contact)
-    and not verdicts.is_too_tilted(book, candidate.grasp)
+  rules = policy.rules_for(candidate.product)
+  not verdicts.is_forbidden(rules, candidate.grasp.contact)
+    and not verdicts.is_too_tilted(rules, candidate.grasp)
+}
+
+// The grasp touches a zone that someone forbade for its item, on any sheet in the cell. The one
+// excuse is that the zone is a family's, and that the product's own sheet prefers that very point.
+spec fn does_harm(candidate: Candidate, policy: Policy) -> Bool {
+  point = candidate.grasp.contact
+  own = policy.rules_of(Owner { scope: :product, name: candidate.product })
+  any owner, sheet in policy.sheets {
+    policy.products.is_owner_of(owner, candidate.product)
+      and (any rule in sheet.rules { rule.effect is :forbid and rule.zone.contains(point) })
+      and not (owner.scope is :family
+        and any rule in own { rule.effect is :prefer and rule.zone.contains(point) })
+  }
 }
 
 spec fn is_preferred(candidate: Candidate, policy: Policy) -> Bool {
-  verdicts.is_in_preferred_area(policy.rulebook(candidate.product), candidate.grasp.contact)
+  verdicts.is_in_preferred_area(policy.rules_for(candidate.product), candidate.grasp.contact)
 }
 
 spec fn may_precede(first: Entry, second: Entry, candidates: [Candidate]) -> Bool {

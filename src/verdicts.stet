@@ -5,6 +5,13 @@ import ./zones { Point }
 // The two sheets that apply to an item. One that was never written is empty.
 pub data Rulebook { product: read Sheet, family: read Sheet }
 
+// The same, as claims see it.
+pub spec data ItemRules { product: List<Rule>, family: List<Rule> }
+
+pub spec fn Rulebook.rules(self) -> ItemRules {
+  ItemRules { product: @product.rules, family: @family.rules }
+}
+
 // A grasp in its product's coordinates. It has a tilt from each Side, in the order of that table.
 pub data Grasp { contact: Point, tilts: [Tilt; 6] }
 
@@ -52,10 +59,10 @@ fn refuses(rule: Rule, grasp: Grasp) -> Bool {
 
 // The point is in one of the product's forbidden zones, or in a part of one of the family's that
 // the product doesn't prefer.
-pub spec fn is_forbidden(book: Rulebook, point: Point) -> Bool {
-  (any rule in book.product.rules { rule.effect is :forbid and rule.zone.contains(point) })
-    or any rule in book.family.rules {
-      rule.effect is :forbid and rule.zone.contains(point) and not any own in book.product.rules {
+pub spec fn is_forbidden(rules: ItemRules, point: Point) -> Bool {
+  (any rule in rules.product { rule.effect is :forbid and rule.zone.contains(point) })
+    or any rule in rules.family {
+      rule.effect is :forbid and rule.zone.contains(point) and not any own in rules.product {
         own.effect is :prefer and own.zone.contains(point) and own.zone.overlaps(rule.zone)
       }
     }
@@ -68,9 +75,9 @@ spec fn exceeds(grasp: Grasp, rule: Rule) -> Bool {
 }
 
 // The grasp exceeds the product's limit, or the family's where the product sets none.
-pub spec fn is_too_tilted(book: Rulebook, grasp: Grasp) -> Bool {
-  (any rule in book.product.rules { exceeds(grasp, rule) }) or any rule in book.family.rules {
-    exceeds(grasp, rule) and not any own in book.product.rules {
+pub spec fn is_too_tilted(rules: ItemRules, grasp: Grasp) -> Bool {
+  (any rule in rules.product { exceeds(grasp, rule) }) or any rule in rules.family {
+    exceeds(grasp, rule) and not any own in rules.product {
       own.effect is :max_tilt(_)
         and own.zone.contains(grasp.contact)
         and own.zone.overlaps(rule.zone)
@@ -78,15 +85,16 @@ pub spec fn is_too_tilted(book: Rulebook, grasp: Grasp) -> Bool {
   }
 }
 
-pub spec fn is_in_preferred_area(book: Rulebook, point: Point) -> Bool {
-  (any rule in book.product.rules { rule.effect is :prefer and rule.zone.contains(point) })
-    or any rule in book.family.rules { rule.effect is :prefer and rule.zone.contains(point) }
+pub spec fn is_in_preferred_area(rules: ItemRules, point: Point) -> Bool {
+  (any rule in rules.product { rule.effect is :prefer and rule.zone.contains(point) })
+    or any rule in rules.family { rule.effect is :prefer and rule.zone.contains(point) }
 }
 
 pub fn Rulebook.judge(self, grasp: Grasp) -> Verdict {
-  claim (result is :refused(_)) == (is_forbidden(self, grasp.contact) or is_too_tilted(self, grasp))
+  claim (result is :refused(_))
+    == (is_forbidden(@rules(), grasp.contact) or is_too_tilted(@rules(), grasp))
   claim if result is not :refused(_) {
-    (result is :preferred(_)) == is_in_preferred_area(self, grasp.contact)
+    (result is :preferred(_)) == is_in_preferred_area(@rules(), grasp.contact)
   }
 
   if @find(grasp.contact, rule => refuses(rule, grasp)) is some(reason) { return :refused(reason) }
