@@ -41,6 +41,8 @@ pub fn Policy.rulebook(self, product: Str) -> Rulebook {
 }
 
 pub fn Policy.judge(self, candidate: Candidate) -> Verdict {
+  claim verdicts.cites_its_cause(result, @rules_for(candidate.product), candidate.grasp)
+
   @rulebook(candidate.product).judge(candidate.grasp)
 }
 
@@ -51,6 +53,11 @@ pub fn Entry.is_usable(self) -> Bool {
   claim result == (@verdict is :preferred(_) | :allowed)
 
   @verdict is not :refused(_)
+}
+
+pub spec fn Entry.is_explained(self, candidates: [Candidate], policy: Policy) -> Bool {
+  candidates.get(@index) is some(candidate)
+    and verdicts.cites_its_cause(@verdict, policy.rules_for(candidate.product), candidate.grasp)
 }
 
 table tier(verdict: Verdict) -> Int {
@@ -71,6 +78,9 @@ pub fn rank(candidates: [Candidate], policy: Policy) -> List<Entry> {
   claim every entry in result {
     if entry.is_usable() { not does_harm(candidates[entry.index], policy) }
   }
+
+  // The rule that's cited is one of the item's, is in force at the contact, and is the cause.
+  claim every entry in result { entry.is_explained(candidates, policy) }
 
   // Each candidate appears exactly once.
   claim is_permutation(result.map(entry => Int(entry.index)), range_list(0, candidates.size))

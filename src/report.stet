@@ -19,6 +19,12 @@ fn status(verdict: Verdict) -> Str {
 
 // Says where a rule is, as in "family cartons, line 3".
 fn source(scope: Scope, line: Size, candidate: Candidate, policy: Policy) -> Text {
+  claim every owner: Owner {
+    if owner.scope == scope and policy.products.is_owner_of(owner, candidate.product) {
+      result == "{owner.scope.name} {owner.name}, line {line}"
+    }
+  }
+
   owner = match scope {
     :product => Owner { scope, name: candidate.product }
     :family => policy.products.family_of(candidate.product)
@@ -29,6 +35,17 @@ fn source(scope: Scope, line: Size, candidate: Candidate, policy: Policy) -> Tex
 }
 
 fn explain(verdict: Verdict, candidate: Candidate, policy: Policy) -> Text {
+  proved require verdicts.cites_its_cause(
+    verdict,
+    policy.rules_for(candidate.product),
+    candidate.grasp,
+  )
+
+  // It ends with the sheet and the line of the rule that the verdict cites.
+  claim if verdict is :preferred(cited) | :refused(cited) {
+    result.ends_with("({source(cited.scope, cited.rule.line, candidate, policy)})")
+  }
+
   (:preferred(reason) | :refused(reason)) = verdict else return status(verdict)
   place = source(reason.scope, reason.rule.line, candidate, policy)
   :max_tilt(limit) = reason.rule.effect else return "{status(verdict)} ({place})"
@@ -57,6 +74,8 @@ fn override_note(top: Candidate, policy: Policy) -> Text? {
 }
 
 fn ranking_table(ranked: [Entry], candidates: [Candidate], policy: Policy) -> Text {
+  proved require every entry in ranked { entry.is_explained(candidates, policy) }
+
   var rows = List<List<Text>>()
   for position, entry in ranked {
     candidate = candidates[entry.index]

@@ -90,7 +90,31 @@ pub spec fn is_in_preferred_area(rules: ItemRules, point: Point) -> Bool {
     or any rule in rules.family { rule.effect is :prefer and rule.zone.contains(point) }
 }
 
+// The rule is on the sheet that the reason names, has the point, and isn't overridden there.
+spec fn is_in_force(rules: ItemRules, reason: Reason, point: Point) -> Bool {
+  reason.rule.zone.contains(point) and match reason.scope {
+    :product => rules.product.has(reason.rule)
+    :family => rules.family.has(reason.rule) and not any own in rules.product {
+      (own.effect is :max_tilt(_)) == (reason.rule.effect is :max_tilt(_))
+        and own.zone.contains(point)
+        and own.zone.overlaps(reason.rule.zone)
+    }
+  }
+}
+
+// A refusal cites a rule in force that the grasp breaks, and a preference one that prefers it.
+pub spec fn cites_its_cause(verdict: Verdict, rules: ItemRules, grasp: Grasp) -> Bool {
+  match verdict {
+    :refused(reason) => is_in_force(rules, reason, grasp.contact)
+      and (reason.rule.effect is :forbid or exceeds(grasp, reason.rule))
+    :preferred(reason) =>
+      is_in_force(rules, reason, grasp.contact) and reason.rule.effect is :prefer
+    :allowed => true
+  }
+}
+
 pub fn Rulebook.judge(self, grasp: Grasp) -> Verdict {
+  claim cites_its_cause(result, @rules(), grasp)
   claim (result is :refused(_))
     == (is_forbidden(@rules(), grasp.contact) or is_too_tilted(@rules(), grasp))
   claim if result is not :refused(_) {
@@ -107,5 +131,12 @@ pub fn Rulebook.judge(self, grasp: Grasp) -> Verdict {
 
 // Finds a forbidden zone of the family that has this point, whether or not it's overridden there.
 pub fn Rulebook.family_ban(self, point: Point) -> Rule? {
+  claim (result is not none)
+    == any rule in @family.rules { rule.effect is :forbid and rule.zone.contains(point) }
+
+  claim if result is some(ban) {
+    @family.rules.has(ban) and ban.effect is :forbid and ban.zone.contains(point)
+  }
+
   @family.rules.first_where(rule => rule.effect is :forbid and rule.zone.contains(point))
 }
