@@ -91,7 +91,10 @@ pub fn rank(candidates: [Candidate], policy: Policy) -> List<Entry> {
     }
   }
 
-  claim every i in 1..result.size { may_precede(result[i - 1], result[i], candidates) }
+  // Of any two candidates, only one may come first, so there's just one such ranking.
+  claim every j in 0..result.size {
+    every i in 0..j { precedes(result[i], result[j], candidates) }
+  }
 
   var entries = List.filled_by(candidates.size, index => Entry {
     index,
@@ -125,20 +128,33 @@ spec fn is_preferred(candidate: Candidate, policy: Policy) -> Bool {
   verdicts.is_in_preferred_area(policy.rules_for(candidate.product), candidate.grasp.contact)
 }
 
-spec fn may_precede(first: Entry, second: Entry, candidates: [Candidate]) -> Bool {
+spec fn precedes(first: Entry, second: Entry, candidates: [Candidate]) -> Bool {
   match (first.verdict, second.verdict) {
     (:preferred(_), :allowed | :refused(_)) | (:allowed, :refused(_)) => true
     (:allowed | :refused(_), :preferred(_)) | (:refused(_), :allowed) => false
     else => first.index < candidates.size
       and second.index < candidates.size
-      and candidates[first.index].score >= candidates[second.index].score
+      and (candidates[first.index].score > candidates[second.index].score
+        or (candidates[first.index].score == candidates[second.index].score
+          and first.index < second.index))
   }
+}
+
+// A scene's ranking, with the rules that it cites, depends on nothing but its own items' rules. So
+// it's the same whatever order the sheets were read in, and whatever happens to other products.
+pub proof fn same_rules_give_same_ranking(candidates: [Candidate], first: Policy, second: Policy) {
+  require every candidate in candidates {
+    first.rules_for(candidate.product) == second.rules_for(candidate.product)
+  }
+
+  claim rank(candidates, first) == rank(candidates, second)
 }
 
 // Returns none if no grasp is usable.
 pub fn top_choice(ranked: [Entry]) -> Entry? {
   claim if result is some(top) { top.is_usable() and ranked.has(top) }
   claim (result is none) == ranked.all(entry => not entry.is_usable())
+  claim if ranked.first() is some(first) and first.is_usable() { result == first }
 
   ranked.first_where(entry => entry.is_usable())
 }
