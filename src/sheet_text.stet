@@ -9,8 +9,29 @@ pub data Refused { complaints: List<Complaint> }
 
 data Mistake { message: Text }
 
+spec fn is_written_as(span: Span, word: Str) -> Bool {
+  word.cut_text("..") is (from, some(to))
+    and Millimeters.read(from) == span.low
+    and Millimeters.read(to) == span.high
+}
+
+// The span is the range that follows the axis's name, or the whole axis if it isn't named.
+spec fn is_axis_in(words: [Str], axis: Str, span: Span) -> Bool {
+  (words.has(axis) or span == zones.whole_axis) and every at, word in words {
+    if word == axis { at + 1 < words.size and is_written_as(span, words[at + 1]) }
+  }
+}
+
+spec fn is_zone_in(words: [Str], zone: Zone) -> Bool {
+  is_axis_in(words, "x", zone.x)
+    and is_axis_in(words, "y", zone.y)
+    and is_axis_in(words, "z", zone.z)
+}
+
 // Reads a range such as `-20..35.5`.
 fn parse_span(word: Str) -> Span {
+  claim if succeeds { is_written_as(result, word) }
+
   (from, to) = word.cut_text("..")
 
   // With three dots, `0...5` would be read as ending at half a millimeter.
@@ -28,9 +49,14 @@ fn parse_span(word: Str) -> Span {
 
 // Reads words such as `x 0..10 z 5..8`.
 fn parse_zone(words: [Str]) -> Zone {
+  claim if succeeds { is_zone_in(words, result) }
+
   var zone = Zone {}, seen = List<Str>()
-  for pair in words.chunks(2) {
-    axis = pair[0]
+  for at in 0..words.size by 2 {
+    invariant at <= words.size and is_zone_in(words[..at], zone)
+    invariant every word in words[..at] { seen.has(word) or word.size > 1 }
+
+    axis = words[at]
     if axis is not ("x" | "y" | "z") {
       fail Mistake { message: "expected x, y or z, but found {axis}" }
     }
@@ -38,8 +64,8 @@ fn parse_zone(words: [Str]) -> Zone {
     if seen.has(axis) { fail Mistake { message: "{axis} is given twice" } }
     seen.push(axis)
 
-    span =
-      parse_span(pair.get(1) else fail Mistake { message: "{axis} needs a range like -20..35.5" })
+    span = parse_span(words.get(at + 1)
+      else fail Mistake { message: "{axis} needs a range like -20..35.5" })
     match axis {
       "x" => zone.x = span
       "y" => zone.y = span
@@ -70,8 +96,28 @@ pub fn find_stray_break(line: Str) -> Int? {
   stray_breaks.filter_map(stray => line.bytes.find_bytes(stray)).min()
 }
 
+spec fn words_of(line: Str) -> List<Str> { line.cut('#').0.words().list() }
+
+spec fn spells(words: [Str], rule: Rule) -> Bool {
+  match rule.effect {
+    :forbid => words.first() == "forbid" and is_zone_in(words[1..], rule.zone)
+    :prefer => words.first() == "prefer" and is_zone_in(words[1..], rule.zone)
+    :max_tilt(limit) => words.size >= 2
+      and words[0] == "max-tilt"
+      and Degrees.read(words[1]) == limit.largest
+      and if words.get(2) == "from" {
+        words.get(3) == limit.side.label and is_zone_in(words[4..], rule.zone)
+      } else {
+        limit.side is :plus_z and is_zone_in(words[2..], rule.zone)
+      }
+  }
+}
+
 // Returns none for a line that's blank or only a comment.
 fn parse_rule(line: Size, text: Str) -> Rule? {
+  claim if succeeds { (result is none) == words_of(text).is_empty() }
+  claim if succeeds and result is some(rule) { rule.line == line and spells(words_of(text), rule) }
+
   if find_stray_break(text.trim_end()) is not none {
     fail Mistake { message: "lines have to end with LF or CR LF" }
   }
