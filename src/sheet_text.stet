@@ -151,10 +151,24 @@ fn complain(conflict: Conflict) -> Complaint {
   }
 }
 
+// Each line that has any words is among the rules, under its own number, and nothing else is.
+pub spec fn are_rules_of(lines: [Str], rules: [Rule]) -> Bool {
+  (every index, line in lines {
+    words_of(line).is_empty() or any rule in rules { rule.line == index + 1 }
+  })
+    and every rule in rules {
+      1 <= rule.line <= lines.size and spells(words_of(lines[rule.line - 1]), rule)
+    }
+}
+
 // Fails with every line that can't be read, and every rule that disagrees with another.
 pub fn parse(text: Str) -> Sheet {
+  claim if succeeds { are_rules_of(text.lines(), result.rules) }
+
   var rules = List<Rule>(), complaints = List<Complaint>()
   for index, line in text.lines() {
+    invariant if complaints.is_empty() { are_rules_of(text.lines()[..index], rules) }
+
     parsed = parse_rule(index + 1, line) catch mistake {
       complaints.push(Complaint { line: index + 1, message: mistake.message })
       continue
