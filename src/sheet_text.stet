@@ -161,27 +161,101 @@ pub spec fn are_rules_of(lines: [Str], rules: [Rule]) -> Bool {
     }
 }
 
-// Fails with every line that can't be read, and every rule that disagrees with another.
-pub fn parse(text: Str) -> Sheet {
-  claim if succeeds { are_rules_of(text.lines(), result.rules) }
+spec fn is_unreadable(lines: [Str], number: Size) -> Bool {
+  1 <= number <= lines.size and parse_rule(number, lines[number - 1]) fails _
+}
 
-  var rules = List<Rule>(), complaints = List<Complaint>()
-  for index, line in text.lines() {
-    invariant if complaints.is_empty() { are_rules_of(text.lines()[..index], rules) }
+spec fn is_on_its_line(lines: [Str], rule: Rule) -> Bool {
+  1 <= rule.line <= lines.size
+    and parse_rule(rule.line, lines[rule.line - 1]) returns some(found)
+    and found == rule
+}
+
+// The line can't be read, or its rule disagrees with another line's.
+spec fn is_at_fault(lines: [Str], number: Size) -> Bool {
+  is_unreadable(lines, number) or any rule: Rule {
+    rule.line == number and is_on_its_line(lines, rule) and any other: Rule {
+      is_on_its_line(lines, other) and sheets.disagree(rule, other)
+    }
+  }
+}
+
+spec fn mentions(complaints: [Complaint], number: Size) -> Bool {
+  any complaint in complaints { complaint.line == number }
+}
+
+// Returns the rules, and a complaint for each line that can't be read.
+fn parse_lines(lines: [Str]) -> (List<Rule>, List<Complaint>) {
+  claim if result.1.is_empty() { are_rules_of(lines, result.0) }
+  claim every rule: Rule { result.0.has(rule) == is_on_its_line(lines, rule) }
+  claim every number: Size { mentions(result.1, number) == is_unreadable(lines, number) }
+
+  var rules = List<Rule>(), mistakes = List<Complaint>()
+  for index, line in lines {
+    invariant if mistakes.is_empty() { are_rules_of(lines[..index], rules) }
+    invariant every rule: Rule {
+      rules.has(rule) == (rule.line <= index and is_on_its_line(lines, rule))
+    }
+
+    invariant every number: Size {
+      mentions(mistakes, number) == (number <= index and is_unreadable(lines, number))
+    }
 
     parsed = parse_rule(index + 1, line) catch mistake {
-      complaints.push(Complaint { line: index + 1, message: mistake.message })
+      mistakes.push(Complaint { line: index + 1, message: mistake.message })
       continue
     }
 
     if parsed is some(rule) { rules.push(rule) }
   }
 
-  if complaints.is_empty() and Sheet.of(rules) is some(sheet) { return sheet }
+  (rules, mistakes)
+}
+
+// Adds a complaint for each rule that disagrees with another, and puts them all in order.
+fn with_conflicts(take complaints: List<Complaint>, rules: [Rule]) -> List<Complaint> {
+  claim every number: Size {
+    mentions(result, number)
+      == (mentions(old complaints, number) or any rule in rules {
+        rule.line == number and any other in rules { sheets.disagree(rule, other) }
+      })
+  }
 
   complaints.append(sheets.conflicts(rules).map(complain))
   complaints.sort_by(complaint => complaint.line)
-  fail Refused { complaints }
+  complaints
+}
+
+// Fails with every line that can't be read, and every rule that disagrees with another.
+pub fn parse(text: Str) -> Sheet {
+  claim if succeeds { are_rules_of(text.lines(), result.rules) }
+
+  // A sheet is refused just when a line is at fault, and the complaints are about just those lines.
+  claim fails == any number: Size { is_at_fault(text.lines(), number) }
+  claim if fails Refused(refused) {
+    every number: Size {
+      mentions(refused.complaints, number) == is_at_fault(text.lines(), number)
+    }
+  }
+
+  (rules, mistakes) = parse_lines(text.lines())
+  if mistakes.is_empty() and Sheet.of(rules) is some(sheet) { return sheet }
+
+  prove if mistakes.first() is some(first) {
+    mentions(mistakes, first.line) and is_at_fault(text.lines(), first.line)
+  }
+
+  prove every a in rules {
+    every b in rules {
+      if sheets.disagree(a, b) {
+        is_on_its_line(text.lines(), a)
+          and is_on_its_line(text.lines(), b)
+          and is_at_fault(text.lines(), a.line)
+      }
+    }
+  }
+
+  fail Refused { complaints: with_conflicts(mistakes, rules) }
 }
 
 // Returns no complaints if the sheet is accepted.
