@@ -6,6 +6,7 @@ import ./catalog { Catalog, Owner }
 import ./ranking { Policy }
 import ./scenes { Candidate }
 import ./sheet_text { Complaint }
+import ./sheets { Rule, Sheet }
 import ./verdicts { Scope }
 
 // A file that can't be used as it is.
@@ -29,7 +30,31 @@ pub fn read_catalog(cell: Path) -> Catalog {
 
 fn is_broken_link(path: Path) -> Bool { io.exists(path) and io.stat(path) is none }
 
+// The folder for the owner's sheet was missing, or was listed and didn't have that file.
+spec fn was_found_absent(cell: Path, owner: Owner) -> Bool {
+  folder = sheet_folder(cell, owner.scope)
+  io.list_names(folder) failed io.Error { reason: :missing, .. }
+    or any io.list_names(listed) returned files {
+      listed == folder and not files.has("{owner.name}.rules")
+    }
+}
+
+// The owner's file was read, and these are the rules in it.
+spec fn was_read(cell: Path, owner: Owner, rules: [Rule]) -> Bool {
+  any io.read(path, _) returned bytes {
+    path == sheet_path(cell, owner) and any text: Text {
+      text == bytes.utf8_lossy() and sheet_text.are_rules_of(text.lines(), rules)
+    }
+  }
+}
+
 fn owners_with_sheets(cell: Path, scope: Scope) -> List<Owner> {
+  claim if succeeds {
+    every owner: Owner {
+      if owner.scope == scope { result.has(owner) or was_found_absent(cell, owner) }
+    }
+  }
+
   files = io.list_names(sheet_folder(cell, scope)) catch io.Error { reason: :missing, .. } {
     // Sheets on a disk that isn't mounted mustn't pass for sheets that were never written.
     if is_broken_link("{cell}/rules") or is_broken_link(sheet_folder(cell, scope)) {
@@ -42,25 +67,51 @@ fn owners_with_sheets(cell: Path, scope: Scope) -> List<Owner> {
   files.filter_map(file => Owner { scope, name: try file.strip_suffix(".rules") })
 }
 
+fn read_sheet(cell: Path, owner: Owner) -> Sheet {
+  claim if succeeds { was_read(cell, owner, result.rules) }
+
+  text = io.read(sheet_path(cell, owner)).utf8_lossy()
+  sheet_text.parse(text) catch refused {
+    fail RefusedSheet { name: sheet_name(owner), complaints: refused.complaints }
+  }
+}
+
 // Reads every sheet, and fails at the first that's refused.
 pub fn read_policy(cell: Path, take products: Catalog) -> Policy {
-  var policy = Policy { products }
-  for scope in Scope.all {
-    for owner in owners_with_sheets(cell, scope) {
-      // A product that was renamed would otherwise lose its rules without a word.
-      if not policy.products.has(owner) {
-        name = system.unquoted_line(sheet_name(owner))
-        Log.line(
-          "grasp-rules: warning: {name} isn't used, since products.json has no such {scope.name}"
-        )
-        continue
-      }
+  claim if succeeds { identical(result.products, old products) }
 
-      text = io.read(sheet_path(cell, owner)).utf8_lossy()
-      policy.sheets[owner] = sheet_text.parse(text) catch refused {
-        fail RefusedSheet { name: sheet_name(owner), complaints: refused.complaints }
-      }
+  // Every sheet that was saved for a product or family in the catalog reaches the policy, whole.
+  claim if succeeds {
+    every owner: Owner {
+      if result.products.has(owner) { result.sheets.has(owner) or was_found_absent(cell, owner) }
     }
+  }
+
+  claim if succeeds {
+    every owner, sheet in result.sheets { was_read(cell, owner, sheet.rules) }
+  }
+
+  var policy = Policy { products }
+  owners = owners_with_sheets(cell, :product) + owners_with_sheets(cell, :family)
+  for index, owner in owners {
+    invariant identical(policy.products, old products)
+    invariant every other: Owner { owners.has(other) or was_found_absent(cell, other) }
+    invariant every done in owners[..index] {
+      if policy.products.has(done) { policy.sheets.has(done) }
+    }
+
+    invariant every done, sheet in policy.sheets { was_read(cell, done, sheet.rules) }
+
+    // A product that was renamed would otherwise lose its rules without a word.
+    if not policy.products.has(owner) {
+      name = system.unquoted_line(sheet_name(owner))
+      Log.line(
+        "grasp-rules: warning: {name} isn't used, since products.json has no such {owner.scope.name}"
+      )
+      continue
+    }
+
+    policy.sheets[owner] = read_sheet(cell, owner)
   }
 
   policy
