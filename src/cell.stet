@@ -39,12 +39,18 @@ spec fn was_found_absent(cell: Path, owner: Owner) -> Bool {
     }
 }
 
+spec fn are_rules_in(bytes: [u8], rules: [Rule]) -> Bool {
+  opaque
+
+  any text: Text {
+    text == bytes.utf8_lossy() and sheet_text.are_rules_of(text.lines(), rules)
+  }
+}
+
 // The owner's file was read, and these are the rules in it.
 spec fn was_read(cell: Path, owner: Owner, rules: [Rule]) -> Bool {
   any io.read(path, _) returned bytes {
-    path == sheet_path(cell, owner) and any text: Text {
-      text == bytes.utf8_lossy() and sheet_text.are_rules_of(text.lines(), rules)
-    }
+    path == sheet_path(cell, owner) and are_rules_in(bytes, rules)
   }
 }
 
@@ -76,9 +82,11 @@ fn read_sheet(cell: Path, owner: Owner) -> Sheet {
   }
 }
 
-// Reads every sheet, and fails at the first that's refused.
-pub fn read_policy(cell: Path, take products: Catalog) -> Policy {
-  claim if succeeds { identical(result.products, old products) }
+// Reads the catalog and every sheet, and fails at the first that's refused.
+pub fn read_policy(cell: Path) -> Policy {
+  claim if succeeds {
+    last read_catalog(cell) returned products and identical(result.products, products)
+  }
 
   // Every sheet that was saved for a product or family in the catalog reaches the policy, whole.
   claim if succeeds {
@@ -91,10 +99,10 @@ pub fn read_policy(cell: Path, take products: Catalog) -> Policy {
     every owner, sheet in result.sheets { was_read(cell, owner, sheet.rules) }
   }
 
-  var policy = Policy { products }
+  var policy = Policy { products: read_catalog(cell) }
   owners = owners_with_sheets(cell, :product) + owners_with_sheets(cell, :family)
   for index, owner in owners {
-    invariant identical(policy.products, old products)
+    invariant last read_catalog(cell) returned products and identical(policy.products, products)
     invariant every other: Owner { owners.has(other) or was_found_absent(cell, other) }
     invariant every done in owners[..index] {
       if policy.products.has(done) { policy.sheets.has(done) }

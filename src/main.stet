@@ -13,6 +13,16 @@ import ./sheet_text
 // Only text that was accepted as a sheet is saved as one.
 claim before cell.save_sheet(_, _, _, text) { sheet_text.parse(text) returned _ }
 
+// A scene is ranked as it was read, by the catalog and the sheets as they were read after any edit.
+claim before report.compare(_, candidates, _, after, _) {
+  (last cell.read_scene returned recorded and identical(recorded, candidates))
+    and last cell.read_policy returned saved
+    and identical(saved, after)
+}
+
+claim before editing.revise(_) { cell.read_policy never called }
+claim before cell.save_sheet(_, _, _, _) { cell.read_policy never called }
+
 claim never uses files except [
   files.read,
   cell.save_sheet,
@@ -54,7 +64,7 @@ fn print_changes(folder: Path, baseline: Str, before: Policy, after: Policy, is_
 }
 
 fn rank(folder: Path, is_full: Bool) {
-  policy = cell.read_policy(folder, cell.read_catalog(folder))
+  policy = cell.read_policy(folder)
   print_changes(folder, "the planner's", Policy { products: policy.products }, policy, is_full)
 }
 
@@ -101,8 +111,7 @@ fn edit_and_rank(folder: Path, owner: Owner, is_full: Bool) {
   // No scene is re-ranked after the operator gives up on a refused sheet.
   claim before ranking.rank(_, _) { editing.revise returned _ }
 
-  products = cell.read_catalog(folder)
-  if not products.has(owner) {
+  if not cell.read_catalog(folder).has(owner) {
     fail cell.BadFile { name: "products.json", problem: "there's no {owner.title()}" }
   }
 
@@ -110,7 +119,7 @@ fn edit_and_rank(folder: Path, owner: Owner, is_full: Bool) {
 
   // A sheet that was refused never had a ranking to compare with.
   old_sheet = sheet_text.parse(original) catch _ { return rank(folder, is_full) }
-  after = cell.read_policy(folder, products)
+  after = cell.read_policy(folder)
   var before = copy after
   before.sheets[owner] = old_sheet
   print_changes(folder, "the one before this edit", before, after, is_full)

@@ -266,6 +266,18 @@ test "of two operators who edit a sheet at once, one saves it and the other keep
   })
 }
 
+test "a product that joins a family while a sheet is open gets that family's rules" with scenarios {
+  in_cell(() => {
+    write_file("products.json", `{"tea": null, "mug": "cartons"}`)
+    will_type(["forbid x 0..10\n"])
+    operator = start_command("family cartons")
+    wait(500ms)
+    write_file("products.json", products)
+    expect operator.wait_for_exit(1m) == 0
+    expect operator.stdout().contains("bin: a -> b")
+  })
+}
+
 test "whatever fails, a sheet is the old one or the new one" with scenarios {
   files: List<(Str, [u8])> = [
     ("products.json", products),
