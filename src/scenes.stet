@@ -74,18 +74,40 @@ fn RecordedGrasp.in_product(self, to_product: space.Pose<F64>) -> Grasp {
   Grasp { contact, tilts }
 }
 
-// Returns a scene's candidates in the order that they were recorded.
-pub fn parse(source: [u8], products: Catalog) -> List<Candidate> {
-  recording = json.decode_strict<Recording>(
-    source,
-    ignores_unknown_names: true,
-    accepts_non_finite: false,
-  ) catch e {
-    fail Damaged { message: "{e}" }
+// The candidate is this grasp of this item, carried through that item's own pose.
+spec fn Candidate.is_from(self, item: RecordedItem, recorded: RecordedGrasp) -> Bool {
+  @id == recorded.id
+    and @product == item.product
+    and @score == recorded.score
+    and item.pose.to_product() is some(to_product)
+    and recorded.in_product(to_product) returns grasp
+    and @grasp == grasp
+}
+
+fn Recording.candidates(self, products: Catalog) -> List<Candidate> {
+  // Every grasp that was recorded is a candidate, and there are no others.
+  claim if succeeds {
+    every item in @items {
+      every recorded in item.grasps {
+        any candidate in result { candidate.is_from(item, recorded) }
+      }
+    }
+  }
+
+  claim if succeeds { result.size == @items.sum(item => item.grasps.size) }
+  claim if succeeds {
+    every item in @items { products.families.has(item.product) }
   }
 
   var candidates = List<Candidate>(), ids = Set<Text>()
-  for item in recording.items {
+  for done, item in @items {
+    invariant candidates.size == @items[..done].sum(earlier => earlier.grasps.size)
+    invariant every earlier in @items[..done] {
+      every recorded in earlier.grasps {
+        any candidate in candidates { candidate.is_from(earlier, recorded) }
+      }
+    }
+
     // Without its family, an item would seem to be free of that family's rules.
     if not products.has(Owner { scope: :product, name: item.product }) {
       fail Damaged { message: "product {item.product} isn't in products.json" }
@@ -93,7 +115,11 @@ pub fn parse(source: [u8], products: Catalog) -> List<Candidate> {
 
     to_product = item.pose.to_product()
       else fail Damaged { message: "the pose of {item.product} has no valid rotation" }
-    for recorded in item.grasps {
+    spec before = candidates
+    for index, recorded in item.grasps {
+      invariant candidates.size == before.size + index and before.is_prefix_of(candidates)
+      invariant every at in 0..index { candidates[before.size + at].is_from(item, item.grasps[at]) }
+
       if ids.has(recorded.id) {
         fail Damaged { message: "two grasps have the id {recorded.id}" }
       }
@@ -111,4 +137,17 @@ pub fn parse(source: [u8], products: Catalog) -> List<Candidate> {
   }
 
   candidates
+}
+
+// Returns a scene's candidates in the order that they were recorded.
+pub fn parse(source: [u8], products: Catalog) -> List<Candidate> {
+  recording = json.decode_strict<Recording>(
+    source,
+    ignores_unknown_names: true,
+    accepts_non_finite: false,
+  ) catch e {
+    fail Damaged { message: "{e}" }
+  }
+
+  recording.candidates(products)
 }
