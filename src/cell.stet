@@ -132,6 +132,13 @@ pub fn snapshot_sheet(cell: Path, owner: Owner) -> Snapshot {
 
 // Fails if someone else has saved the sheet since the snapshot.
 pub fn save_sheet(cell: Path, owner: Owner, opened: Snapshot, text: Str) {
+  claim never uses files except [io.make_folders, Snapshot.replace_if_unchanged]
+  claim before Snapshot.replace_if_unchanged(seen, path, bytes, _) {
+    identical(seen, opened) and path == sheet_path(cell, owner) and bytes == text.bytes
+  }
+
+  claim if succeeds { Snapshot.replace_if_unchanged returned _ }
+
   io.make_folders(sheet_folder(cell, owner.scope))
   opened.replace_if_unchanged(
     sheet_path(cell, owner),
@@ -146,6 +153,8 @@ pub fn save_sheet(cell: Path, owner: Owner, opened: Snapshot, text: Str) {
 
 // An earlier save may have failed after its rename, and left a sheet that a power cut would undo.
 pub fn sync_sheet(cell: Path, owner: Owner) {
+  claim never uses files except [io.sync, io.sync_parent]
+
   io.sync(sheet_path(cell, owner))
   io.sync_parent(sheet_path(cell, owner))
 }
@@ -153,6 +162,11 @@ pub fn sync_sheet(cell: Path, owner: Owner) {
 // Keeps text that couldn't be saved as a sheet, under a name that no other draft has, and returns
 // that name.
 pub fn save_draft(cell: Path, owner: Owner, text: Str) -> Text {
+  claim never uses files except [io.make_folders, io.save_new]
+  claim if succeeds {
+    any io.save_new(data: bytes) returned _ { bytes == text.bytes }
+  }
+
   io.make_folders("{cell}/rules/drafts")
   var number = 0
   loop {

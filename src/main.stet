@@ -13,6 +13,13 @@ import ./sheet_text
 // Only text that was accepted as a sheet is saved as one.
 claim before cell.save_sheet(_, _, _, text) { sheet_text.parse(text) returned _ }
 
+// A save is checked against that same sheet as it was before the editor opened.
+claim before cell.save_sheet(folder, owner, opened, _) {
+  last cell.snapshot_sheet(folder, owner) returned seen and identical(seen, opened)
+}
+
+claim before cell.snapshot_sheet(_, _) { editing.revise never called }
+
 // A scene is ranked as it was read, by the catalog and the sheets as they were read after any edit.
 claim before report.compare(_, candidates, _, after, _) {
   (last cell.read_scene returned recorded and identical(recorded, candidates))

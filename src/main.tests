@@ -250,6 +250,20 @@ test "if no file can be written, the text is printed" with scenarios {
   })
 }
 
+test "an accepted edit that the disk won't take is kept as a draft" with scenarios {
+  in_cell(() => {
+    write_file(tea_sheet, "max-tilt 5\n")
+    will_type(["forbid\n"])
+    operator = start_command("product tea")
+    wait(500ms)
+    scenarios.main_host().edit_disk((edit disk) => disk.denied = [tea_sheet])
+    expect operator.wait_for_exit(1m) == 2 and operator.stdout() == ""
+    scenarios.main_host().edit_disk((edit disk) => disk.denied = [])
+    expect read_file(tea_sheet) == "max-tilt 5\n"
+    expect read_file("rules/drafts/product-tea-1.rules") == "forbid\n"
+  })
+}
+
 test "of two operators who edit a sheet at once, one saves it and the other keeps a draft"
     with scenarios {
   in_cell(() => {
