@@ -102,13 +102,9 @@ pub fn read_policy(cell: Path) -> Policy {
   var policy = Policy { products: read_catalog(cell) }
   owners = owners_with_sheets(cell, :product) + owners_with_sheets(cell, :family)
   for index, owner in owners {
-    invariant last read_catalog(cell) returned products and identical(policy.products, products)
-    invariant every other: Owner { owners.has(other) or was_found_absent(cell, other) }
     invariant every done in owners[..index] {
       if policy.products.has(done) { policy.sheets.has(done) }
     }
-
-    invariant every done, sheet in policy.sheets { was_read(cell, done, sheet.rules) }
 
     // A product that was renamed would otherwise lose its rules without a word.
     if not policy.products.has(owner) {

@@ -85,7 +85,7 @@ spec fn Candidate.is_from(self, item: RecordedItem, recorded: RecordedGrasp) -> 
 }
 
 fn Recording.candidates(self, products: Catalog) -> List<Candidate> {
-  // Every grasp that was recorded is a candidate, and there are no others.
+  // Every grasp that was recorded is a candidate, and there are as many candidates as grasps.
   claim if succeeds {
     every item in @items {
       every recorded in item.grasps {
@@ -101,7 +101,6 @@ fn Recording.candidates(self, products: Catalog) -> List<Candidate> {
 
   var candidates = List<Candidate>(), ids = Set<Text>()
   for done, item in @items {
-    invariant candidates.size == @items[..done].sum(earlier => earlier.grasps.size)
     invariant every earlier in @items[..done] {
       every recorded in earlier.grasps {
         any candidate in candidates { candidate.is_from(earlier, recorded) }

@@ -53,6 +53,7 @@ fn parse_zone(words: [Str]) -> Zone {
 
   var zone = Zone {}, seen = List<Str>()
   for at in 0..words.size by 2 {
+    // The zone is what the words so far say, and no range among them can pass for an axis's name.
     invariant at <= words.size and is_zone_in(words[..at], zone)
     invariant every word in words[..at] { seen.has(word) or word.size > 1 }
 
@@ -241,6 +242,7 @@ pub fn parse(text: Str) -> Sheet {
   (rules, mistakes) = parse_lines(text.lines())
   if mistakes.is_empty() and Sheet.of(rules) is some(sheet) { return sheet }
 
+  // Either a mistake or a disagreement names a line that's at fault.
   prove if mistakes.first() is some(first) {
     mentions(mistakes, first.line) and is_at_fault(text.lines(), first.line)
   }
