@@ -24,11 +24,12 @@
 - A grasp is judged only by the rules of the item that it was proposed for, and not by a neighbor's.
 - If several rules in force refuse a grasp, or prefer it, the report names the first, and the product's sheet comes before the family's.
 - Grasps with equal scores stay in the order that they were recorded. Scenes are listed by file name.
+- Scenes are ranked by products.json and the sheets as they are once the editor has closed.
 - Any refused sheet, damaged scene or product that's missing from products.json stops the whole report. An accepted edit is saved before that, and stays saved.
 - A cell with no rules folder has no rules. But a sheet or a folder of sheets that's a broken link stops the report.
 - A sheet for a product or family that isn't in products.json is left out, with a warning.
 - A saved sheet that was broken by hand opens with its comments. Once it's mended, top choices are compared with the planner's.
 - An empty sheet is valid, and has no rules. A sheet that wasn't changed isn't written.
 - A line is refused if it has a lone CR or a Unicode line separator in it, even in a comment, since some editors would show what follows as a line of its own.
-- Saving drops the `#! REFUSED:` comments and spaces at the ends of lines, and ends each line with LF.
+- Saving drops the `#! REFUSED:` comments and spaces at the ends of lines, and ends each line with LF. In a comment, a byte that isn't UTF-8 becomes U+FFFD.
 - If someone else saves a sheet while it's open, their version stays. That edit, or any other that can't be saved, goes to a new file in rules/drafts/, or to standard error if that fails too. If the editor saves and then exits with an error, the message names its temporary file. Drafts are never read or removed.
