@@ -41,6 +41,8 @@ pub fn Policy.rulebook(self, product: Str) -> Rulebook {
 }
 
 pub fn Policy.judge(self, candidate: Candidate) -> Verdict {
+  claim (result is not :refused(_)) == is_safe(candidate, self)
+  claim if result is not :refused(_) { (result is :preferred(_)) == is_preferred(candidate, self) }
   claim verdicts.cites_its_cause(result, @rules_for(candidate.product), candidate.grasp)
 
   @rulebook(candidate.product).judge(candidate.grasp)
