@@ -177,6 +177,32 @@ test "closing a refused sheet unchanged gives up, and nothing is saved or ranked
   })
 }
 
+// Once the sheet has reopened, the operator types this at the very end of its second line.
+fn type_after_complaint(typed: Str, mended: Str) -> Int? {
+  will_type([clash])
+  operator = start_command("product tea")
+  wait(1500ms)
+  shown = read_file("shown/2") else panic("the sheet has reopened")
+  write_file("typed/2", "{shown.trim_end().replace("5..30", mended)}{typed}\n")
+  operator.wait_for_exit(1m)
+}
+
+test "a note that's typed after a complaint is saved" with scenarios {
+  in_cell(() => {
+    expect type_after_complaint("  # ask Ann first", mended: "20..30") == 0
+    expect read_file(tea_sheet) == "forbid x 0..10\nprefer x 20..30  # ask Ann first\n"
+  })
+}
+
+test "typing after a complaint isn't giving up, and what's typed stays a comment" with scenarios {
+  in_cell(() => {
+    expect type_after_complaint(" y 40..50", mended: "5..30") == 1
+    expect read_file("shown/3") is not none
+    expect read_file("rules/drafts/product-tea-1.rules")
+      == "forbid x 0..10\nprefer x 5..30  # y 40..50\n"
+  })
+}
+
 test "a sheet that was broken by hand opens with its comments, and can be mended" with scenarios {
   in_cell(() => {
     write_file(tea_sheet, clash)
