@@ -58,6 +58,32 @@ test "taking comments off never changes a sheet's rules, or hides a word" (piece
   expect sheet_text.parse(text).rules == sheet.rules
 }
 
+// Anything but what this program writes.
+type Typed = Piece where it is not :complaint
+
+fn all_words(text: Str) -> List<Text> { text.replace("#", " ").words().map(word => Text(word)) }
+
+test "whatever is typed around the comments is kept, as a rule or a comment just as it was shown" (
+  pieces: List<Piece>,
+  additions: List<(List<Typed>, List<Typed>)>,
+) {
+  text = without_complaints(pieces.map(piece => piece.text).join(""))
+  shown = with_complaints(text, sheet_text.complaints_about(text))
+
+  // The same typing is done on the sheet with its comments, and on the sheet without them.
+  var edited = "", wanted = ""
+  for index, line in shown.lines() {
+    (start, end) = additions.get(index) else ([], [])
+    before = start.map(piece => piece.text).join("")
+    after = end.map(piece => piece.text).join("")
+    edited += "{before}{line} {after}\n"
+    wanted += "{before}{text.lines()[index]} {after}\n"
+  }
+
+  expect all_words(without_complaints(edited)) == all_words(wanted)
+  expect words_outside_comments(without_complaints(edited)) == words_outside_comments(edited)
+}
+
 fn words_outside_comments(text: Str) -> List<Text> {
   shown = text.replace("\r", "\n").replace("\u{2028}", "\n")
   shown.lines().flat_map(line => line.cut('#').0.words().map(word => Text(word)))
