@@ -4,8 +4,10 @@ import user
 import ./catalog { Owner }
 import ./sheet_text { Complaint }
 
-// Complaints go at the ends of their lines, so the line numbers in them stay true.
-const marker = "#! REFUSED:"
+// Complaints go at the ends of their lines, so the line numbers in them stay true. Each has a mark
+// at its end too, which tells it from what the operator types after it.
+const opening = "#! REFUSED:"
+const closing = "!#"
 
 pub type EditorFailure = no_editor | failed | draft_left(Path)
 
@@ -25,12 +27,28 @@ pub fn template(owner: Owner) -> Text {
     """
 }
 
-// A comment ends at a stray line break, since the operator may have written a rule after that.
+// Given the text after an opening mark, returns what follows the complaint. It's none if the
+// closing mark is gone, since there's then no telling which words are the operator's.
+fn after_complaint(text: Str) -> Str? {
+  (message, after) = text.cut_text(closing)
+  if message.has('#') or sheet_text.find_stray_break(message) is not none { return none }
+  after
+}
+
 fn line_without_complaints(line: Str) -> Text {
   var kept = "", rest = line
-  while rest.cut_text(marker) is (before, some(comment)) {
+  while rest.cut_text(opening) is (before, some(text)) {
     kept += before
-    rest = comment[(sheet_text.find_stray_break(comment) else comment.size)..]
+    typed = after_complaint(text) else {
+      kept += opening
+      rest = text
+      continue
+    }
+
+    // The editor showed what follows on this line as a comment, so it has to stay one.
+    rest = typed.trim_start_chars(" ")
+    is_at_end = rest.is_blank() or sheet_text.find_stray_break(rest) == 0
+    if not is_at_end and not rest.starts_with("#") { kept += "# " }
   }
 
   kept += rest
@@ -45,7 +63,7 @@ pub fn without_complaints(text: Str) -> Text {
 fn with_complaints(text: Str, complaints: [Complaint]) -> Text {
   var lines = text.lines().map(line => Text(line))
   for complaint in complaints {
-    lines[complaint.line - 1] += "  {marker} {complaint.message}"
+    lines[complaint.line - 1] += "  {opening} {complaint.message} {closing}"
   }
 
   lines.map(line => line + "\n").join("")

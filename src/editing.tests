@@ -15,9 +15,9 @@ test "both lines of a disagreement get a comment, and the operator's own comment
   shown = with_complaints(text, sheet_text.complaints_about(text))
   expect shown == """
     # tea
-    forbid x 0..10  # label  #! REFUSED: disagrees with line 4, which prefers some of the same region
+    forbid x 0..10  # label  #! REFUSED: disagrees with line 4, which prefers some of the same region !#
     max-tilt 5
-    prefer x 5..20  #! REFUSED: disagrees with line 2, which forbids some of the same region
+    prefer x 5..20  #! REFUSED: disagrees with line 2, which forbids some of the same region !#
 
     """
   expect without_complaints(shown) == text
@@ -31,8 +31,18 @@ test "comments always come off again" (lines: List<Text>) {
 
 test "a rule that follows a complaint and a stray line break isn't removed with it" {
   stray = each("\r", "\u{2028}")
-  text = "prefer x 80..90  #! REFUSED: one{stray}forbid x 0..9  #! REFUSED: two{stray}forbid y 0..9"
+  text = "prefer x 80..90  #! REFUSED: one !#{stray}forbid x 0..9  #! REFUSED: two !#{stray}forbid y 0..9"
   expect without_complaints(text) == "prefer x 80..90  {stray}forbid x 0..9  {stray}forbid y 0..9\n"
+}
+
+test "a complaint comes off even if a search and replace has changed it" {
+  shown = with_complaints("forbit\n", sheet_text.complaints_about("forbit\n"))
+  expect without_complaints(shown.replace("forbit", "forbid")) == "forbid\n"
+}
+
+test "a complaint that has lost its end is left for the operator to remove" {
+  text = "prefer  #! REFUSED: disagrees{each(" y 0..9", "  # careful !#", "\rforbid !#")}\n"
+  expect without_complaints(text) == text
 }
 
 table Piece | text: Str {
@@ -41,6 +51,7 @@ table Piece | text: Str {
   box       | "x 0..9 "
   comment   | "# "
   complaint | "#! REFUSED: "
+  end_mark  | "!#"
   lf        | "\n"
   cr        | "\r"
   separator | "\u{2028}"
@@ -59,7 +70,7 @@ test "taking comments off never changes a sheet's rules, or hides a word" (piece
 }
 
 // Anything but what this program writes.
-type Typed = Piece where it is not :complaint
+type Typed = Piece where it is not (:complaint | :end_mark)
 
 fn all_words(text: Str) -> List<Text> { text.replace("#", " ").words().map(word => Text(word)) }
 

@@ -149,8 +149,8 @@ test "an edit is saved, and compared with the sheet as it was" with scenarios {
 
 const clash = "forbid x 0..10\nprefer x 5..30\n"
 const clash_with_comments = """
-  forbid x 0..10  #! REFUSED: disagrees with line 2, which prefers some of the same region
-  prefer x 5..30  #! REFUSED: disagrees with line 1, which forbids some of the same region
+  forbid x 0..10  #! REFUSED: disagrees with line 2, which prefers some of the same region !#
+  prefer x 5..30  #! REFUSED: disagrees with line 1, which forbids some of the same region !#
 
   """
 
