@@ -29,6 +29,11 @@ test "comments always come off again" (lines: List<Text>) {
   expect without_complaints(with_complaints(text, sheet_text.complaints_about(text))) == text
 }
 
+test "every byte order mark at the start comes off at once" {
+  expect without_complaints("\u{feff}\u{feff}") == ""
+  expect without_complaints("\u{feff}".repeat(each(0..4)) + "forbid") == "forbid\n"
+}
+
 test "a rule that follows a complaint and a stray line break isn't removed with it" {
   stray = each("\r", "\u{2028}")
   text = "prefer x 80..90  #! REFUSED: one !#{stray}forbid x 0..9  #! REFUSED: two !#{stray}forbid y 0..9"

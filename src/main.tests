@@ -213,6 +213,23 @@ test "a sheet that was broken by hand opens with its comments, and can be mended
   })
 }
 
+test "a saved sheet that's only refused for what the editor isn't shown is mended by opening it"
+    with scenarios {
+  in_cell(() => {
+    write_file(
+      tea_sheet,
+      each(
+        "\u{feff}\u{feff}forbid x 0..10\n",
+        "forbid x 0..10  #! REFUSED: one !#\r#! REFUSED: two !#\n",
+      ),
+    )
+    expect run_command("rank").exit_code == 1
+    result = run_command("product tea")
+    expect read_file(tea_sheet) == "forbid x 0..10\n"
+    expect result.stdout.contains("compared with the planner's:\nbin: a -> b")
+  })
+}
+
 fn ranked_rows(result: CommandResult) -> List<Text> {
   result.stdout.lines().filter_map(line => Text(try line.strip_prefix("    ")))
 }
