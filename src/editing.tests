@@ -1,3 +1,5 @@
+import ./samples { Piece, text_of }
+
 test "a new sheet has no rules, and its examples are valid ones" {
   text = template(Owner { scope: :product, name: "tea" })
   expect sheet_text.parse(text).rules.is_empty()
@@ -50,20 +52,8 @@ test "a complaint that has lost its end is left for the operator to remove" {
   expect without_complaints(text) == text
 }
 
-table Piece | text: Str {
-  forbid    | "forbid "
-  prefer    | "prefer "
-  box       | "x 0..9 "
-  comment   | "# "
-  complaint | "#! REFUSED: "
-  end_mark  | "!#"
-  lf        | "\n"
-  cr        | "\r"
-  separator | "\u{2028}"
-}
-
 test "taking comments off never changes a sheet's rules, or hides a word" (pieces: List<Piece>) {
-  typed = pieces.map(piece => piece.text).join("")
+  typed = text_of(pieces)
   text = without_complaints(typed)
   expect without_complaints(with_complaints(text, sheet_text.complaints_about(text))) == text
 
@@ -83,15 +73,15 @@ test "whatever is typed around the comments is kept, as a rule or a comment just
   pieces: List<Piece>,
   additions: List<(List<Typed>, List<Typed>)>,
 ) {
-  text = without_complaints(pieces.map(piece => piece.text).join(""))
+  text = without_complaints(text_of(pieces))
   shown = with_complaints(text, sheet_text.complaints_about(text))
 
   // The same typing is done on the sheet with its comments, and on the sheet without them.
   var edited = "", wanted = ""
   for index, line in shown.lines() {
     (start, end) = additions.get(index) else ([], [])
-    before = start.map(piece => piece.text).join("")
-    after = end.map(piece => piece.text).join("")
+    before = text_of(start)
+    after = text_of(end)
     edited += "{before}{line} {after}\n"
     wanted += "{before}{text.lines()[index]} {after}\n"
   }

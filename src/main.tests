@@ -6,6 +6,7 @@ import server/scenarios {
 }
 
 import ./model { Family, ModelItem, ModelSheet, ModelSheets, Product }
+import ./samples { Piece, text_of }
 
 const products = `{"tea": "cartons", "mug": null}`
 
@@ -227,6 +228,27 @@ test "a saved sheet that's only refused for what the editor isn't shown is mende
     result = run_command("product tea")
     expect read_file(tea_sheet) == "forbid x 0..10\n"
     expect result.stdout.contains("compared with the planner's:\nbin: a -> b")
+  })
+}
+
+type Few = Int where 0 <= it <= 3
+
+test "any saved sheet that's closed unchanged is refused just if it was shown with a complaint" (
+  byte_order_marks: Few,
+  pieces: List<Piece>,
+) with scenarios {
+  in_cell(() => {
+    write_file(tea_sheet, "\u{feff}".repeat(byte_order_marks) + text_of(pieces))
+    was_refused = run_command("rank").exit_code == 1
+    result = run_command("product tea")
+    shown = read_file("shown/1") else panic("the editor opened")
+    expect read_file("shown/2") is none
+    if shown != editing.without_complaints(shown) {
+      expect result.exit_code == 1
+    } else {
+      expect result.exit_code == 0
+      expect result.stdout.contains("compared with the planner's") == was_refused
+    }
   })
 }
 

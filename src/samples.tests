@@ -23,3 +23,18 @@ pub fn policy_with(tea: Str, cartons: Str) -> Policy {
     ]),
   }
 }
+
+// What generated sheets are made of.
+pub table Piece | text: Str {
+  forbid        | "forbid "
+  prefer        | "prefer "
+  box           | "x 0..9 "
+  comment       | "# "
+  complaint     | "#! REFUSED: "
+  end_mark      | "!#"
+  lf            | "\n"
+  cr            | "\r"
+  separator     | "\u{2028}"
+}
+
+pub fn text_of(pieces: [Piece]) -> Text { pieces.map(piece => piece.text).join("") }
