@@ -29,8 +29,8 @@
 - A cell with no rules folder has no rules. But a sheet or a folder of sheets that's a broken link stops the report.
 - A sheet for a product or family that isn't in products.json is left out, with a warning.
 - A saved sheet that was broken by hand opens with its comments. Once it's mended, top choices are compared with the planner's.
-- An empty sheet is valid, and has no rules. A sheet that wasn't changed isn't written.
+- An empty sheet is valid, and has no rules. A sheet that wasn't changed isn't written, unless the tidying below is what mends it.
 - A line is refused if it has a lone CR or a Unicode line separator in it, even in a comment, since some editors would show what follows as a line of its own.
 - A `#! REFUSED: … !#` comment is removed with all that's between its two marks. What's typed after it is kept, as a comment. One that has lost its `!#`, or has a `#` typed into it, stays until the operator removes it.
-- Saving drops spaces at the ends of lines, and ends each line with LF. In a comment, a byte that isn't UTF-8 becomes U+FFFD.
+- Saving drops byte order marks at the start and spaces at the ends of lines, and ends each line with LF. In a comment, a byte that isn't UTF-8 becomes U+FFFD.
 - If someone else saves a sheet while it's open, their version stays. That edit, or any other that can't be saved, goes to a new file in rules/drafts/, or to standard error if that fails too. If the editor saves and then exits with an error, the message names its temporary file. Drafts are never read or removed.

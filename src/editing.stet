@@ -55,9 +55,12 @@ fn line_without_complaints(line: Str) -> Text {
   kept.trim_end()
 }
 
-// Removes this program's comments, and ends every line with LF.
+// Removes this program's comments and any byte order marks at the start, and ends every line with
+// LF.
 pub fn without_complaints(text: Str) -> Text {
-  text.lines().map(line => "{line_without_complaints(line)}\n").join("")
+  var rest = text
+  while rest.strip_prefix("\u{feff}") is some(after) { rest = after }
+  rest.lines().map(line => "{line_without_complaints(line)}\n").join("")
 }
 
 fn with_complaints(text: Str, complaints: [Complaint]) -> Text {

@@ -85,13 +85,14 @@ fn keep_draft(folder: Path, owner: Owner, text: Str) {
   tell("what you wrote is kept in {name}")
 }
 
-// Returns the sheet's text as it was before the edit.
+// Returns the text that was saved before the edit, which is empty if there was none.
 fn edit_sheet(folder: Path, owner: Owner) -> Text {
   opened = cell.snapshot_sheet(folder, owner)
-  original = if opened.bytes is some(saved) {
-    editing.without_complaints(saved.utf8_lossy())
-  } else {
+  saved = if opened.bytes is some(bytes) { bytes.utf8_lossy() } else { "" }
+  original = if opened.bytes is none {
     editing.template(owner)
+  } else {
+    editing.without_complaints(saved)
   }
 
   var text = copy original
@@ -100,7 +101,8 @@ fn edit_sheet(folder: Path, owner: Owner) -> Text {
       fail cell.RefusedSheet { name: cell.sheet_name(owner), complaints: refused.complaints }
     }
 
-    if text != original {
+    // Tidying a sheet for the editor may be all that it took to mend it.
+    if text != original or not sheet_text.complaints_about(saved).is_empty() {
       cell.save_sheet(folder, owner, opened, text)
       tell("saved {cell.sheet_name(owner)}")
     } else if opened.bytes is not none {
@@ -111,7 +113,7 @@ fn edit_sheet(folder: Path, owner: Owner) -> Text {
     fail failure
   }
 
-  original
+  saved
 }
 
 fn edit_and_rank(folder: Path, owner: Owner, is_full: Bool) {
@@ -122,10 +124,10 @@ fn edit_and_rank(folder: Path, owner: Owner, is_full: Bool) {
     fail cell.BadFile { name: "products.json", problem: "there's no {owner.title()}" }
   }
 
-  original = edit_sheet(folder, owner)
+  old_text = edit_sheet(folder, owner)
 
   // A sheet that was refused never had a ranking to compare with.
-  old_sheet = sheet_text.parse(original) catch _ { return rank(folder, is_full) }
+  old_sheet = sheet_text.parse(old_text) catch _ { return rank(folder, is_full) }
   after = cell.read_policy(folder)
   var before = copy after
   before.sheets[owner] = old_sheet
