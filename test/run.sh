@@ -68,6 +68,11 @@ expect_exit 2 "$PROGRAM" --cell unmounted rank
 expect_text err "rules/product: it's behind a broken link"
 test ! -s out
 
+# Nor is such a sheet opened as if it were a new one.
+export EDITOR='touch opened; true'
+expect_exit 2 "$PROGRAM" --cell unmounted family cartons
+test ! -e opened
+
 # An editor that never mends the sheet isn't reopened for ever.
 export EDITOR='printf "forbid\nprefer\n" >'
 expect_exit 1 "$PROGRAM" --cell cell product tea
