@@ -56,22 +56,29 @@ ln -s ../cell/scenes fresh/scenes
 export EDITOR='echo forbid >>'
 (cd fresh && expect_exit 0 "$PROGRAM" product tea && expect_text out 'bin-03: g1 -> no usable grasp')
 
-# Sheets behind a broken link aren't taken for no sheets.
-cp -R "$example" unmounted
-rm -r unmounted/rules/family
-ln -s gone unmounted/rules/family
-expect_exit 2 "$PROGRAM" --cell unmounted rank
-expect_text err "rules/family: it's behind a broken link"
-rm -r unmounted/rules
-ln -s gone unmounted/rules
-expect_exit 2 "$PROGRAM" --cell unmounted rank
-expect_text err "rules/product: it's behind a broken link"
-test ! -s out
-
-# Nor is such a sheet opened as if it were a new one.
+# Whichever name on the way to a sheet is a broken link, no command takes it for having no rules.
 export EDITOR='touch opened; true'
-expect_exit 2 "$PROGRAM" --cell unmounted family cartons
-test ! -e opened
+for sheet in family/cartons product/aspirin; do
+  for link in rules "rules/${sheet%/*}" "rules/$sheet.rules"; do
+    rm -rf unmounted
+    cp -R "$example" unmounted
+    rm -r "unmounted/$link"
+    ln -s gone "unmounted/$link"
+
+    expect_exit 2 "$PROGRAM" --cell unmounted rank
+    test ! -s out
+    case $link in
+      rules) expect_text err "rules/product: it's behind a broken link" ;;
+      *.rules) expect_text err "$link: no such file or folder" ;;
+      *) expect_text err "$link: it's behind a broken link" ;;
+    esac
+
+    expect_exit 2 "$PROGRAM" --cell unmounted "${sheet%/*}" "${sheet#*/}"
+    test ! -e opened
+    test ! -s out
+    expect_text err "rules/$sheet.rules: it's behind a broken link"
+  done
+done
 
 # An editor that never mends the sheet isn't reopened for ever.
 export EDITOR='printf "forbid\nprefer\n" >'
