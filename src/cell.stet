@@ -30,6 +30,11 @@ pub fn read_catalog(cell: Path) -> Catalog {
 
 fn is_broken_link(path: Path) -> Bool { io.exists(path) and io.stat(path) is none }
 
+// Sheets on a disk that isn't mounted mustn't pass for sheets that were never written.
+fn is_behind_broken_link(cell: Path, scope: Scope) -> Bool {
+  is_broken_link("{cell}/rules") or is_broken_link(sheet_folder(cell, scope))
+}
+
 // The folder for the owner's sheet was missing, or was listed and didn't have that file.
 spec fn was_found_absent(cell: Path, owner: Owner) -> Bool {
   folder = sheet_folder(cell, owner.scope)
@@ -62,8 +67,7 @@ fn owners_with_sheets(cell: Path, scope: Scope) -> List<Owner> {
   }
 
   files = io.list_names(sheet_folder(cell, scope)) catch io.Error { reason: :missing, .. } {
-    // Sheets on a disk that isn't mounted mustn't pass for sheets that were never written.
-    if is_broken_link("{cell}/rules") or is_broken_link(sheet_folder(cell, scope)) {
+    if is_behind_broken_link(cell, scope) {
       fail BadFile { name: "rules/{scope.name}", problem: "it's behind a broken link" }
     }
 
@@ -123,6 +127,10 @@ pub fn read_policy(cell: Path) -> Policy {
 
 // Reads a sheet that's about to be edited. Its bytes are none if it was never saved.
 pub fn snapshot_sheet(cell: Path, owner: Owner) -> Snapshot {
+  if is_behind_broken_link(cell, owner.scope) or is_broken_link(sheet_path(cell, owner)) {
+    fail BadFile { name: sheet_name(owner), problem: "it's behind a broken link" }
+  }
+
   file_changes.snapshot(sheet_path(cell, owner))
 }
 
