@@ -80,6 +80,14 @@ for sheet in family/cartons product/aspirin; do
   done
 done
 
+# Two products share a sheet, so editing it changes the scenes of both.
+cp -R "$example" linked
+touch linked/rules/product/tea.rules
+ln -s tea.rules linked/rules/product/cereal.rules
+export EDITOR='echo forbid >>'
+expect_exit 0 "$PROGRAM" --cell linked product tea
+expect_text out 'bin-01: g3 -> no usable grasp'
+
 # An editor that never mends the sheet isn't reopened for ever.
 export EDITOR='printf "forbid\nprefer\n" >'
 expect_exit 1 "$PROGRAM" --cell cell product tea
