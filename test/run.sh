@@ -88,6 +88,24 @@ export EDITOR='echo forbid >>'
 expect_exit 0 "$PROGRAM" --cell linked product tea
 expect_text out 'bin-01: g3 -> no usable grasp'
 
+# However sheets are linked, an edit is compared with the top choices that rank gave before it.
+for link in \
+  'ln -s tea.rules product/cereal.rules' \
+  'ln -sf ../product/tea.rules family/cartons.rules' \
+  'ln -s tea.rules product/middle; ln -s middle product/cereal.rules' \
+  'ln product/tea.rules product/cereal.rules' \
+  'mv family/* product; rmdir family; ln -s product family; ln -s tea.rules family/blister-packs.rules'
+do
+  rm -rf linked
+  cp -R "$example" linked
+  (cd linked/rules && echo 'max-tilt 20' > product/tea.rules && eval "$link")
+  expect_exit 0 "$PROGRAM" --cell linked rank
+  sed -n 's/, unchanged$//; s/: .* -> /: /; /^bin-/p' out > before
+  expect_exit 0 "$PROGRAM" --cell linked product tea
+  sed -n 's/, unchanged$//; s/ -> .*//; /^bin-/p' out | diff before -
+  test "$(wc -l < before)" = 3
+done
+
 # An editor that never mends the sheet isn't reopened for ever.
 export EDITOR='printf "forbid\nprefer\n" >'
 expect_exit 1 "$PROGRAM" --cell cell product tea
