@@ -27,6 +27,7 @@
 - Scenes are ranked by products.json and the sheets as they are once the editor has closed.
 - Any refused sheet, damaged scene or product that's missing from products.json stops the whole report. An accepted edit is saved before that, and stays saved.
 - A cell with no rules folder has no rules. But a sheet or a folder of sheets that's a broken link stops the report, and such a sheet isn't opened.
+- A sheet may be a link to another in the same folder. It's used for ranking, but an edit can only be saved under the name of the file itself. A sheet whose link leads out of that folder stops the report.
 - A sheet for a product or family that isn't in products.json is left out, with a warning.
 - A saved sheet that was broken by hand opens with its comments. Once it's mended, top choices are compared with the planner's.
 - An empty sheet is valid, and has no rules. A sheet that wasn't changed isn't written, unless the tidying below is what mends it.

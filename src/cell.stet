@@ -125,6 +125,11 @@ pub fn read_policy(cell: Path) -> Policy {
   policy
 }
 
+// One owner's sheet may be a link to another's, and then an edit changes both.
+pub fn share_a_sheet(cell: Path, first: Owner, second: Owner) -> Bool {
+  io.is_same_file(sheet_path(cell, first), sheet_path(cell, second))
+}
+
 // Reads a sheet that's about to be edited. Its bytes are none if it was never saved.
 pub fn snapshot_sheet(cell: Path, owner: Owner) -> Snapshot {
   if is_behind_broken_link(cell, owner.scope) or is_broken_link(sheet_path(cell, owner)) {

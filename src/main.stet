@@ -131,6 +131,10 @@ fn edit_and_rank(folder: Path, owner: Owner, is_full: Bool) {
   after = cell.read_policy(folder)
   var before = copy after
   before.sheets[owner] = old_sheet
+  for other, _ in after.sheets {
+    if cell.share_a_sheet(folder, owner, other) { before.sheets[other] = old_sheet }
+  }
+
   print_changes(folder, "the one before this edit", before, after, is_full)
 }
 

@@ -91,7 +91,6 @@ expect_text out 'bin-01: g3 -> no usable grasp'
 # However sheets are linked, an edit is compared with the top choices that rank gave before it.
 for link in \
   'ln -s tea.rules product/cereal.rules' \
-  'ln -sf ../product/tea.rules family/cartons.rules' \
   'ln -s tea.rules product/middle; ln -s middle product/cereal.rules' \
   'ln product/tea.rules product/cereal.rules' \
   'mv family/* product; rmdir family; ln -s product family; ln -s tea.rules family/blister-packs.rules'
@@ -105,6 +104,14 @@ do
   sed -n 's/, unchanged$//; s/ -> .*//; /^bin-/p' out | diff before -
   test "$(wc -l < before)" = 3
 done
+
+# A sheet's link can't lead out of its own folder.
+rm -rf linked
+cp -R "$example" linked
+ln -sf ../product/aspirin.rules linked/rules/family/cartons.rules
+expect_exit 2 "$PROGRAM" --cell linked rank
+expect_text err 'cartons.rules: access is denied'
+test ! -s out
 
 # An editor that never mends the sheet isn't reopened for ever.
 export EDITOR='printf "forbid\nprefer\n" >'
