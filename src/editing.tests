@@ -12,6 +12,12 @@ test "a new sheet has no rules, and its examples are valid ones" {
   }
 }
 
+test "a new sheet's examples can all be switched on at once" {
+  text = template(Owner { scope: :product, name: "tea" }).replace("#   ", "")
+  expect sheet_text.complaints_about(text) == []
+  expect sheet_text.parse(text).rules.size == 4
+}
+
 test "both lines of a disagreement get a comment, and the operator's own comments stay" {
   text = "# tea\nforbid x 0..10  # label\nmax-tilt 5\nprefer x 5..20\n"
   shown = with_complaints(text, sheet_text.complaints_about(text))
