@@ -16,10 +16,10 @@ pub fn template(owner: Owner) -> Text {
   """
     # Grasp rules for {owner.title()}, in the product's own coordinates.
     #
-    #   forbid x 10..70 y -30..30 z -5..5   never grasp in this box
-    #   prefer x -60..-20                   try this box first
-    #   max-tilt 20                         at most 20 degrees from straight down the z axis
-    #   max-tilt 10 from -x x -85..-75      the same for another side, and only in a box
+    #   forbid x 10..70 y -30..30 z -5..5   # never grasp in this box
+    #   prefer x -60..-20                   # try this box first
+    #   max-tilt 20 x -70..70               # at most 20 degrees from straight down the z axis
+    #   max-tilt 10 from -x x -85..-75      # the same, for a gripper that comes from the -x side
     #
     # Lengths are in millimeters. An axis that's left out has no bounds.
     # A product's rule overrides its family's where the two overlap.
