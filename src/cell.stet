@@ -195,6 +195,10 @@ pub fn scene_names(cell: Path) -> List<Text> {
 }
 
 pub fn read_scene(cell: Path, name: Str, products: Catalog) -> List<Candidate> {
+  claim if succeeds {
+    last scenes.parse returned recorded and identical(result, recorded)
+  }
+
   source = io.read("{cell}/scenes/{name}.json")
   scenes.parse(source, products) catch damaged {
     fail BadFile { name: "scenes/{name}.json", problem: damaged.message }

@@ -84,8 +84,21 @@ spec fn Candidate.is_from(self, item: RecordedItem, recorded: RecordedGrasp) -> 
     and @grasp == grasp
 }
 
+// The candidates are the recorded grasps, in their order, and nothing else.
+spec fn Recording.is_listed_in(self, candidates: [Candidate]) -> Bool {
+  candidates.size == @items.sum(item => item.grasps.size) and every number, item in @items {
+    lists_item(candidates, @items[..number].sum(earlier => earlier.grasps.size), item)
+  }
+}
+
+spec fn lists_item(candidates: [Candidate], start: Int, item: RecordedItem) -> Bool {
+  0 <= start
+    and start + item.grasps.size <= candidates.size
+    and every index, recorded in item.grasps { candidates[start + index].is_from(item, recorded) }
+}
+
 fn Recording.candidates(self, products: Catalog) -> List<Candidate> {
-  // Every grasp that was recorded is a candidate, and there are as many candidates as grasps.
+  // Every grasp that was recorded is a candidate.
   claim if succeeds {
     every item in @items {
       every recorded in item.grasps {
@@ -94,7 +107,7 @@ fn Recording.candidates(self, products: Catalog) -> List<Candidate> {
     }
   }
 
-  claim if succeeds { result.size == @items.sum(item => item.grasps.size) }
+  claim if succeeds { @is_listed_in(result) }
   claim if succeeds {
     every item in @items { products.families.has(item.product) }
   }
@@ -105,6 +118,11 @@ fn Recording.candidates(self, products: Catalog) -> List<Candidate> {
       every recorded in earlier.grasps {
         any candidate in candidates { candidate.is_from(earlier, recorded) }
       }
+    }
+
+    invariant candidates.size == @items[..done].sum(earlier => earlier.grasps.size)
+    invariant every number in 0..done {
+      lists_item(candidates, @items[..number].sum(earlier => earlier.grasps.size), @items[number])
     }
 
     // Without its family, an item would seem to be free of that family's rules.
@@ -140,6 +158,10 @@ fn Recording.candidates(self, products: Catalog) -> List<Candidate> {
 
 // Returns a scene's candidates in the order that they were recorded.
 pub fn parse(source: [u8], products: Catalog) -> List<Candidate> {
+  claim if succeeds {
+    last json.decode_strict<Recording>(source) returned decoded and decoded.is_listed_in(result)
+  }
+
   recording = json.decode_strict<Recording>(
     source,
     ignores_unknown_names: true,
