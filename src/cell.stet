@@ -132,6 +132,10 @@ pub fn share_a_sheet(cell: Path, first: Owner, second: Owner) -> Bool {
 
 // Reads a sheet that's about to be edited. Its bytes are none if it was never saved.
 pub fn snapshot_sheet(cell: Path, owner: Owner) -> Snapshot {
+  claim if succeeds {
+    last file_changes.snapshot(sheet_path(cell, owner), _) returned seen and identical(result, seen)
+  }
+
   if is_behind_broken_link(cell, owner.scope) or is_broken_link(sheet_path(cell, owner)) {
     fail BadFile { name: sheet_name(owner), problem: "it's behind a broken link" }
   }
