@@ -81,6 +81,11 @@ pub fn rank(candidates: [Candidate], policy: Policy) -> List<Entry> {
     if entry.is_usable() { not does_harm(candidates[entry.index], policy) }
   }
 
+  // Nor is it offered one that tilts more than was allowed there.
+  claim every entry in result {
+    if entry.is_usable() { not leans_too_far(candidates[entry.index], policy) }
+  }
+
   // The rule that's cited is one of the item's, is in force at the contact, and is the cause.
   claim every entry in result { entry.is_explained(candidates, policy) }
 
@@ -123,6 +128,23 @@ spec fn does_harm(candidate: Candidate, policy: Policy) -> Bool {
       and (any rule in sheet.rules { rule.effect is :forbid and rule.zone.contains(point) })
       and not (owner.scope is :family
         and any rule in own { rule.effect is :prefer and rule.zone.contains(point) })
+  }
+}
+
+// The grasp is over a tilt limit that someone set for its item, on any sheet in the cell. The one
+// excuse is that the limit is a family's, and that the product's own sheet sets one at that point.
+spec fn leans_too_far(candidate: Candidate, policy: Policy) -> Bool {
+  point = candidate.grasp.contact
+  own = policy.rules_of(Owner { scope: :product, name: candidate.product })
+  any owner, sheet in policy.sheets {
+    policy.products.is_owner_of(owner, candidate.product)
+      and (any rule in sheet.rules {
+        rule.effect is :max_tilt(limit)
+          and rule.zone.contains(point)
+          and candidate.grasp.tilts[Int(limit.side)] > limit.largest
+      })
+      and not (owner.scope is :family
+        and any rule in own { rule.effect is :max_tilt(_) and rule.zone.contains(point) })
   }
 }
 
