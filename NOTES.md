@@ -5,6 +5,9 @@
 2. **What is tilt measured from?** SPEC.md puts it "in the product's own coordinates", so it's measured from one of the product's axes (+z unless the rule names another), and not from gravity or the measured surface.
 3. **What has the top choice changed from?** After an edit, it's compared with the top choice under the sheet as it was before that edit. `rank` compares it with the planner's.
 4. **What do the planner's recordings look like?** SPEC.md gives no format, so README.md defines one. Every candidate is taken to be a suction grasp with one contact point.
+5. **Should a product's `max-tilt` be able to lift its family's without a word?** It replaces the family's limit wherever they overlap, even if it's from another side. So `max-tilt 90 from -x` with no box ends a family's `max-tilt 20`, and the report has no note on a top choice that only this allows. The alternatives are such a note, or overriding only a limit from the same side, which would keep a product from being gripped sideways.
+6. **Should a file that's almost a sheet or a scene get a warning?** Only the names in README.md are read. A cartons.RULES, a cartons.rules.txt or a rules/families/ that was put there by hand is passed over in silence, and its zones are then usable. So is a bin.JSON, or a scene in a subfolder. An empty rules folder, as on a disk that isn't mounted, means no rules. The alternatives are a warning for each other file, which editors' backups would set off, or listing the sheets that were used in the report.
+7. **Will sheets always be in UTF-8?** Saving an edit turns every byte in a comment that isn't UTF-8 into U+FFFD, even on lines that weren't touched. The alternative is to refuse such a sheet.
 
 ## Rules that must always hold
 1. The robot is never offered a grasp inside a zone that I forbade for that item, however the item lies.
@@ -19,6 +22,7 @@
 - Boxes that only touch neither disagree nor override each other. On the face that they share, a forbidden zone beats a preferred one, and both tilt limits hold.
 - A box can't be flat, since a measured contact point would almost never be in it.
 - A contact point is rounded to the nearest 0.001 mm, and a tilt to the nearest 0.01 degree, before the rules are applied. A sheet can't be more precise than that. A tilt that equals the limit is allowed.
+- A rotation or an approach of any length but zero is taken as if its length were 1.
 - Tilt limits from different sides count as different limits: on one sheet they disagree, and a product's replaces its family's.
 - A rule about tilt never overrides a rule about place, or the other way round.
 - A grasp is judged only by the rules of the item that it was proposed for, and not by a neighbor's.
@@ -30,8 +34,8 @@
 - A sheet may be a link to another in the same folder. It's used for ranking, but an edit can only be saved under the name of the file itself. A sheet whose link leads out of that folder stops the report.
 - A sheet for a product or family that isn't in products.json is left out, with a warning.
 - A saved sheet that was broken by hand opens with its comments. Once it's mended, top choices are compared with the planner's.
-- An empty sheet is valid, and has no rules. A sheet that wasn't changed isn't written, unless the tidying below is what mends it.
+- An empty sheet is valid, and has no rules. No copy is kept of the sheet that an edit replaces. A sheet that wasn't changed isn't written, unless the tidying below is what mends it.
 - A line is refused if it has a lone CR or a Unicode line separator in it, even in a comment, since some editors would show what follows as a line of its own.
 - A `#! REFUSED: … !#` comment is removed with all that's between its two marks. What's typed after it is kept, as a comment. One that has lost its `!#`, or has a `#` typed into it, stays until the operator removes it.
-- Saving drops byte order marks at the start and spaces at the ends of lines, and ends each line with LF. In a comment, a byte that isn't UTF-8 becomes U+FFFD.
-- If someone else saves a sheet while it's open, their version stays. That edit, or any other that can't be saved, goes to a new file in rules/drafts/, or to standard error if that fails too. If the editor saves and then exits with an error, the message names its temporary file. Drafts are never read or removed.
+- Saving drops byte order marks at the start and spaces at the ends of lines, and ends each line with LF.
+- If someone else saves a sheet while it's open, their version stays. That edit, or any other that can't be saved, goes to a new file in rules/drafts/, or to standard error if that fails too. If the editor saves and then exits with an error, the message names its temporary file. If the command is killed or its terminal closes while the editor is open, the text is only in that file, whose name ends with `-draft.rules`. Drafts are never read or removed.

@@ -66,7 +66,8 @@ fn change_line(candidate: Candidate, before: Policy, after: Policy) -> Text {
   "  {id_text(candidate)}{history} is {explain(now, candidate, after)}\n"
 }
 
-// An override takes a protection away, so a top choice that depends on one is always pointed out.
+// Opening a family's forbidden zone takes a protection away, so a top choice that's in one is
+// pointed out.
 fn override_note(top: Candidate, policy: Policy) -> Text? {
   ban = try policy.rulebook(top.product).family_ban(top.grasp.contact)
   place = source(:family, ban.line, top, policy)
