@@ -2,7 +2,8 @@
 import io
 import tasks
 import server/scenarios {
-  CommandResult, read_file, run_command, start_command, check_all_or_nothing, wait, write_file,
+  CommandResult, read_file, remove_file, run_command, start_command, check_all_or_nothing, wait,
+  write_file,
 }
 
 import ./model { Family, ModelItem, ModelSheet, ModelSheets, Product }
@@ -475,5 +476,104 @@ test "refusals and their comments match the model" (
     } else {
       expect result.exit_code == 1 and result.stdout == ""
     }
+  })
+}
+
+// An item that lies as the camera sees it. Each grasp is its place along x and its approach, and
+// they're named g1, g2 and so on, from the best down.
+fn upright_scene(product: Str, grasps: [(Str, Str)]) -> Text {
+  var recorded = List<Text>()
+  for index, (x, approach) in grasps {
+    recorded.push("""
+      \{"id": "g{index + 1}", "score": 0.{9 - index},
+        "contact_mm": [{x}, 0, 0], "approach": [{approach}]}
+      """)
+  }
+
+  """
+    \{"items": [\{"product": "{product}",
+      "pose": \{"position_mm": [0, 0, 0], "rotation": \{"x": 0, "y": 0, "z": 0, "w": 1}},
+      "grasps": [{recorded.join(", ")}]}]}
+    """
+}
+
+const straight_down = "0, 0, -1"
+const cereal_sheet = "rules/product/cereal.rules"
+const label_rule = "forbid x 10..70 y -30..30 z -5..5\n"
+
+// The planner's choice, g1, is on the label.
+const labeled_bin = upright_scene("cereal", [("40", straight_down), ("-20", straight_down)])
+
+// A cell of cereal and tea, which has no scenes yet.
+fn in_cartons_cell(scene: fn()) {
+  in_cell(() => {
+    write_file("products.json", `{"cereal": "cartons", "tea": "cartons"}`)
+    remove_file("scenes/bin.json")
+    scene()
+  })
+}
+
+fn unread_sheet(path: Str) -> Text {
+  "grasp-rules: warning: {path} isn't read; sheets are rules/product/NAME.rules and rules/family/NAME.rules\n"
+}
+
+fn unread_scene(path: Str) -> Text {
+  "grasp-rules: warning: {path} isn't read; scenes are scenes/NAME.json\n"
+}
+
+const no_sheet = "grasp-rules: warning: no rule sheet was found, so every grasp is usable\n"
+
+const g1_unchanged = """
+  Top choice in each scene, compared with the planner's:
+  bin: g1, unchanged
+  0 of 1 scene changed.
+
+  """
+
+test "a misnamed sheet, or folder of sheets, gets a warning" with scenarios {
+  in_cartons_cell(() => {
+    (file, named) = each(
+      ("rules/family/cartons.rules.txt", "rules/family/cartons.rules.txt"),
+      ("rules/families/cartons.rules", "rules/families"),
+    )
+    write_file("scenes/bin.json", labeled_bin)
+    write_file(cereal_sheet, "max-tilt 20\n")
+    write_file(file, label_rule)
+    expect run_command("rank")
+      == CommandResult { stdout: g1_unchanged, stderr: unread_sheet(named) }
+  })
+}
+
+test "a misnamed scene gets a warning, and a picture doesn't" with scenarios {
+  in_cartons_cell(() => {
+    write_file(cartons_sheet, label_rule)
+    write_file("scenes/a.json", labeled_bin)
+    write_file("scenes/b.JSON", labeled_bin)
+    write_file("scenes/a.png", "picture")
+    expect run_command("rank") == CommandResult {
+      stderr: unread_scene("scenes/b.JSON"),
+      stdout: """
+        Top choice in each scene, compared with the planner's:
+        a: g1 -> g2
+          g1 was usable, and is forbidden (family cartons, line 1)
+          g2 is usable
+        1 of 1 scene changed.
+
+        """,
+    }
+  })
+}
+
+test "a cell with no sheet gets a warning, and an empty sheet is a sheet" with scenarios {
+  in_cartons_cell(() => {
+    write_file("scenes/bin.json", labeled_bin)
+    if each(true, false) {
+      write_file("rules/drafts/family-cartons-1.rules", label_rule)
+    }
+
+    expect run_command("rank") == CommandResult { stdout: g1_unchanged, stderr: no_sheet }
+
+    write_file(cartons_sheet, "")
+    expect run_command("rank") == CommandResult { stdout: g1_unchanged }
   })
 }
