@@ -577,3 +577,99 @@ test "a cell with no sheet gets a warning, and an empty sheet is a sheet" with s
     expect run_command("rank") == CommandResult { stdout: g1_unchanged }
   })
 }
+
+// What the names of generated files are made of.
+table NamePiece | text: Str {
+  tea           | "tea"
+  rules         | ".rules"
+  json          | ".json"
+  upper_rules   | ".RULES"
+  mixed_json    | ".JsoN"
+  family        | "family"
+  drafts        | "drafts"
+  png           | ".png"
+  hash          | "#"
+  tilde         | "~"
+  space         | " "
+}
+
+type FileName = List<NamePiece> where 1 <= it.size <= 3
+
+table Folder | path: Str {
+  rules      | "rules"
+  product    | "rules/product"
+  family     | "rules/family"
+  scenes     | "scenes"
+}
+
+// A file that the operator puts in a folder by hand, or a folder there that holds one.
+data Placed { folder: Folder, pieces: FileName, is_folder: Bool }
+
+fn Placed.name(self) -> Text { @pieces.map(piece => piece.text).join("") }
+
+fn Placed.path(self) -> Text { "{@folder.path}/{@name()}" }
+
+fn Placed.is_leftover(self) -> Bool {
+  @name().starts_with(".") or @name().starts_with("#") or @name().ends_with("~")
+}
+
+fn Placed.write(self) {
+  match (@folder is :scenes, @is_folder) {
+    (true, false) => write_file(@path(), bin)
+    (true, true) => write_file("{@path()}/bin.json", bin)
+    (false, false) => write_file(@path(), "forbid\n")
+    (false, true) => write_file("{@path()}/tea.rules", "forbid\n")
+  }
+}
+
+test "whatever is put among the sheets is used or reported" (placed: Placed) with scenarios {
+  is_draft = placed.path() == "rules/drafts" and placed.is_folder
+  if placed.folder is :scenes or placed.is_leftover() or is_draft { return }
+
+  in_cell(() => {
+    write_file("products.json", `{"tea": "tea"}`)
+    placed.write()
+    result = run_command(each("rank", "product tea"))
+    expect result.stdout.contains("no usable grasp") or result.stderr.contains(placed.path())
+  })
+}
+
+// README.md gives a use to this name. If it's the wrong kind of thing, the report stops.
+fn Placed.is_read(self) -> Bool {
+  match @folder {
+    :rules => @name() == "family"
+    :product | :family => @pieces.last() == :rules
+    :scenes => @pieces.last() == :json
+  }
+}
+
+// The ticket's words on what gets a warning, for a name that isn't read.
+fn Placed.warning(self) -> Text {
+  if @is_leftover() or (@path() == "rules/drafts" and @is_folder) { return "" }
+  if @folder is not :scenes { return unread_sheet(@path()) }
+  if @is_folder or @pieces.has(:json) or @pieces.has(:mixed_json) { return unread_scene(@path()) }
+  ""
+}
+
+type Clutter = List<Placed> where it.size <= 12
+
+test "files that aren't read are named once, in order, and change nothing else" (
+  clutter: Clutter,
+  has_sheet: Bool,
+  is_edit: Bool,
+) with scenarios {
+  in_cell(() => {
+    if has_sheet { write_file(tea_sheet, "forbid x 0..10\n") }
+    command = if is_edit { "--full product tea" } else { "--full rank" }
+    tidy = run_command(command)
+
+    var unread = clutter.filter(placed => not placed.is_read()).sorted_by(placed => placed.path())
+    unread.dedup_by(placed => placed.path())
+    for placed in unread { placed.write() }
+    warnings = unread.map(placed => placed.warning()).join("")
+    expect run_command(command) == CommandResult {
+      stdout: tidy.stdout,
+      stderr: if has_sheet { warnings } else { warnings + no_sheet },
+    }
+  })
+}
