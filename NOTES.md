@@ -6,8 +6,7 @@
 3. **What has the top choice changed from?** After an edit, it's compared with the top choice under the sheet as it was before that edit. `rank` compares it with the planner's.
 4. **What do the planner's recordings look like?** SPEC.md gives no format, so README.md defines one. Every candidate is taken to be a suction grasp with one contact point.
 5. **Should a product's `max-tilt` be able to lift its family's without a word?** It replaces the family's limit wherever they overlap, even if it's from another side. So `max-tilt 90 from -x` with no box ends a family's `max-tilt 20`, and the report has no note on a top choice that only this allows. The alternatives are such a note, or overriding only a limit from the same side, which would keep a product from being gripped sideways.
-6. **Should a file that's almost a sheet or a scene get a warning?** Only the names in README.md are read. A cartons.RULES, a cartons.rules.txt or a rules/families/ that was put there by hand is passed over in silence, and its zones are then usable. So is a bin.JSON, or a scene in a subfolder. An empty rules folder, as on a disk that isn't mounted, means no rules. The alternatives are a warning for each other file, which editors' backups would set off, or listing the sheets that were used in the report.
-7. **Will sheets always be in UTF-8?** Saving an edit turns every byte in a comment that isn't UTF-8 into U+FFFD, even on lines that weren't touched. The alternative is to refuse such a sheet.
+6. **Will sheets always be in UTF-8?** Saving an edit turns every byte in a comment that isn't UTF-8 into U+FFFD, even on lines that weren't touched. The alternative is to refuse such a sheet.
 
 ## Rules that must always hold
 1. The robot is never offered a grasp inside a zone that I forbade for that item, however the item lies.
@@ -17,6 +16,7 @@
 5. If I change nothing, I get exactly the same ranking again.
 6. Every candidate that the planner proposed is ranked or refused, and none is refused without a rule that says so.
 7. What I typed is never lost, and never replaces what a colleague saved in the meantime.
+8. A file that I put among the sheets, other than an editor's leftover, is used or reported.
 
 ## Other rules
 - Boxes that only touch neither disagree nor override each other. On the face that they share, a forbidden zone beats a preferred one, and both tilt limits hold.
@@ -33,6 +33,8 @@
 - A cell with no rules folder has no rules. But a sheet or a folder of sheets that's a broken link stops the report, and such a sheet isn't opened.
 - A sheet may be a link to another in the same folder. It's used for ranking, but an edit can only be saved under the name of the file itself. A sheet whose link leads out of that folder stops the report.
 - A sheet for a product or family that isn't in products.json is left out, with a warning.
+- The warnings about misnamed files come just before a report, so there are none if it's stopped. They're sorted by path, a folder's contents aren't listed, and the one about having no sheet is last. An empty sheet counts as a sheet, and one that's left out doesn't.
+- Those warnings follow no link, since it may lead out of the cell. A link counts as a folder if its name has no dot. A folder that can't be listed gets a warning that says so.
 - A saved sheet that was broken by hand opens with its comments. Once it's mended, top choices are compared with the planner's.
 - An empty sheet is valid, and has no rules. No copy is kept of the sheet that an edit replaces. A sheet that wasn't changed isn't written, unless the tidying below is what mends it.
 - A line is refused if it has a lone CR or a Unicode line separator in it, even in a comment, since some editors would show what follows as a line of its own.

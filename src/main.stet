@@ -67,6 +67,11 @@ fn print_changes(folder: Path, baseline: Str, before: Policy, after: Policy, is_
   }
 
   text += "{changed.with_commas()} of {names.size.with_noun("scene", "scenes")} changed.\n"
+  cell.warn_of_misnamed_files(folder)
+  if after.sheets.is_empty() {
+    cell.warn("no rule sheet was found, so every grasp is usable")
+  }
+
   io.with_stdout(add => add(text))
 }
 

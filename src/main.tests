@@ -1,4 +1,5 @@
 // These tests run the real main on a simulated machine.
+import file_details
 import io
 import tasks
 import server/scenarios {
@@ -106,6 +107,7 @@ test "a sheet that nothing uses gets a warning" with scenarios {
     expect result.exit_code == 0 and result.stdout.contains("bin: a, unchanged")
     expect result.stderr
       == "grasp-rules: warning: rules/product/Tea.rules isn't used, since products.json has no such product\n"
+        + no_sheet
   })
 }
 
@@ -670,6 +672,41 @@ test "files that aren't read are named once, in order, and change nothing else" 
     expect run_command(command) == CommandResult {
       stdout: tidy.stdout,
       stderr: if has_sheet { warnings } else { warnings + no_sheet },
+    }
+  })
+}
+
+test "an edit's warnings come after it's saved, sorted by their whole paths" with scenarios {
+  in_cell(() => {
+    if each(true, false) { write_file(tea_sheet, clash) }
+    for path in ["rules/family/b", "rules/family.old/b", "rules/family/a b", "rules/family/a"] {
+      write_file(path, "")
+    }
+
+    write_file("rules/family/cans.rules", "")
+    write_file("rules/drafts", "")
+    will_type(["forbid\n"])
+    expect run_command("product tea").stderr
+      == [
+        "grasp-rules: saved rules/product/tea.rules\n",
+        "grasp-rules: warning: rules/family/cans.rules isn't used, since products.json has no such family\n",
+        unread_sheet("rules/drafts"),
+        unread_sheet("rules/family.old"),
+        unread_sheet("rules/family/a"),
+        unread_sheet("rules/family/a b"),
+        unread_sheet("rules/family/b"),
+      ].join("")
+  })
+}
+
+test "a rules folder that can't be listed doesn't stop the report" with scenarios {
+  in_cell(() => {
+    write_file(tea_sheet, "forbid x 0..10\n")
+    listed = run_command("rank")
+    file_details.chmod("rules", 0o311)
+    expect run_command("rank") == CommandResult {
+      stdout: listed.stdout,
+      stderr: "grasp-rules: warning: rules couldn't be checked for misnamed files: access is denied\n",
     }
   })
 }

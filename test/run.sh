@@ -113,6 +113,21 @@ expect_exit 2 "$PROGRAM" --cell linked rank
 expect_text err 'cartons.rules: access is denied'
 test ! -s out
 
+# Links and odd names get their warnings and no others, and change nothing in the report.
+cp -R "$example" cluttered
+expect_exit 0 "$PROGRAM" --cell cluttered rank
+test ! -s err
+mv out tidy
+ln -s "$PWD/tidy" cluttered/scenes/bin-01.png
+ln -s loop.ply cluttered/scenes/loop.ply
+ln -s "$PWD/cell/scenes" cluttered/scenes/monday
+ln -s gone cluttered/rules/family/old
+touch "cluttered/rules/$(printf 'two\nlines')"
+expect_exit 0 "$PROGRAM" --cell cluttered rank
+diff tidy out
+printf '%s\n' rules/family/old 'rules/two\x0alines' scenes/monday > named
+sed "s/^grasp-rules: warning: //; s/ isn't read; .*//" err | diff named -
+
 # An editor that never mends the sheet isn't reopened for ever.
 export EDITOR='printf "forbid\nprefer\n" >'
 expect_exit 1 "$PROGRAM" --cell cell product tea
