@@ -7,7 +7,7 @@ import server/scenarios {
   write_file,
 }
 
-import ./model { Family, ModelItem, ModelSheet, ModelSheets, Product }
+import ./model { Family, ModelItem, ModelRule, ModelSheet, ModelSheets, Product }
 import ./samples { Piece, text_of }
 
 const products = `{"tea": "cartons", "mug": null}`
@@ -426,7 +426,11 @@ fn unpadded_rows(result: CommandResult) -> List<Text> {
   ranked_rows(result).map(row => row.words().list().join(" "))
 }
 
-test "an edit's ranking, reasons and top choice match the model, and repeat" (
+fn notes_in(result: CommandResult) -> List<Text> {
+  result.stdout.lines().filter_map(line => Text(try line.strip_prefix("  note: ")))
+}
+
+test "an edit's ranking, reasons, top choice and notes match the model, and repeat" (
   sheets: ModelSheets,
   owner: Edited,
   typed: ModelSheet,
@@ -441,10 +445,30 @@ test "an edit's ranking, reasons and top choice match the model, and repeat" (
     expect read_file(owner.file()) == model.sheet_file(model.mended(typed))
     expect unpadded_rows(result) == after.ranking(items)
     expect result.stdout.lines()[1] == "bin: {model.headline(before, after, items)}"
+    expect notes_in(result) == after.notes(items)
 
     again = run_command("--full {owner.command()}")
     expect ranked_rows(again) == ranked_rows(result)
+    expect notes_in(again) == notes_in(result)
     expect again.stdout.lines()[1] == "bin: {model.headline(after, after, items)}"
+  })
+}
+
+// Few generated sheets override anything at the top choice, so this product's overrides it all.
+test "with all of a family's rules overridden, the notes match the model" (
+  family: ModelSheet,
+  items: [ModelItem; 4],
+) with scenarios {
+  in_cell(() => {
+    lifting: ModelSheet = [
+      ModelRule { kind: :prefer, box: [none; 3] },
+      ModelRule { kind: :tilt(:wide, :minus_x), box: [none; 3] },
+    ]
+    sheets = write_model_cell(
+      ModelSheets { products: [lifting, lifting, lifting, lifting], families: [family, family] },
+      items,
+    )
+    expect notes_in(run_command("rank")) == sheets.notes(items)
   })
 }
 

@@ -256,6 +256,32 @@ fn ModelSheets.top_choice(self, items: [ModelItem]) -> Text {
   best.words().list()[1]
 }
 
+// The notes on the top choice: the first of its family's forbidden zones that it's in, and then
+// the first of its family's tilt limits that it's over.
+pub fn ModelSheets.notes(self, items: [ModelItem]) -> List<Text> {
+  top = @top_choice(items)
+  var zones = List<Text>(), tilts = List<Text>()
+  for number, item in items {
+    family = item.product.family else continue
+    for position, grasp in item.grasps {
+      if grasp_id(number, position) != top { continue }
+      for index, rule in @families[Int(family)] {
+        if not rule.covers(grasp.contact) { continue }
+        ending =
+          "(family {family.name}, line {line_of(index)}) that product {item.product.name} overrides"
+        if rule.kind is :forbid { zones.push("{top} is in a forbidden zone {ending}") }
+        if rule.kind is :tilt(limit, side) and grasp.tilt_from(side) > F64(limit.degrees) {
+          tilts.push(
+            "{top} tilts {grasp.tilt_from(side)} degrees, over a limit of {limit.degrees} {ending}"
+          )
+        }
+      }
+    }
+  }
+
+  zones.first_items(1) + tilts.first_items(1)
+}
+
 // What the report says after the scene's name.
 pub fn headline(before: ModelSheets, after: ModelSheets, items: [ModelItem]) -> Text {
   (was, now) = (before.top_choice(items), after.top_choice(items))

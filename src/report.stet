@@ -100,6 +100,24 @@ pub fn compare(
   after: Policy,
   is_full: Bool,
 ) -> Comparison {
+  // If the new top choice breaks a rule on its family's sheet, the text says that the product
+  // overrides that rule, or another of its kind that's broken too.
+  claim if ranking.top_choice(ranking.rank(candidates, after)) is some(entry) {
+    top = candidates[entry.index]
+    family = after.rules_for(top.product).family
+    every rule in family {
+      if verdicts.breaks(top.grasp, rule) {
+        any cited in family {
+          verdicts.breaks(top.grasp, cited)
+            and (cited.effect is :forbid) == (rule.effect is :forbid)
+            and result.text.contains(
+              "({source(:family, cited.line, top, after)}) that product {top.product} overrides\n"
+            )
+        }
+      }
+    }
+  }
+
   ranked = ranking.rank(candidates, after)
   new_top = ranking.top_choice(ranked)
   old_top = ranking.top_choice(ranking.rank(candidates, before))

@@ -74,6 +74,11 @@ spec fn exceeds(grasp: Grasp, rule: Rule) -> Bool {
     and grasp.tilts[Int(limit.side)] > limit.largest
 }
 
+// The rule would refuse the grasp, if nothing overrode it.
+pub spec fn breaks(grasp: Grasp, rule: Rule) -> Bool {
+  (rule.effect is :forbid and rule.zone.contains(grasp.contact)) or exceeds(grasp, rule)
+}
+
 // The grasp exceeds the product's limit, or the family's where the product sets none.
 pub spec fn is_too_tilted(rules: ItemRules, grasp: Grasp) -> Bool {
   (any rule in rules.product { exceeds(grasp, rule) }) or any rule in rules.family {
