@@ -5,8 +5,7 @@
 2. **What is tilt measured from?** SPEC.md puts it "in the product's own coordinates", so it's measured from one of the product's axes (+z unless the rule names another), and not from gravity or the measured surface.
 3. **What has the top choice changed from?** After an edit, it's compared with the top choice under the sheet as it was before that edit. `rank` compares it with the planner's.
 4. **What do the planner's recordings look like?** SPEC.md gives no format, so README.md defines one. Every candidate is taken to be a suction grasp with one contact point.
-5. **Should a product's `max-tilt` be able to lift its family's without a word?** It replaces the family's limit wherever they overlap, even if it's from another side. So `max-tilt 90 from -x` with no box ends a family's `max-tilt 20`, and the report has no note on a top choice that only this allows. The alternatives are such a note, or overriding only a limit from the same side, which would keep a product from being gripped sideways.
-6. **Will sheets always be in UTF-8?** Saving an edit turns every byte in a comment that isn't UTF-8 into U+FFFD, even on lines that weren't touched. The alternative is to refuse such a sheet.
+5. **Will sheets always be in UTF-8?** Saving an edit turns every byte in a comment that isn't UTF-8 into U+FFFD, even on lines that weren't touched. The alternative is to refuse such a sheet.
 
 ## Rules that must always hold
 1. The robot is never offered a grasp inside a zone that I forbade for that item, however the item lies.
@@ -17,6 +16,7 @@
 6. Every candidate that the planner proposed is ranked or refused, and none is refused without a rule that says so.
 7. What I typed is never lost, and never replaces what a colleague saved in the meantime.
 8. A file that I put among the sheets, other than an editor's leftover, is used or reported.
+9. If the new top choice breaks a rule on its family's sheet, the report says so.
 
 ## Other rules
 - Boxes that only touch neither disagree nor override each other. On the face that they share, a forbidden zone beats a preferred one, and both tilt limits hold.
@@ -27,6 +27,7 @@
 - A rule about tilt never overrides a rule about place, or the other way round.
 - A grasp is judged only by the rules of the item that it was proposed for, and not by a neighbor's.
 - If several rules in force refuse a grasp, or prefer it, the report names the first, and the product's sheet comes before the family's.
+- A top choice gets at most two notes, whether or not it changed: one for the first of its family's forbidden zones that it's in, and then one for the first of its family's tilt limits that it's over. That tilt is from the side that the family's rule names.
 - Grasps with equal scores stay in the order that they were recorded. Scenes are listed by file name.
 - Scenes are ranked by products.json and the sheets as they are once the editor has closed.
 - Any refused sheet, damaged scene or product that's missing from products.json stops the whole report. An accepted edit is saved before that, and stays saved.

@@ -5,6 +5,7 @@ import ./catalog { Owner }
 import ./ranking { Entry, Policy }
 import ./scenes { Candidate }
 import ./sheet_text { degrees_text }
+import ./sheets { Rule }
 import ./verdicts { Scope, Verdict }
 
 pub data Comparison { text: Text, has_changed: Bool }
@@ -66,12 +67,27 @@ fn change_line(candidate: Candidate, before: Policy, after: Policy) -> Text {
   "  {id_text(candidate)}{history} is {explain(now, candidate, after)}\n"
 }
 
-// Opening a family's forbidden zone takes a protection away, so a top choice that's in one is
-// pointed out.
-fn override_note(top: Candidate, policy: Policy) -> Text? {
-  ban = try policy.rulebook(top.product).family_ban(top.grasp.contact)
-  place = source(:family, ban.line, top, policy)
-  "  note: {id_text(top)} is in a forbidden zone ({place}) that product {top.product} overrides\n"
+// Overriding a family's forbidden zone or tilt limit takes a protection away, so a top choice that
+// breaks either is pointed out.
+fn override_notes(top: Candidate, policy: Policy) -> Text {
+  rules = policy.rulebook(top.product)
+  var notes = ""
+  if rules.family_ban(top.grasp.contact) is some(ban) {
+    notes += "  note: {id_text(top)} is in a forbidden zone {overridden(ban.line, top, policy)}"
+  }
+
+  if rules.exceeded_family_limit(top.grasp) is some(Rule { line, effect: :max_tilt(limit), .. }) {
+    tilt = degrees_text(top.grasp.tilt_from(limit.side))
+    excess = "tilts {tilt} degrees, over a limit of {degrees_text(limit.largest)}"
+    notes += "  note: {id_text(top)} {excess} {overridden(line, top, policy)}"
+  }
+
+  notes
+}
+
+// How a note ends.
+fn overridden(line: Size, top: Candidate, policy: Policy) -> Text {
+  "({source(:family, line, top, policy)}) that product {top.product} overrides\n"
 }
 
 fn ranking_table(ranked: [Entry], candidates: [Candidate], policy: Policy) -> Text {
@@ -133,10 +149,7 @@ pub fn compare(
     text += ", unchanged\n"
   }
 
-  if new_top is some(top) and override_note(candidates[top.index], after) is some(note) {
-    text += note
-  }
-
+  if new_top is some(top) { text += override_notes(candidates[top.index], after) }
   if is_full { text += ranking_table(ranked, candidates, after) }
   Comparison { text, has_changed }
 }

@@ -145,3 +145,12 @@ pub fn Rulebook.family_ban(self, point: Point) -> Rule? {
 
   @family.rules.first_where(rule => rule.effect is :forbid and rule.zone.contains(point))
 }
+
+// Finds the first tilt limit of the family that the grasp is over, whether or not it's overridden.
+pub fn Rulebook.exceeded_family_limit(self, grasp: Grasp) -> Rule? {
+  claim result == @family.rules.first_where(rule => exceeds(grasp, rule))
+
+  @family.rules.first_where(rule => {
+    rule.effect is :max_tilt(_) and rule.zone.contains(grasp.contact) and refuses(rule, grasp)
+  })
+}
