@@ -3,8 +3,8 @@ import file_details
 import io
 import tasks
 import server/scenarios {
-  CommandResult, read_file, remove_file, run_command, start_command, check_all_or_nothing, wait,
-  write_file,
+  CommandResult, read_file, read_file_bytes, remove_file, run_command, start_command,
+  check_all_or_nothing, wait, write_file,
 }
 
 import ./model { Family, ModelItem, ModelRule, ModelSheet, ModelSheets, Product }
@@ -808,5 +808,56 @@ test "the note on tilt follows the one on a zone, and names the first limit that
 
         """,
     }
+  })
+}
+
+// Each character becomes one byte.
+fn latin1(text: Str) -> List<u8> { text.char_list().map(c => u8(Int(c))) }
+
+fn not_opened(sheet: Str, line: Int) -> CommandResult {
+  failure("{sheet}:{line}: isn't UTF-8, so the sheet wasn't opened")
+}
+
+fn unreadable_character(sheet: Str, line: Int) -> Text {
+  "grasp-rules: warning: {sheet}:{line}: has a character that couldn't be read as UTF-8\n"
+}
+
+const french_sheet = "# cartons\nforbid x 0..10\n\n# Étiquette 20°\n"
+
+test "a sheet with a Latin-1 comment isn't opened, and is still used for ranking" with scenarios {
+  in_cell(() => {
+    write_file(cartons_sheet, latin1(french_sheet))
+    will_type([french_sheet + "max-tilt 20\n"])
+    expect run_command("family cartons") == not_opened(cartons_sheet, 4)
+    expect read_file("shown/1") is none
+    expect read_file_bytes(cartons_sheet) == latin1(french_sheet)
+
+    for command in ["rank", "product tea"] {
+      write_file("typed/1", "")
+      result = run_command("--full {command}")
+      expect result.exit_code == 0 and result.stdout.contains("forbidden (family cartons, line 2)")
+      expect not result.stderr.contains("warning")
+    }
+  })
+}
+
+test "a comment that the editor writes in Latin-1 is saved, with a warning at each save"
+    with scenarios {
+  in_cell(() => {
+    saved = "grasp-rules: saved {cartons_sheet}\n" + unreadable_character(cartons_sheet, 4)
+    spoiled = "# cartons\nforbid x 0..10\n\n# \u{fffd}tiquette 20\u{fffd}\n"
+    write_file("typed/1", latin1(french_sheet))
+    first = run_command("family cartons")
+    expect first.exit_code == 0 and first.stderr == saved
+    expect read_file(cartons_sheet) == spoiled
+
+    // Closing it unchanged saves nothing.
+    expect run_command("family cartons").stderr == ""
+
+    // The warning doesn't wait for a report.
+    write_file("typed/3", spoiled + "max-tilt 20\n")
+    write_file("scenes/bin.json", "damaged")
+    last = run_command("family cartons")
+    expect last.exit_code == 2 and last.stderr.starts_with(saved)
   })
 }
