@@ -20,6 +20,11 @@ claim before cell.save_sheet(folder, owner, opened, _) {
 
 claim before cell.snapshot_sheet(_, _) { editing.revise never called }
 
+// The editor is only started on a sheet that can be shown without replacing any of its bytes.
+claim before editing.revise(_) {
+  last cell.snapshot_sheet returned seen and if seen.bytes is some(bytes) { is_utf8(bytes) }
+}
+
 // A scene is ranked as it was read, by the catalog and the sheets as they were read after any edit.
 claim before report.compare(_, candidates, _, after, _) {
   (last cell.read_scene returned recorded and identical(recorded, candidates))

@@ -861,3 +861,60 @@ test "a comment that the editor writes in Latin-1 is saved, with a warning at ea
     expect last.exit_code == 2 and last.stderr.starts_with(saved)
   })
 }
+
+// What generated comments are made of.
+table Character | bytes: [u8]              | is_utf8: Bool {
+  accented      | [0xc3, 0x89]             | true
+  emoji         | [0xf0, 0x9f, 0x93, 0xa6] | true
+  replacement   | [0xef, 0xbf, 0xbd]       | true
+  latin1        | [0xc9]                   | false
+  cut_short     | [0xe2, 0x82]             | false
+  surrogate     | [0xed, 0xa0, 0x80]       | false
+}
+
+type Comment = List<Character> where it.size <= 2
+type Comments = List<Comment> where it.size <= 5
+
+fn commented_sheet(comments: Comments) -> List<u8> {
+  comments.flat_map(comment => {
+    concat(["#", comment.flat_map(character => concat([" ", character.bytes])), "\n"])
+  })
+}
+
+test "adding a rule keeps every byte of a sheet's comments, or else the sheet isn't opened" (
+  comments: Comments,
+) with scenarios {
+  in_cell(() => {
+    saved = commented_sheet(comments)
+    write_file(tea_sheet, saved)
+    operator = start_command("product tea")
+    wait(500ms)
+    shown = read_file("shown/1")
+    if shown is some(text) { write_file("typed/1", "{text}forbid\n") }
+    exit_code = operator.wait_for_exit(1m)
+
+    if comments.find_where(comment => comment.any(character => not character.is_utf8)) is some(at) {
+      expect read_file_bytes(tea_sheet) == saved and shown is none
+      expect exit_code == 2 and operator.stdout() == ""
+      expect operator.stderr() == not_opened(tea_sheet, at + 1).stderr
+    } else {
+      expect exit_code == 0 and read_file_bytes(tea_sheet) == concat([saved, "forbid\n"])
+    }
+  })
+}
+
+test "a save names just the lines with a character that couldn't be read" (comments: Comments)
+    with scenarios {
+  in_cell(() => {
+    write_file("typed/1", commented_sheet(comments))
+    var expected = "grasp-rules: saved {tea_sheet}\n"
+    for index, comment in comments {
+      if comment.any(character => not character.is_utf8 or character is :replacement) {
+        expected += unreadable_character(tea_sheet, index + 1)
+      }
+    }
+
+    result = run_command("product tea")
+    expect result.exit_code == 0 and result.stderr == expected
+  })
+}
