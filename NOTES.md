@@ -5,7 +5,6 @@
 2. **What is tilt measured from?** SPEC.md puts it "in the product's own coordinates", so it's measured from one of the product's axes (+z unless the rule names another), and not from gravity or the measured surface.
 3. **What has the top choice changed from?** After an edit, it's compared with the top choice under the sheet as it was before that edit. `rank` compares it with the planner's.
 4. **What do the planner's recordings look like?** SPEC.md gives no format, so README.md defines one. Every candidate is taken to be a suction grasp with one contact point.
-5. **Will sheets always be in UTF-8?** Saving an edit turns every byte in a comment that isn't UTF-8 into U+FFFD, even on lines that weren't touched. The alternative is to refuse such a sheet.
 
 ## Rules that must always hold
 1. The robot is never offered a grasp inside a zone that I forbade for that item, however the item lies.
@@ -36,9 +35,10 @@
 - A sheet for a product or family that isn't in products.json is left out, with a warning.
 - The warnings about misnamed files come just before a report, so there are none if it's stopped. They're sorted by path, a folder's contents aren't listed, and the one about having no sheet is last. An empty sheet counts as a sheet, and one that's left out doesn't.
 - Those warnings follow no link, since it may lead out of the cell. A link counts as a folder if its name has no dot. A folder that can't be listed gets a warning that says so.
-- A saved sheet that was broken by hand opens with its comments. Once it's mended, top choices are compared with the planner's.
+- A saved sheet that was broken by hand opens with its comments, so long as it's UTF-8. Once it's mended, top choices are compared with the planner's.
 - An empty sheet is valid, and has no rules. No copy is kept of the sheet that an edit replaces. A sheet that wasn't changed isn't written, unless the tidying below is what mends it.
 - A line is refused if it has a lone CR or a Unicode line separator in it, even in a comment, since some editors would show what follows as a line of its own.
 - A `#! REFUSED: … !#` comment is removed with all that's between its two marks. What's typed after it is kept, as a comment. One that has lost its `!#`, or has a `#` typed into it, stays until the operator removes it.
+- The warning about U+FFFD comes at every save of a sheet, even for a line that had one before. There's none for a draft, or for a sheet that's closed unchanged.
 - Saving drops byte order marks at the start and spaces at the ends of lines, and ends each line with LF.
 - If someone else saves a sheet while it's open, their version stays. That edit, or any other that can't be saved, goes to a new file in rules/drafts/, or to standard error if that fails too. If the editor saves and then exits with an error, the message names its temporary file. If the command is killed or its terminal closes while the editor is open, the text is only in that file, whose name ends with `-draft.rules`. Drafts are never read or removed.

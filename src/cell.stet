@@ -144,6 +144,29 @@ pub fn snapshot_sheet(cell: Path, owner: Owner) -> Snapshot {
   file_changes.snapshot(sheet_path(cell, owner))
 }
 
+// Ranking can pass over a comment that isn't UTF-8, but an edit would save it spoiled.
+pub fn text_to_edit(owner: Owner, bytes: [u8]) -> Text {
+  claim succeeds == is_utf8(bytes)
+  claim if succeeds { result.bytes == bytes }
+
+  if bytes.utf8() is some(text) { return text }
+  index = bytes.split('\n').list().find_where(line => line.utf8() is none)
+    else panic("lines that are all UTF-8 join up to UTF-8")
+  fail BadFile {
+    name: "{sheet_name(owner)}:{index + 1}",
+    problem: "isn't UTF-8, so the sheet wasn't opened",
+  }
+}
+
+// What an editor writes comes back with U+FFFD in place of any bytes that aren't UTF-8.
+pub fn warn_of_replaced_characters(owner: Owner, text: Str) {
+  for index, line in text.lines() {
+    if line.contains("\u{fffd}") {
+      warn("{sheet_name(owner)}:{index + 1}: has a character that couldn't be read as UTF-8")
+    }
+  }
+}
+
 // Fails if someone else has saved the sheet since the snapshot.
 pub fn save_sheet(cell: Path, owner: Owner, opened: Snapshot, text: Str) {
   claim never uses files except [io.make_folders, Snapshot.replace_if_unchanged]

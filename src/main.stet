@@ -98,7 +98,7 @@ fn keep_draft(folder: Path, owner: Owner, text: Str) {
 // Returns the text that was saved before the edit, which is empty if there was none.
 fn edit_sheet(folder: Path, owner: Owner) -> Text {
   opened = cell.snapshot_sheet(folder, owner)
-  saved = if opened.bytes is some(bytes) { bytes.utf8_lossy() } else { "" }
+  saved = if opened.bytes is some(bytes) { cell.text_to_edit(owner, bytes) } else { "" }
   original = if opened.bytes is none {
     editing.template(owner)
   } else {
@@ -115,6 +115,7 @@ fn edit_sheet(folder: Path, owner: Owner) -> Text {
     if text != original or not sheet_text.complaints_about(saved).is_empty() {
       cell.save_sheet(folder, owner, opened, text)
       tell("saved {cell.sheet_name(owner)}")
+      cell.warn_of_replaced_characters(owner, text)
     } else if opened.bytes is not none {
       cell.sync_sheet(folder, owner)
     }
