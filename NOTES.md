@@ -1,10 +1,7 @@
 # Notes
 
 ## Open questions
-1. **May a product's preferred area open up part of its family's forbidden zone?** SPEC.md says that no usable grasp is in a forbidden zone "of any rule that applies", and also that a product rule overrides a family rule where they overlap. We read an overridden rule as one that doesn't apply there, so the answer is yes, and only in the overlap. Since that takes a protection away, the report says so whenever it's true of a top choice. If a family's forbidden zones should be absolute, `overrides` in src/verdicts.stet is the place to change.
-2. **What is tilt measured from?** SPEC.md puts it "in the product's own coordinates", so it's measured from one of the product's axes (+z unless the rule names another), and not from gravity or the measured surface.
-3. **What has the top choice changed from?** After an edit, it's compared with the top choice under the sheet as it was before that edit. `rank` compares it with the planner's.
-4. **What do the planner's recordings look like?** SPEC.md gives no format, so README.md defines one. Every candidate is taken to be a suction grasp with one contact point.
+None.
 
 ## Rules that must always hold
 1. The robot is never offered a grasp inside a zone that I forbade for that item, however the item lies.
@@ -18,6 +15,9 @@
 9. If the new top choice breaks a rule on its family's sheet, the report says so.
 
 ## Other rules
+- A family's rule doesn't apply to an item where its product's rule overrides it.
+- Tilt is measured from one of the product's axes, +z unless the rule names another, and not from gravity or the measured surface.
+- Every candidate is taken to be a suction grasp with one contact point.
 - Boxes that only touch neither disagree nor override each other. On the face that they share, a forbidden zone beats a preferred one, and both tilt limits hold.
 - A box can't be flat, since a measured contact point would almost never be in it.
 - A contact point is rounded to the nearest 0.001 mm, and a tilt to the nearest 0.01 degree, before the rules are applied. A sheet can't be more precise than that. A tilt that equals the limit is allowed.
