@@ -1,5 +1,6 @@
-// The cell's products, and the family of each.
-import json { Json }
+// The cell's products, and the family and extent of each.
+import json
+import ./extents { Extent, Length, Reach }
 import ./verdicts { Scope }
 
 // A name is also the name of its sheet's file.
@@ -12,11 +13,61 @@ pub data Owner { scope: Scope, name: Text }
 
 pub fn Owner.title(self) -> Text { "{@scope.name} {@name}" }
 
-pub type Catalog { pub readonly families: Map<Name, Name?> }
+pub type Catalog {
+  pub readonly families: Map<Name, Name?>,
+  pub readonly extents: Map<Name, Extent>,
+}
 
-// Reads an object such as `{"cereal": "cartons", "mug": null}`.
+// The library would also take a number that's in quotes.
+fn parse_length(node: json.Node) -> Length {
+  if node.value() is not :number(_) { fail node.error("must be a number") }
+  node.decode_strict<Length>()
+}
+
+fn parse_reach(node: json.Node) -> Reach {
+  ends = node.list(2, 2, parse_length)
+  if ends[0] >= ends[1] {
+    fail node.error("has to go from a lower number to a higher one")
+  }
+
+  Reach { min: ends[0], max: ends[1] }
+}
+
+fn parse_extent(node: json.Node) -> Extent {
+  node.deny_unknown_names(["x", "y", "z"])
+  Extent {
+    x: parse_reach(node.at("x")),
+    y: parse_reach(node.at("y")),
+    z: parse_reach(node.at("z")),
+  }
+}
+
+// An entry is a family, or an object with a family and an extent.
+fn parse_entry(node: json.Node) -> (Name?, Extent?) {
+  if node.value() is not :object(_) { return (node.decode_strict<Name?>(), none) }
+  node.deny_unknown_names(["family", "extent_mm"])
+  if node.has_duplicate_names() { fail node.error("has a field that appears twice") }
+  family = node.get("family") else fail node.error("needs a family, which may be null")
+  (family.decode_strict<Name?>(), parse_extent(node.at("extent_mm")))
+}
+
+// Reads an object such as `{"cereal": "cartons", "mug": null}`. A failure's path starts with the
+// product at fault.
 pub fn parse(source: [u8]) -> Catalog {
-  Catalog { families: json.decode_strict<Map<Name, Name?>>(source) }
+  // The parser would refuse a repeated name without saying whose it is.
+  document = json.parse_with(source, json.Options { allow_duplicates: true })
+  var catalog = Catalog { families: Map(), extents: Map() }
+  for entry in document.root().entries() {
+    name = Name.of(entry.name)
+      else fail entry.value.error("its name can't be empty, or have a slash or a control character")
+    if catalog.families.has(name) { fail entry.value.error("appears twice") }
+
+    (family, extent) = parse_entry(entry.value)
+    catalog.families[name] = family
+    if extent is some(given) { catalog.extents[name] = given }
+  }
+
+  catalog
 }
 
 // The owner is the product itself, or the family that the catalog puts it in.

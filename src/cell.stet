@@ -29,7 +29,11 @@ pub fn warn(message: Str) {
 
 pub fn read_catalog(cell: Path) -> Catalog {
   source = io.read("{cell}/products.json")
-  catalog.parse(source) catch e { fail BadFile { name: "products.json", problem: "{e}" } }
+  catalog.parse(source) catch e {
+    // The error's own text would hide the product's name.
+    place = if e.path.is_empty() { "" } else { "{e.path}: " }
+    fail BadFile { name: "products.json", problem: "{place}{e.reason}" }
+  }
 }
 
 fn is_broken_link(path: Path) -> Bool { io.exists(path) and io.stat(path) is none }

@@ -918,3 +918,27 @@ test "a save names just the lines with a character that couldn't be read" (comme
     expect result.exit_code == 0 and result.stderr == expected
   })
 }
+
+// An entry of products.json, for a product that reaches this far along x.
+fn carton(name: Str, x: Str, y: Str = "-30, 30", z: Str = "-40, 0") -> Text {
+  extent = "\{\"x\": [{x}], \"y\": [{y}], \"z\": [{z}]}"
+  "\"{name}\": \{\"family\": \"cartons\", \"extent_mm\": {extent}}"
+}
+
+fn write_products(entries: [Text]) { write_file("products.json", "\{{entries.join(", ")}}") }
+
+const sized_cereal = carton("cereal", "-80, 80", "-50, 50", "-60, 0")
+const sized_tea = carton("tea", "0, 100")
+
+test "a bad entry in products.json stops the report, and names its product" with scenarios {
+  in_cartons_cell(() => {
+    write_file(cartons_sheet, "max-tilt 20\n")
+    write_file("scenes/bin.json", labeled_bin)
+    write_products([sized_cereal, sized_tea])
+    expect run_command("rank") == CommandResult { stdout: g1_unchanged }
+
+    write_products([sized_cereal, carton("oolong", "100, 0")])
+    expect run_command("rank")
+      == failure("products.json: oolong.extent_mm.x: has to go from a lower number to a higher one")
+  })
+}
