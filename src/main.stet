@@ -9,6 +9,7 @@ import ./editing
 import ./ranking { Policy }
 import ./report
 import ./sheet_text
+import ./survey { Survey }
 
 // Only text that was accepted as a sheet is saved as one.
 claim before cell.save_sheet(_, _, _, text) { sheet_text.parse(text) returned _ }
@@ -46,7 +47,7 @@ claim never uses files except [
 // Edits grasp rules, and shows how they change the top grasp in each recorded scene.
 data Options {
   cell: cli.File?,  // the cell's folder, if it isn't the current one
-  full: Bool,       // list every candidate, and not just the top choice
+  full: Bool,       // list every candidate, and not just the top choice or the counts
   command: Command,
 }
 
@@ -54,11 +55,21 @@ type Command =
   | product(name: Text)  // edit a product's sheet, and re-rank the scenes
   | family(name: Text)   // edit a family's sheet, and re-rank the scenes
   | rank                 // rank the scenes by the saved sheets
+  | show(name: Text)     // list a product's rules in millimeters, and the grasps in each
 
 Options is cli.Cli { cell as "-C --cell FOLDER", command as "COMMAND" }
 
 const exit_refused: u8 = 1
 const exit_failed: u8 = 2
+
+fn print_with_warnings(folder: Path, policy: Policy, text: Str) {
+  cell.warn_of_misnamed_files(folder)
+  if policy.sheets.is_empty() {
+    cell.warn("no rule sheet was found, so every grasp is usable")
+  }
+
+  io.with_stdout(add => add(text))
+}
 
 // Prints nothing unless every scene can be read, so a partial report can't pass for a whole one.
 fn print_changes(folder: Path, baseline: Str, before: Policy, after: Policy, is_full: Bool) {
@@ -72,17 +83,31 @@ fn print_changes(folder: Path, baseline: Str, before: Policy, after: Policy, is_
   }
 
   text += "{changed.with_commas()} of {names.size.with_noun("scene", "scenes")} changed.\n"
-  cell.warn_of_misnamed_files(folder)
-  if after.sheets.is_empty() {
-    cell.warn("no rule sheet was found, so every grasp is usable")
-  }
-
-  io.with_stdout(add => add(text))
+  print_with_warnings(folder, after, text)
 }
 
 fn rank(folder: Path, is_full: Bool) {
   policy = cell.read_policy(folder)
   print_changes(folder, "the planner's", Policy { products: policy.products }, policy, is_full)
+}
+
+fn check_known(folder: Path, owner: Owner) {
+  if not cell.read_catalog(folder).has(owner) {
+    fail cell.BadFile { name: "products.json", problem: "there's no {owner.title()}" }
+  }
+}
+
+fn show(folder: Path, product: Str, is_full: Bool) {
+  claim never uses files except [files.read]
+
+  check_known(folder, Owner { scope: :product, name: product })
+  policy = cell.read_policy(folder)
+  var survey = Survey.new(product, policy)
+  for name in cell.scene_names(folder) {
+    survey.add_scene(name, cell.read_scene(folder, name, policy.products), policy, is_full)
+  }
+
+  print_with_warnings(folder, policy, survey.text(policy))
 }
 
 fn keep_draft(folder: Path, owner: Owner, text: Str) {
@@ -131,10 +156,7 @@ fn edit_and_rank(folder: Path, owner: Owner, is_full: Bool) {
   // No scene is re-ranked after the operator gives up on a refused sheet.
   claim before ranking.rank(_, _) { editing.revise returned _ }
 
-  if not cell.read_catalog(folder).has(owner) {
-    fail cell.BadFile { name: "products.json", problem: "there's no {owner.title()}" }
-  }
-
+  check_known(folder, owner)
   old_text = edit_sheet(folder, owner)
 
   // A sheet that was refused never had a ranking to compare with.
@@ -154,6 +176,7 @@ fn run(command: Command, folder: Path, is_full: Bool) {
     :product(name) => edit_and_rank(folder, Owner { scope: :product, name }, is_full)
     :family(name) => edit_and_rank(folder, Owner { scope: :family, name }, is_full)
     :rank => rank(folder, is_full)
+    :show(name) => show(folder, name, is_full)
   }
 }
 

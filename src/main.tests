@@ -942,3 +942,76 @@ test "a bad entry in products.json stops the report, and names its product" with
       == failure("products.json: oolong.extent_mm.x: has to go from a lower number to a higher one")
   })
 }
+
+test "show lists a product's rules, then its family's, and with --full its grasps" with scenarios {
+  in_cell(() => {
+    write_products([sized_tea])
+    write_file(cartons_sheet, "# label\nforbid z -5..5 x 0..20.50\nmax-tilt 20.0 from +z\n")
+    write_file(tea_sheet, "max-tilt 90 from -x x 20..30\nprefer x 10..20\n")
+    write_file("scenes/a.json", upright_scene("tea", [
+      ("-0.0001", leaning_30),
+      ("40.5", leaning_30),
+    ]))
+    summary = """
+      tea: x 0..100 y -30..30 z -40..0; 5 grasps
+      product tea, line 1: max-tilt 90 from -x x 20..30; holds 1, decides 0
+      product tea, line 2: prefer x 10..20; holds 1, decides 1
+      family cartons, line 2: forbid x 0..20.5 z -5..5; holds 3, decides 2
+      family cartons, line 3: max-tilt 20; holds 5, decides 1
+
+      """
+    expect run_command("show tea") == CommandResult { stdout: summary }
+    expect run_command("show tea --full").stdout == summary + """
+        a g1 at x 0 y 0 z 0: forbidden (family cartons, line 2)
+        a g2 at x 40.5 y 0 z 0: too tilted: 30 degrees, over 20 (family cartons, line 3)
+        bin a at x 5 y 0 z 0: forbidden (family cartons, line 2)
+        bin b at x 15 y 0 z 0: preferred (product tea, line 2)
+        bin c at x 25 y 0 z 0: usable
+
+      """
+  })
+}
+
+test "show counts only its own product's grasps, which may have no extent" with scenarios {
+  in_cell(() => {
+    write_file("rules/product/mug.rules", "forbid x 40..70.50  # handle\n\nmax-tilt 15\n")
+    write_file(cartons_sheet, label_rule)
+    write_file("scenes/mug.json", upright_scene("mug", [("0", straight_down)]))
+    expect run_command("show mug") == CommandResult {
+      stdout: """
+        mug: no extent; 1 grasp
+        product mug, line 1: forbid x 40..70.5; holds 0, decides 0
+        product mug, line 3: max-tilt 15; holds 1, decides 0
+
+        """,
+    }
+  })
+}
+
+test "show fails and warns as rank does, and only knows the catalog's products" with scenarios {
+  in_cell(() => {
+    (file, text) = each(
+      (tea_sheet, clash),
+      ("scenes/last.json", "damaged"),
+      ("scenes/last.JSON", ""),
+      ("rules/product/Tea.rules", ""),
+    )
+    write_file(file, text)
+    ranked = run_command("rank")
+    expect ranked.stderr != ""
+    expect run_command("show mug") == CommandResult {
+      ..ranked,
+      stdout: if ranked.exit_code == 0 { "mug: no extent; 0 grasps\n" } else { "" },
+    }
+
+    expect run_command("show cartons") == failure("products.json: there's no product cartons")
+  })
+}
+
+test "a recording can't send control characters to the terminal by show" with scenarios {
+  in_cell(() => {
+    write_file("scenes/\u{1b}.json", bin.replace(`"a"`, `"a\u001b[2J"`))
+    result = run_command("show tea --full")
+    expect result.exit_code == 0 and not result.stdout.contains("\u{1b}")
+  })
+}

@@ -19,23 +19,23 @@ fn status(verdict: Verdict) -> Str {
 }
 
 // Says where a rule is, as in "family cartons, line 3".
-fn source(scope: Scope, line: Size, candidate: Candidate, policy: Policy) -> Text {
+pub fn source(scope: Scope, line: Size, product: Str, policy: Policy) -> Text {
   claim every owner: Owner {
-    if owner.scope == scope and policy.products.is_owner_of(owner, candidate.product) {
+    if owner.scope == scope and policy.products.is_owner_of(owner, product) {
       result == "{owner.scope.name} {owner.name}, line {line}"
     }
   }
 
   owner = match scope {
-    :product => Owner { scope, name: candidate.product }
-    :family => policy.products.family_of(candidate.product)
+    :product => Owner { scope, name: product }
+    :family => policy.products.family_of(product)
       else panic("a family's rule only applies to a product that has a family")
   }
 
   "{owner.title()}, line {line}"
 }
 
-fn explain(verdict: Verdict, candidate: Candidate, policy: Policy) -> Text {
+pub fn explain(verdict: Verdict, candidate: Candidate, policy: Policy) -> Text {
   proved require verdicts.cites_its_cause(
     verdict,
     policy.rules_for(candidate.product),
@@ -44,11 +44,11 @@ fn explain(verdict: Verdict, candidate: Candidate, policy: Policy) -> Text {
 
   // It ends with the sheet and the line of the rule that the verdict cites.
   claim if verdict is :preferred(cited) | :refused(cited) {
-    result.ends_with("({source(cited.scope, cited.rule.line, candidate, policy)})")
+    result.ends_with("({source(cited.scope, cited.rule.line, candidate.product, policy)})")
   }
 
   (:preferred(reason) | :refused(reason)) = verdict else return status(verdict)
-  place = source(reason.scope, reason.rule.line, candidate, policy)
+  place = source(reason.scope, reason.rule.line, candidate.product, policy)
   :max_tilt(limit) = reason.rule.effect else return "{status(verdict)} ({place})"
   tilt = degrees_text(candidate.grasp.tilt_from(limit.side))
   "{status(verdict)}: {tilt} degrees, over {degrees_text(limit.largest)} ({place})"
@@ -87,7 +87,7 @@ fn override_notes(top: Candidate, policy: Policy) -> Text {
 
 // How a note ends.
 fn overridden(line: Size, top: Candidate, policy: Policy) -> Text {
-  "({source(:family, line, top, policy)}) that product {top.product} overrides\n"
+  "({source(:family, line, top.product, policy)}) that product {top.product} overrides\n"
 }
 
 fn ranking_table(ranked: [Entry], candidates: [Candidate], policy: Policy) -> Text {
@@ -127,7 +127,7 @@ pub fn compare(
           verdicts.breaks(top.grasp, cited)
             and (cited.effect is :forbid) == (rule.effect is :forbid)
             and result.text.contains(
-              "({source(:family, cited.line, top, after)}) that product {top.product} overrides\n"
+              "({source(:family, cited.line, top.product, after)}) that product {top.product} overrides\n"
             )
         }
       }

@@ -93,3 +93,14 @@ test "a damaged line is read as a rule or complained about, and never skipped" (
 
   expect sheet.rules.size == 1
 }
+
+test "a rule that's written out reads back as the same rule" (
+  effect: Effect,
+  x: Span?,
+  y: Span?,
+  z: Span?,
+) {
+  all = zones.whole_axis
+  rule = Rule { line: 1, effect, zone: Zone { x: x else all, y: y else all, z: z else all } }
+  expect parse(rule_text(rule)).rules == [rule]
+}
