@@ -13,6 +13,8 @@ pub data Owner { scope: Scope, name: Text }
 
 pub fn Owner.title(self) -> Text { "{@scope.name} {@name}" }
 
+pub data Product { name: Text, extent: Extent? }
+
 pub type Catalog {
   pub readonly families: Map<Name, Name?>,
   pub readonly extents: Map<Name, Extent>,
@@ -93,4 +95,21 @@ pub fn Catalog.family_of(self, product: Str) -> Owner? {
   }
 
   Owner { scope: :family, name: try try @families.get(product) }
+}
+
+pub fn Catalog.extent_of(self, product: Str) -> Extent? { copy try @extents.get(product) }
+
+// The products that the owner's sheet covers.
+pub fn Catalog.products_of(self, owner: Owner) -> List<Product> {
+  claim every name, _ in @families {
+    if @is_owner_of(owner, name) { result.has(Product { name, extent: @extent_of(name) }) }
+  }
+
+  match owner.scope {
+    :product if @has(owner) => [Product { name: owner.name, extent: @extent_of(owner.name) }]
+    :product => []
+    :family => @families.filter_map((name, family) => {
+      if family == owner.name { Product { name, extent: @extent_of(name) } } else { none }
+    })
+  }
 }

@@ -63,3 +63,13 @@ test "a bad entry is refused under its product's name" {
 
   panic("the entry was accepted")
 }
+
+test "a sheet covers its product, or all of its family's" {
+  catalog = with_tea(tea_entry)
+  tea = Product { name: "tea", extent: catalog.extent_of("tea") }
+  expect tea.extent is not none
+  expect catalog.products_of(Owner { scope: :product, name: "tea" }) == [tea]
+  expect catalog.products_of(Owner { scope: :family, name: "cartons" })
+    == [Product { name: "cereal", extent: none }, tea]
+  expect catalog.products_of(Owner { scope: each(Scope.all), name: "mug" }) == []
+}

@@ -57,7 +57,7 @@ pub fn Survey.add_scene(
 }
 
 pub fn Survey.text(self, policy: Policy) -> Text {
-  size = if policy.products.extents.get(@product) is some(extent) {
+  size = if policy.products.extent_of(@product) is some(extent) {
     sheet_text.zone_words(extent.zone()).join(" ")
   } else {
     "no extent"
