@@ -2,11 +2,11 @@
 import file_changes { Snapshot }
 import io
 import system
-import ./catalog { Catalog, Owner }
+import ./catalog { Catalog, Owner, Product }
+import ./fitting { FittedSheet, WrittenRule }
 import ./ranking { Policy }
 import ./scenes { Candidate }
 import ./sheet_text { Complaint }
-import ./sheets { Rule, Sheet }
 import ./verdicts { Scope }
 
 // A file that can't be used as it is.
@@ -52,7 +52,7 @@ spec fn was_found_absent(cell: Path, owner: Owner) -> Bool {
     }
 }
 
-spec fn are_rules_in(bytes: [u8], rules: [Rule]) -> Bool {
+spec fn are_rules_in(bytes: [u8], rules: [WrittenRule]) -> Bool {
   opaque
 
   any text: Text {
@@ -61,7 +61,7 @@ spec fn are_rules_in(bytes: [u8], rules: [Rule]) -> Bool {
 }
 
 // The owner's file was read, and these are the rules in it.
-spec fn was_read(cell: Path, owner: Owner, rules: [Rule]) -> Bool {
+spec fn was_read(cell: Path, owner: Owner, rules: [WrittenRule]) -> Bool {
   any io.read(path, _) returned bytes {
     path == sheet_path(cell, owner) and are_rules_in(bytes, rules)
   }
@@ -85,11 +85,14 @@ fn owners_with_sheets(cell: Path, scope: Scope) -> List<Owner> {
   files.filter_map(file => Owner { scope, name: try file.strip_suffix(".rules") })
 }
 
-fn read_sheet(cell: Path, owner: Owner) -> Sheet {
-  claim if succeeds { was_read(cell, owner, result.rules) }
+fn read_sheet(cell: Path, owner: Owner, products: [Product]) -> FittedSheet {
+  claim if succeeds { was_read(cell, owner, result.written) }
+  claim if succeeds {
+    every product in products { result.fits(product.extent) }
+  }
 
   text = io.read(sheet_path(cell, owner)).utf8_lossy()
-  sheet_text.parse(text) catch refused {
+  sheet_text.parse(text, products) catch refused {
     fail RefusedSheet { name: sheet_name(owner), complaints: refused.complaints }
   }
 }
@@ -108,7 +111,18 @@ pub fn read_policy(cell: Path) -> Policy {
   }
 
   claim if succeeds {
-    every owner, sheet in result.sheets { was_read(cell, owner, sheet.rules) }
+    every owner, sheet in result.sheets { was_read(cell, owner, sheet.written) }
+  }
+
+  // Each is placed for every product that it covers, whether or not that's in a scene.
+  claim if succeeds {
+    every owner, sheet in result.sheets {
+      every product, _ in result.products.families {
+        if result.products.is_owner_of(owner, product) {
+          sheet.fits(result.products.extent_of(product))
+        }
+      }
+    }
   }
 
   var policy = Policy { products: read_catalog(cell) }
@@ -124,7 +138,7 @@ pub fn read_policy(cell: Path) -> Policy {
       continue
     }
 
-    policy.sheets[owner] = read_sheet(cell, owner)
+    policy.sheets[owner] = read_sheet(cell, owner, policy.products.products_of(owner))
   }
 
   policy
@@ -133,6 +147,11 @@ pub fn read_policy(cell: Path) -> Policy {
 // One owner's sheet may be a link to another's, and then an edit changes both.
 pub fn share_a_sheet(cell: Path, first: Owner, second: Owner) -> Bool {
   io.is_same_file(sheet_path(cell, first), sheet_path(cell, second))
+}
+
+// The products that an edit has to suit, by products.json as it is now.
+pub fn covered_products(cell: Path, owner: Owner) -> List<Product> {
+  read_catalog(cell).products_of(owner)
 }
 
 // Reads a sheet that's about to be edited. Its bytes are none if it was never saved.

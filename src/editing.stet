@@ -1,7 +1,8 @@
 // Has the operator edit a sheet until it's accepted.
 import io
 import user
-import ./catalog { Owner }
+import ./catalog { Owner, Product }
+import ./cell
 import ./sheet_text { Complaint }
 
 // Complaints go at the ends of their lines, so the line numbers in them stay true. Each has a mark
@@ -83,17 +84,20 @@ fn open_editor(text: Str) -> Text {
 
 // Opens the sheet, and reopens it for as long as it's refused. Closing a refused sheet without a
 // change gives up, and fails with its complaints. Even then, `text` is what the operator wrote
-// last.
-pub fn revise(edit text: Text) {
-  claim if succeeds { sheet_text.parse(text) returned _ }
+// last. Returns the products that the sheet was accepted for.
+pub fn revise(edit text: Text, folder: Path, owner: Owner) -> List<Product> {
+  claim if succeeds { sheet_text.parse(text, result) returned _ }
 
-  var complaints = sheet_text.complaints_about(text)
+  var complaints = sheet_text.complaints_about(text, cell.covered_products(folder, owner))
   loop {
     edited = open_editor(with_complaints(text, complaints))
     has_changed = edited != text
     text = edited
-    complaints = sheet_text.complaints_about(text)
-    if complaints.is_empty() { return }
+
+    // products.json may have changed while the editor was open.
+    products = cell.covered_products(folder, owner)
+    complaints = sheet_text.complaints_about(text, products)
+    if complaints.is_empty() { return products }
     if not has_changed { fail sheet_text.Refused { complaints } }
   }
 }

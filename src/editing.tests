@@ -1,26 +1,24 @@
-import ./samples { Piece, text_of }
+import ./samples { Piece, fixed_sheet, text_of }
 
 test "a new sheet has no rules, and its examples are valid ones" {
   text = template(Owner { scope: :product, name: "tea" })
-  expect sheet_text.parse(text).rules.is_empty()
+  expect fixed_sheet(text).rules.is_empty()
   expect without_complaints(text) == text
 
   examples = text.lines().filter_map(line => line.strip_prefix("#   "))
   expect examples.size == 4
-  for example in examples {
-    expect sheet_text.parse(example.cut_text("  ").0).rules.size == 1
-  }
+  for example in examples { expect fixed_sheet(example.cut_text("  ").0).rules.size == 1 }
 }
 
 test "a new sheet's examples can all be switched on at once" {
   text = template(Owner { scope: :product, name: "tea" }).replace("#   ", "")
-  expect sheet_text.complaints_about(text) == []
-  expect sheet_text.parse(text).rules.size == 4
+  expect sheet_text.complaints_about(text, []) == []
+  expect fixed_sheet(text).rules.size == 4
 }
 
 test "both lines of a disagreement get a comment, and the operator's own comments stay" {
   text = "# tea\nforbid x 0..10  # label\nmax-tilt 5\nprefer x 5..20\n"
-  shown = with_complaints(text, sheet_text.complaints_about(text))
+  shown = with_complaints(text, sheet_text.complaints_about(text, []))
   expect shown == """
     # tea
     forbid x 0..10  # label  #! REFUSED: disagrees with line 4, which prefers some of the same region !#
@@ -34,7 +32,7 @@ test "both lines of a disagreement get a comment, and the operator's own comment
 // If this failed, an editor that changes nothing would be reopened for ever.
 test "comments always come off again" (lines: List<Text>) {
   text = without_complaints(lines.join("\n"))
-  expect without_complaints(with_complaints(text, sheet_text.complaints_about(text))) == text
+  expect without_complaints(with_complaints(text, sheet_text.complaints_about(text, []))) == text
 }
 
 test "every byte order mark at the start comes off at once" {
@@ -49,7 +47,7 @@ test "a rule that follows a complaint and a stray line break isn't removed with 
 }
 
 test "a complaint comes off even if a search and replace has changed it" {
-  shown = with_complaints("forbit\n", sheet_text.complaints_about("forbit\n"))
+  shown = with_complaints("forbit\n", sheet_text.complaints_about("forbit\n", []))
   expect without_complaints(shown.replace("forbit", "forbid")) == "forbid\n"
 }
 
@@ -61,13 +59,13 @@ test "a complaint that has lost its end is left for the operator to remove" {
 test "taking comments off never changes a sheet's rules, or hides a word" (pieces: List<Piece>) {
   typed = text_of(pieces)
   text = without_complaints(typed)
-  expect without_complaints(with_complaints(text, sheet_text.complaints_about(text))) == text
+  expect without_complaints(with_complaints(text, sheet_text.complaints_about(text, []))) == text
 
   // Each line, as an editor that breaks lines at any of these would show it, up to its comment.
   expect words_outside_comments(text) == words_outside_comments(typed)
 
-  sheet = sheet_text.parse(typed) catch _ { return }
-  expect sheet_text.parse(text).rules == sheet.rules
+  sheet = fixed_sheet(typed) catch _ { return }
+  expect fixed_sheet(text).rules == sheet.rules
 }
 
 // Anything but what this program writes.
@@ -80,7 +78,7 @@ test "whatever is typed around the comments is kept, as a rule or a comment just
   additions: List<(List<Typed>, List<Typed>)>,
 ) {
   text = without_complaints(text_of(pieces))
-  shown = with_complaints(text, sheet_text.complaints_about(text))
+  shown = with_complaints(text, sheet_text.complaints_about(text, []))
 
   // The same typing is done on the sheet with its comments, and on the sheet without them.
   var edited = "", wanted = ""

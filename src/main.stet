@@ -11,8 +11,11 @@ import ./report
 import ./sheet_text
 import ./survey { Survey }
 
-// Only text that was accepted as a sheet is saved as one.
-claim before cell.save_sheet(_, _, _, text) { sheet_text.parse(text) returned _ }
+// Only text that was accepted as a sheet, for the products that it covers, is saved as one.
+claim before cell.save_sheet(folder, owner, _, text) {
+  last cell.covered_products(folder, owner) returned products
+    and sheet_text.parse(text, products) returned _
+}
 
 // A save is checked against that same sheet as it was before the editor opened.
 claim before cell.save_sheet(folder, owner, opened, _) {
@@ -22,7 +25,7 @@ claim before cell.save_sheet(folder, owner, opened, _) {
 claim before cell.snapshot_sheet(_, _) { editing.revise never called }
 
 // The editor is only started on a sheet that can be shown without replacing any of its bytes.
-claim before editing.revise(_) {
+claim before editing.revise(_, _, _) {
   last cell.snapshot_sheet returned seen and if seen.bytes is some(bytes) { is_utf8(bytes) }
 }
 
@@ -33,7 +36,7 @@ claim before report.compare(_, candidates, _, after, _) {
     and identical(saved, after)
 }
 
-claim before editing.revise(_) { cell.read_policy never called }
+claim before editing.revise(_, _, _) { cell.read_policy never called }
 claim before cell.save_sheet(_, _, _, _) { cell.read_policy never called }
 
 claim never uses files except [
@@ -86,8 +89,7 @@ fn print_changes(folder: Path, baseline: Str, before: Policy, after: Policy, is_
   print_with_warnings(folder, after, text)
 }
 
-fn rank(folder: Path, is_full: Bool) {
-  policy = cell.read_policy(folder)
+fn compare_with_planner(folder: Path, policy: Policy, is_full: Bool) {
   print_changes(folder, "the planner's", Policy { products: policy.products }, policy, is_full)
 }
 
@@ -132,12 +134,12 @@ fn edit_sheet(folder: Path, owner: Owner) -> Text {
 
   var text = copy original
   {
-    editing.revise(edit text) catch sheet_text.Refused(refused) {
+    products = editing.revise(edit text, folder, owner) catch sheet_text.Refused(refused) {
       fail cell.RefusedSheet { name: cell.sheet_name(owner), complaints: refused.complaints }
     }
 
     // Tidying a sheet for the editor may be all that it took to mend it.
-    if text != original or not sheet_text.complaints_about(saved).is_empty() {
+    if text != original or not sheet_text.complaints_about(saved, products).is_empty() {
       cell.save_sheet(folder, owner, opened, text)
       tell("saved {cell.sheet_name(owner)}")
       cell.warn_of_replaced_characters(owner, text)
@@ -152,20 +154,30 @@ fn edit_sheet(folder: Path, owner: Owner) -> Text {
   saved
 }
 
+// Puts the old text back in place of the edited sheet, under each name that leads to it.
+fn policy_before(folder: Path, edited: Owner, old_text: Str, after: Policy) -> Policy {
+  var before = copy after
+  before.sheets[edited] = sheet_text.parse(old_text, after.products.products_of(edited))
+  for other, _ in after.sheets {
+    if other != edited and cell.share_a_sheet(folder, edited, other) {
+      before.sheets[other] = sheet_text.parse(old_text, after.products.products_of(other))
+    }
+  }
+
+  before
+}
+
 fn edit_and_rank(folder: Path, owner: Owner, is_full: Bool) {
   // No scene is re-ranked after the operator gives up on a refused sheet.
   claim before ranking.rank(_, _) { editing.revise returned _ }
 
   check_known(folder, owner)
   old_text = edit_sheet(folder, owner)
+  after = cell.read_policy(folder)
 
   // A sheet that was refused never had a ranking to compare with.
-  old_sheet = sheet_text.parse(old_text) catch _ { return rank(folder, is_full) }
-  after = cell.read_policy(folder)
-  var before = copy after
-  before.sheets[owner] = old_sheet
-  for other, _ in after.sheets {
-    if cell.share_a_sheet(folder, owner, other) { before.sheets[other] = old_sheet }
+  before = policy_before(folder, owner, old_text, after) catch sheet_text.Refused(_) {
+    return compare_with_planner(folder, after, is_full)
   }
 
   print_changes(folder, "the one before this edit", before, after, is_full)
@@ -175,7 +187,7 @@ fn run(command: Command, folder: Path, is_full: Bool) {
   match command {
     :product(name) => edit_and_rank(folder, Owner { scope: :product, name }, is_full)
     :family(name) => edit_and_rank(folder, Owner { scope: :family, name }, is_full)
-    :rank => rank(folder, is_full)
+    :rank => compare_with_planner(folder, cell.read_policy(folder), is_full)
     :show(name) => show(folder, name, is_full)
   }
 }

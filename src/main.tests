@@ -1015,3 +1015,47 @@ test "a recording can't send control characters to the terminal by show" with sc
     expect result.exit_code == 0 and not result.stdout.contains("\u{1b}")
   })
 }
+
+const measured_label = "forbid x max-70..max-10 y 50%-20..50%+20 z -5..max+5\n"
+
+// Each grasp is its contact and its approach, in the camera's coordinates.
+fn posed_scene(product: Str, position: Str, turn: Str, grasps: [(Str, Str)]) -> Text {
+  var scene = upright_scene(product, grasps).replace(`, 0, 0], "approach"`, `], "approach"`)
+  scene = scene.replace(`"position_mm": [0, 0, 0]`, "\"position_mm\": [{position}]")
+  scene.replace(`"x": 0, "y": 0, "z": 0, "w": 1`, turn)
+}
+
+const upside_down = `"x": 1, "y": 0, "z": 0, "w": 0`
+const half_turn = `"x": 0, "y": 0, "z": 1, "w": 0`
+const no_turn = `"x": 0, "y": 0, "z": 0, "w": 1`
+const straight_up = "0, 0, 1"
+
+test "one family's line protects the label on each size of carton" with scenarios {
+  in_cartons_cell(() => {
+    write_products([sized_cereal, sized_tea])
+    write_file(cartons_sheet, measured_label)
+    on_cereal = ["110, 50, 600", "170, 30, 595", "180, 50, 600"].map(at => (at, straight_up))
+    on_tea = ["220, 0, 0", "270, 20, 0", "270.001, 0, 0"].map(at => (at, straight_down))
+    write_file("scenes/cereal.json", posed_scene("cereal", "100, 50, 600", upside_down, on_cereal))
+    write_file("scenes/tea.json", posed_scene("tea", "300, 0, 0", half_turn, on_tea))
+    expect run_command("rank --full") == CommandResult {
+      stdout: """
+        Top choice in each scene, compared with the planner's:
+        cereal: g1 -> g3
+          g1 was usable, and is forbidden (family cartons, line 1)
+          g3 is usable
+            1.  g3  cereal  0.7  usable
+            -   g1  cereal  0.9  forbidden (family cartons, line 1)
+            -   g2  cereal  0.8  forbidden (family cartons, line 1)
+        tea: g1 -> g3
+          g1 was usable, and is forbidden (family cartons, line 1)
+          g3 is usable
+            1.  g3  tea  0.7  usable
+            -   g1  tea  0.9  forbidden (family cartons, line 1)
+            -   g2  tea  0.8  forbidden (family cartons, line 1)
+        2 of 2 scenes changed.
+
+        """,
+    }
+  })
+}

@@ -1,39 +1,48 @@
 // Ranks a scene's candidates. Nothing here uses a port, so a ranking depends only on the scene, the
 // catalog and the rules.
 import ./catalog { Catalog, Owner }
+import ./extents { Extent }
+import ./fitting { FittedSheet }
 import ./scenes { Candidate }
 import ./sheets { Rule, Sheet }
 import ./verdicts { ItemRules, Rulebook, Verdict }
 
 // All of a cell's rules. An owner that isn't in `sheets` has none.
-pub data Policy { products: Catalog, sheets: Map<Owner, Sheet> = Map() }
+pub data Policy { products: Catalog, sheets: Map<Owner, FittedSheet> = Map() }
 
 const no_rules = Sheet.empty()
 
-// The rules that were written for this owner.
-pub spec fn Policy.rules_of(self, owner: Owner) -> [Rule] {
-  if @sheets.get(owner) is some(sheet) { sheet.rules } else { [] }
+// The rules that were written for this owner, as they're placed for the product.
+pub spec fn Policy.rules_of(self, owner: Owner, product: Str) -> [Rule] {
+  if @sheets.get(owner) is some(sheet) { sheet.rules_on(@products.extent_of(product)) } else { [] }
 }
 
 // The rules that the claims judge an item by. The code finds them for itself, in `rulebook`.
 pub spec fn Policy.rules_for(self, product: Str) -> ItemRules {
   ItemRules {
-    product: @rules_of(Owner { scope: :product, name: product }),
+    product: @rules_of(Owner { scope: :product, name: product }, product),
     family: match @products.families.get(product) {
-      some(some(name)) => @rules_of(Owner { scope: :family, name })
+      some(some(name)) => @rules_of(Owner { scope: :family, name }, product)
       else => []
     },
   }
 }
 
+fn Policy.sheet_on(self, owner: Owner, extent: Extent?) -> read Sheet {
+  from self
+
+  if @sheets.get(owner) is some(sheet) { sheet.on(extent) } else { no_rules }
+}
+
 pub fn Policy.rulebook(self, product: Str) -> Rulebook {
-  // An item gets all of its product's rules and its family's, and no others.
+  // An item gets all of its product's rules and its family's, on its own extent, and no others.
   claim result.rules() == @rules_for(product)
 
+  extent = @products.extent_of(product)
   Rulebook {
-    product: @sheets.get(Owner { scope: :product, name: product }) else no_rules,
+    product: @sheet_on(Owner { scope: :product, name: product }, extent),
     family: if @products.family_of(product) is some(owner) {
-      @sheets.get(owner) else no_rules
+      @sheet_on(owner, extent)
     } else {
       no_rules
     },
@@ -122,10 +131,13 @@ spec fn is_safe(candidate: Candidate, policy: Policy) -> Bool {
 // excuse is that the zone is a family's, and that the product's own sheet prefers that very point.
 spec fn does_harm(candidate: Candidate, policy: Policy) -> Bool {
   point = candidate.grasp.contact
-  own = policy.rules_of(Owner { scope: :product, name: candidate.product })
+  own = policy.rules_of(Owner { scope: :product, name: candidate.product }, candidate.product)
+  extent = policy.products.extent_of(candidate.product)
   any owner, sheet in policy.sheets {
     policy.products.is_owner_of(owner, candidate.product)
-      and (any rule in sheet.rules { rule.effect is :forbid and rule.zone.contains(point) })
+      and (any rule in sheet.rules_on(extent) {
+        rule.effect is :forbid and rule.zone.contains(point)
+      })
       and not (owner.scope is :family
         and any rule in own { rule.effect is :prefer and rule.zone.contains(point) })
   }
@@ -135,10 +147,11 @@ spec fn does_harm(candidate: Candidate, policy: Policy) -> Bool {
 // excuse is that the limit is a family's, and that the product's own sheet sets one at that point.
 spec fn leans_too_far(candidate: Candidate, policy: Policy) -> Bool {
   point = candidate.grasp.contact
-  own = policy.rules_of(Owner { scope: :product, name: candidate.product })
+  own = policy.rules_of(Owner { scope: :product, name: candidate.product }, candidate.product)
+  extent = policy.products.extent_of(candidate.product)
   any owner, sheet in policy.sheets {
     policy.products.is_owner_of(owner, candidate.product)
-      and (any rule in sheet.rules {
+      and (any rule in sheet.rules_on(extent) {
         rule.effect is :max_tilt(limit)
           and rule.zone.contains(point)
           and candidate.grasp.tilts[Int(limit.side)] > limit.largest

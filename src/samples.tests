@@ -1,9 +1,9 @@
 // Candidates and rules for tests.
-import ./catalog { Owner }
+import ./catalog { Owner, Product }
 import ./ranking { Policy }
 import ./scenes { Candidate, Score }
 import ./sheet_text
-import ./sheets { Tilt }
+import ./sheets { Sheet, Tilt }
 import ./verdicts { Grasp }
 import ./zones { Millimeters, Point }
 
@@ -13,13 +13,19 @@ pub fn candidate(id: Str, product: Str, score: Score, x: Millimeters, tilt: Tilt
   Candidate { id, product, score, grasp }
 }
 
+// Reads a sheet for a product that has no extent.
+pub fn fixed_sheet(text: Str) -> Sheet {
+  sheet = sheet_text.parse(text, [Product { name: "mug", extent: none }])
+  copy sheet.on(none)
+}
+
 // The product named cartons has nothing to do with the family of that name.
 pub fn policy_with(tea: Str, cartons: Str) -> Policy {
   Policy {
     products: catalog.parse(`{"tea": "cartons", "cereal": "cartons", "cartons": null}`),
     sheets: Map.of_pairs([
-      (Owner { scope: :product, name: "tea" }, sheet_text.parse(tea)),
-      (Owner { scope: :family, name: "cartons" }, sheet_text.parse(cartons)),
+      (Owner { scope: :product, name: "tea" }, sheet_text.parse(tea, [])),
+      (Owner { scope: :family, name: "cartons" }, sheet_text.parse(cartons, [])),
     ]),
   }
 }

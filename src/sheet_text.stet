@@ -1,5 +1,8 @@
 // A rule sheet as the operator writes it, with one rule on each line.
-import ./sheets { Conflict, Degrees, Effect, Rule, Sheet, Side, Tilt, TiltLimit }
+import ./catalog { Product }
+import ./extents { Bounds, End, Length, Percent, Range }
+import ./fitting { FittedSheet, WrittenRule }
+import ./sheets { Conflict, Degrees, Effect, Rule, Side, Tilt, TiltLimit }
 import ./zones { Millimeters, Span, Zone }
 
 pub data Complaint { line: Size, message: Text }
@@ -9,52 +12,100 @@ pub data Refused { complaints: List<Complaint> }
 
 data Mistake { message: Text }
 
-spec fn is_written_as(span: Span, word: Str) -> Bool {
-  word.cut_text("..") is (from, some(to))
-    and Millimeters.read(from) == span.low
-    and Millimeters.read(to) == span.high
-}
-
-// The span is the range that follows the axis's name, or the whole axis if it isn't named.
-spec fn is_axis_in(words: [Str], axis: Str, span: Span) -> Bool {
-  (words.has(axis) or span == zones.whole_axis) and every at, word in words {
-    if word == axis { at + 1 < words.size and is_written_as(span, words[at + 1]) }
+spec fn is_offset(text: Str, offset: Length) -> Bool {
+  if text.is_empty() {
+    offset == 0
+  } else {
+    (text.starts_with("+") or text.starts_with("-")) and Millimeters.read(text) == offset
   }
 }
 
-spec fn is_zone_in(words: [Str], zone: Zone) -> Bool {
-  is_axis_in(words, "x", zone.x)
-    and is_axis_in(words, "y", zone.y)
-    and is_axis_in(words, "z", zone.z)
+spec fn is_end_written_as(end: End, word: Str) -> Bool {
+  match end {
+    :fixed(at) => Millimeters.read(word) == at
+    :measured(percent, offset) => (percent == 0
+        and word.strip_prefix("min") is some(rest)
+        and is_offset(rest, offset))
+      or (percent == 100 and word.strip_prefix("max") is some(rest) and is_offset(rest, offset))
+      or (word.cut('%') is (digits, some(rest))
+        and digits.parse_digits(10) == percent
+        and is_offset(rest, offset))
+  }
 }
 
-// Reads a range such as `-20..35.5`.
-fn parse_span(word: Str) -> Span {
+spec fn is_written_as(range: Range, word: Str) -> Bool {
+  word.cut_text("..") is (from, some(to)) and match range {
+    :fixed(span) => Millimeters.read(from) == span.low and Millimeters.read(to) == span.high
+    :measured(low, high, _) => is_end_written_as(low, from)
+      and is_end_written_as(high, to)
+      and (low is :measured(_, _) or high is :measured(_, _))
+  }
+}
+
+// The range is the one that follows the axis's name, or the whole axis if it isn't named.
+spec fn is_axis_in(words: [Str], axis: Str, range: Range) -> Bool {
+  (words.has(axis) or range == :fixed(zones.whole_axis)) and every at, word in words {
+    if word == axis { at + 1 < words.size and is_written_as(range, words[at + 1]) }
+  }
+}
+
+spec fn are_bounds_in(words: [Str], bounds: Bounds) -> Bool {
+  is_axis_in(words, "x", bounds.x)
+    and is_axis_in(words, "y", bounds.y)
+    and is_axis_in(words, "z", bounds.z)
+}
+
+// Reads the `min`, `max` or `50%` that a word starts with, and returns the rest too.
+fn parse_percent(word: Str) -> (Percent, Str)? {
+  if word.strip_prefix("min") is some(rest) { return (0, rest) }
+  if word.strip_prefix("max") is some(rest) { return (100, rest) }
+  (digits, rest) = word.cut('%')
+  (try Percent.of(try digits.parse_digits(10)), try rest)
+}
+
+// Reads an end such as `35.5`, `max` or `50%-20`.
+fn parse_end(word: Str) -> End? {
+  claim if result is some(end) { is_end_written_as(end, word) }
+
+  if Millimeters.read(word) is some(at) { return :fixed(at) }
+  (percent, offset) = try parse_percent(word)
+  if offset.is_empty() { return :measured(percent, 0) }
+  if not offset.starts_with("+") and not offset.starts_with("-") { return none }
+  :measured(percent, try Length.of(try Millimeters.read(offset)))
+}
+
+// Reads a range such as `-20..35.5` or `-5..max+5`.
+fn parse_range(word: Str) -> Range {
   claim if succeeds { is_written_as(result, word) }
 
-  (from, to) = word.cut_text("..")
+  (start, rest) = word.cut_text("..")
 
   // With three dots, `0...5` would be read as ending at half a millimeter.
   if not word.contains("...")
-      and Millimeters.read(from) is some(low)
-      and Millimeters.read(to else "") is some(high) {
-    if low < high { return Span { low, high } }
+      and parse_end(start) is some(from)
+      and parse_end(rest else "") is some(to) {
+    (:fixed(low), :fixed(high)) = (from, to) else return :measured(from, to, word)
+    if low < high { return :fixed(Span { low, high }) }
     fail Mistake { message: "the range {word} has to go from a lower number to a higher one" }
   }
 
-  fail Mistake {
-    message: "{word} isn't a range of millimeters like -20..35.5, with up to 3 decimals",
+  var message = "{word} isn't a range of millimeters like -20..35.5, with up to 3 decimals"
+  if word.contains("min") or word.contains("max") or word.contains("%") {
+    message += "; an end may also be min, max or 0% to 100%, plus or minus up to 100000, as in max-10"
   }
+
+  fail Mistake { message }
 }
 
 // Reads words such as `x 0..10 z 5..8`.
-fn parse_zone(words: [Str]) -> Zone {
-  claim if succeeds { is_zone_in(words, result) }
+fn parse_bounds(words: [Str]) -> Bounds {
+  claim if succeeds { are_bounds_in(words, result) }
 
-  var zone = Zone {}, seen = List<Str>()
+  var bounds = Bounds {}, seen = List<Str>()
   for at in 0..words.size by 2 {
-    // The zone is what the words so far say, and no range among them can pass for an axis's name.
-    invariant at <= words.size and is_zone_in(words[..at], zone)
+    // The bounds are what the words so far say, and no range among them can pass for an axis's
+    // name.
+    invariant at <= words.size and are_bounds_in(words[..at], bounds)
     invariant every word in words[..at] { seen.has(word) or word.size > 1 }
 
     axis = words[at]
@@ -65,16 +116,16 @@ fn parse_zone(words: [Str]) -> Zone {
     if seen.has(axis) { fail Mistake { message: "{axis} is given twice" } }
     seen.push(axis)
 
-    span = parse_span(words.get(at + 1)
+    range = parse_range(words.get(at + 1)
       else fail Mistake { message: "{axis} needs a range like -20..35.5" })
     match axis {
-      "x" => zone.x = span
-      "y" => zone.y = span
-      else => zone.z = span
+      "x" => bounds.x = range
+      "y" => bounds.y = range
+      else => bounds.z = range
     }
   }
 
-  zone
+  bounds
 }
 
 fn parse_tilt(word: Str) -> Tilt? { Tilt.of(try Degrees.read(word)) }
@@ -99,23 +150,23 @@ pub fn find_stray_break(line: Str) -> Int? {
 
 spec fn words_of(line: Str) -> List<Str> { line.cut('#').0.words().list() }
 
-spec fn spells(words: [Str], rule: Rule) -> Bool {
+spec fn spells(words: [Str], rule: WrittenRule) -> Bool {
   match rule.effect {
-    :forbid => words.first() == "forbid" and is_zone_in(words[1..], rule.zone)
-    :prefer => words.first() == "prefer" and is_zone_in(words[1..], rule.zone)
+    :forbid => words.first() == "forbid" and are_bounds_in(words[1..], rule.bounds)
+    :prefer => words.first() == "prefer" and are_bounds_in(words[1..], rule.bounds)
     :max_tilt(limit) => words.size >= 2
       and words[0] == "max-tilt"
       and Degrees.read(words[1]) == limit.largest
       and if words.get(2) == "from" {
-        words.get(3) == limit.side.label and is_zone_in(words[4..], rule.zone)
+        words.get(3) == limit.side.label and are_bounds_in(words[4..], rule.bounds)
       } else {
-        limit.side is :plus_z and is_zone_in(words[2..], rule.zone)
+        limit.side is :plus_z and are_bounds_in(words[2..], rule.bounds)
       }
   }
 }
 
 // Returns none for a line that's blank or only a comment.
-fn parse_rule(line: Size, text: Str) -> Rule? {
+fn parse_rule(line: Size, text: Str) -> WrittenRule? {
   claim if succeeds { (result is none) == words_of(text).is_empty() }
   claim if succeeds and result is some(rule) { rule.line == line and spells(words_of(text), rule) }
 
@@ -125,11 +176,11 @@ fn parse_rule(line: Size, text: Str) -> Rule? {
 
   words = text.cut('#').0.words().list()
   match try words.first() {
-    "forbid" => Rule { line, effect: :forbid, zone: parse_zone(words[1..]) }
-    "prefer" => Rule { line, effect: :prefer, zone: parse_zone(words[1..]) }
+    "forbid" => WrittenRule { line, effect: :forbid, bounds: parse_bounds(words[1..]) }
+    "prefer" => WrittenRule { line, effect: :prefer, bounds: parse_bounds(words[1..]) }
     "max-tilt" => {
       (limit, used) = parse_tilt_limit(words[1..])
-      Rule { line, effect: :max_tilt(limit), zone: parse_zone(words[1 + used..]) }
+      WrittenRule { line, effect: :max_tilt(limit), bounds: parse_bounds(words[1 + used..]) }
     }
     else => fail Mistake { message: "expected forbid, prefer or max-tilt, but found {words[0]}" }
   }
@@ -173,15 +224,31 @@ fn describe(effect: Effect) -> Text {
   }
 }
 
-fn complain(conflict: Conflict) -> Complaint {
+fn complain(conflict: Conflict, ending: Str) -> Complaint {
   Complaint {
     line: conflict.rule.line,
-    message: "disagrees with line {conflict.other.line}, which {describe(conflict.other.effect)} some of the same region",
+    message: "disagrees with line {conflict.other.line}, which {describe(conflict.other.effect)} some of the same region{ending}",
   }
 }
 
+// Returns none if the rule can be placed on the product.
+fn complain_of_misfit(rule: WrittenRule, product: Product) -> Complaint? {
+  _ = rule.bounds.on(product.extent) catch misfit {
+    return Complaint {
+      line: rule.line,
+      message: match misfit {
+        :no_extent => "product {product.name} has no extent in products.json"
+        :flat_or_backward(word, low, high) =>
+          "the range {word} comes to {range_text(low, high)} for product {product.name}"
+      },
+    }
+  }
+
+  none
+}
+
 // Each line that has any words is among the rules, under its own number, and nothing else is.
-pub spec fn are_rules_of(lines: [Str], rules: [Rule]) -> Bool {
+pub spec fn are_rules_of(lines: [Str], rules: [WrittenRule]) -> Bool {
   (every index, line in lines {
     words_of(line).is_empty() or any rule in rules { rule.line == index + 1 }
   })
@@ -194,18 +261,20 @@ spec fn is_unreadable(lines: [Str], number: Size) -> Bool {
   1 <= number <= lines.size and parse_rule(number, lines[number - 1]) fails _
 }
 
-spec fn is_on_its_line(lines: [Str], rule: Rule) -> Bool {
+spec fn is_on_its_line(lines: [Str], rule: WrittenRule) -> Bool {
   1 <= rule.line <= lines.size
     and parse_rule(rule.line, lines[rule.line - 1]) returns some(found)
     and found == rule
 }
 
-// The line can't be read, or its rule disagrees with another line's.
-spec fn is_at_fault(lines: [Str], number: Size) -> Bool {
-  is_unreadable(lines, number) or any rule: Rule {
-    rule.line == number and is_on_its_line(lines, rule) and any other: Rule {
-      is_on_its_line(lines, other) and sheets.disagree(rule, other)
-    }
+// The line can't be read, or for some product its rule can't be placed or disagrees with another's.
+spec fn is_at_fault(lines: [Str], products: [Product], number: Size) -> Bool {
+  is_unreadable(lines, number) or any rule: WrittenRule {
+    rule.line == number
+      and is_on_its_line(lines, rule)
+      and (fitting.misfits(rule, products) or any other: WrittenRule {
+        is_on_its_line(lines, other) and fitting.clash(rule, other, products)
+      })
   }
 }
 
@@ -214,15 +283,15 @@ spec fn mentions(complaints: [Complaint], number: Size) -> Bool {
 }
 
 // Returns the rules, and a complaint for each line that can't be read.
-fn parse_lines(lines: [Str]) -> (List<Rule>, List<Complaint>) {
+fn parse_lines(lines: [Str]) -> (List<WrittenRule>, List<Complaint>) {
   claim if result.1.is_empty() { are_rules_of(lines, result.0) }
-  claim every rule: Rule { result.0.has(rule) == is_on_its_line(lines, rule) }
+  claim every rule: WrittenRule { result.0.has(rule) == is_on_its_line(lines, rule) }
   claim every number: Size { mentions(result.1, number) == is_unreadable(lines, number) }
 
-  var rules = List<Rule>(), mistakes = List<Complaint>()
+  var rules = List<WrittenRule>(), mistakes = List<Complaint>()
   for index, line in lines {
     invariant if mistakes.is_empty() { are_rules_of(lines[..index], rules) }
-    invariant every rule: Rule {
+    invariant every rule: WrittenRule {
       rules.has(rule) == (rule.line <= index and is_on_its_line(lines, rule))
     }
 
@@ -241,55 +310,84 @@ fn parse_lines(lines: [Str]) -> (List<Rule>, List<Complaint>) {
   (rules, mistakes)
 }
 
-// Adds a complaint for each rule that disagrees with another, and puts them all in order.
-fn with_conflicts(take complaints: List<Complaint>, rules: [Rule]) -> List<Complaint> {
+// Complains of each rule that can't be placed on the product, or that disagrees with another there.
+fn complaints_for(rules: [WrittenRule], product: Product) -> List<Complaint> {
+  measured = Set.of(rules.filter(rule => rule.bounds.is_measured()).map(rule => rule.line))
+  misfits = rules.filter_map(rule => complain_of_misfit(rule, product))
+  misfits + sheets.conflicts(fitting.placed(rules, product.extent)).map(conflict => {
+    is_measured = measured.has(conflict.rule.line) or measured.has(conflict.other.line)
+    complain(conflict, if is_measured { " for product {product.name}" } else { "" })
+  })
+}
+
+// A line keeps the first complaint that it gets.
+fn add_new(edit complaints: List<Complaint>, more: [Complaint]) {
+  for complaint in more {
+    if not complaints.any(earlier => earlier.line == complaint.line) { complaints.push(complaint) }
+  }
+}
+
+// Adds a complaint for each rule that's at fault, about the first product by name for which it is,
+// and puts them all in order.
+fn with_faults(
+  take complaints: List<Complaint>,
+  rules: [WrittenRule],
+  products: [Product],
+) -> List<Complaint> {
   claim every number: Size {
     mentions(result, number)
       == (mentions(old complaints, number) or any rule in rules {
-        rule.line == number and any other in rules { sheets.disagree(rule, other) }
+        rule.line == number and fitting.is_at_fault(rule, rules, products)
       })
   }
 
-  complaints.append(sheets.conflicts(rules).map(complain))
+  if fitting.has_measured_end(rules) {
+    for product in products.sorted_by(product => product.name[..]) {
+      add_new(edit complaints, complaints_for(rules, product))
+    }
+  }
+
+  // Rules with no measured end disagree whatever the products are, and even if there are none.
+  fixed = sheets.conflicts(fitting.placed(rules, none))
+  add_new(edit complaints, fixed.map(conflict => complain(conflict, "")))
   complaints.sort_by(complaint => complaint.line)
   complaints
 }
 
-// Fails with every line that can't be read, and every rule that disagrees with another.
-pub fn parse(text: Str) -> Sheet {
-  claim if succeeds { are_rules_of(text.lines(), result.rules) }
+// Reads a sheet for the products that it covers, and fails with every line that's at fault.
+pub fn parse(text: Str, products: [Product]) -> FittedSheet {
+  claim if succeeds { are_rules_of(text.lines(), result.written) }
+  claim if succeeds {
+    every product in products { result.fits(product.extent) }
+  }
 
   // A sheet is refused just when a line is at fault, and the complaints are about just those lines.
-  claim fails == any number: Size { is_at_fault(text.lines(), number) }
+  claim fails == any number: Size { is_at_fault(text.lines(), products, number) }
   claim if fails Refused(refused) {
     every number: Size {
-      mentions(refused.complaints, number) == is_at_fault(text.lines(), number)
+      mentions(refused.complaints, number) == is_at_fault(text.lines(), products, number)
     }
   }
 
   (rules, mistakes) = parse_lines(text.lines())
-  if mistakes.is_empty() and Sheet.of(rules) is some(sheet) { return sheet }
+  if mistakes.is_empty() and FittedSheet.of(rules, products) is some(sheet) { return sheet }
 
-  // Either a mistake or a disagreement names a line that's at fault.
+  // Either a mistake or a rule names a line that's at fault.
   prove if mistakes.first() is some(first) {
-    mentions(mistakes, first.line) and is_at_fault(text.lines(), first.line)
+    mentions(mistakes, first.line) and is_at_fault(text.lines(), products, first.line)
   }
 
-  prove every a in rules {
-    every b in rules {
-      if sheets.disagree(a, b) {
-        is_on_its_line(text.lines(), a)
-          and is_on_its_line(text.lines(), b)
-          and is_at_fault(text.lines(), a.line)
-      }
+  prove every rule in rules {
+    if fitting.is_at_fault(rule, rules, products) {
+      is_on_its_line(text.lines(), rule) and is_at_fault(text.lines(), products, rule.line)
     }
   }
 
-  fail Refused { complaints: with_conflicts(mistakes, rules) }
+  fail Refused { complaints: with_faults(mistakes, rules, products) }
 }
 
 // Returns no complaints if the sheet is accepted.
-pub fn complaints_about(text: Str) -> List<Complaint> {
-  _ = parse(text) catch refused { return refused.complaints }
+pub fn complaints_about(text: Str, products: [Product]) -> List<Complaint> {
+  _ = parse(text, products) catch refused { return refused.complaints }
   []
 }

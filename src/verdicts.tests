@@ -1,10 +1,10 @@
-import ./sheet_text
+import ./samples { fixed_sheet }
 import ./zones { Millimeters }
 
 // Judges a grasp at a place along x, which tilts by `tilt` from +z and by 90 degrees from the rest.
 fn judged(product: Str, family: Str, x: Millimeters, tilt: Tilt = 0) -> Text {
-  own = sheet_text.parse(product)
-  inherited = sheet_text.parse(family)
+  own = fixed_sheet(product)
+  inherited = fixed_sheet(family)
   grasp = Grasp { contact: Point { x, y: 0, z: 0 }, tilts: [90, 90, 90, 90, tilt, 90] }
   match Rulebook { product: own, family: inherited }.judge(grasp) {
     :preferred(reason) => "preferred by {reason.scope.name} {reason.rule.line}"
