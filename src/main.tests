@@ -1059,3 +1059,101 @@ test "one family's line protects the label on each size of carton" with scenario
     }
   })
 }
+
+test "overrides and notes go by the boxes as they're placed" with scenarios {
+  in_cartons_cell(() => {
+    write_products([sized_cereal, sized_tea])
+    write_file(cartons_sheet, "{measured_label}max-tilt 20 x 50%..max\n")
+    write_file(cereal_sheet, "prefer x min..10\n")
+    write_file(tea_sheet, "prefer x 0%..40%\nmax-tilt 45 x min..60%\n")
+    a = [("10", straight_down), ("75", leaning_30), ("-40", leaning_30)]
+    b = ["40.001", "95", "40"].map(x => (x, straight_down))
+    c = [("60.001, 25, 0", leaning_30), ("60, 25, 0", leaning_30)]
+    write_file("scenes/a.json", upright_scene("cereal", a))
+    write_file("scenes/b.json", upright_scene("tea", b))
+    write_file("scenes/c.json", posed_scene("tea", "0, 0, 0", no_turn, c))
+    expect run_command("rank") == CommandResult {
+      stdout: """
+        Top choice in each scene, compared with the planner's:
+        a: g1 -> g3
+          g1 was usable, and is forbidden (family cartons, line 1)
+          g3 was usable, and is preferred (product cereal, line 1)
+        b: g1 -> g3
+          g1 was usable, and is forbidden (family cartons, line 1)
+          g3 was usable, and is preferred (product tea, line 1)
+          note: g3 is in a forbidden zone (family cartons, line 1) that product tea overrides
+        c: g1 -> g2
+          g1 was usable, and is too tilted: 30 degrees, over 20 (family cartons, line 2)
+          g2 is usable
+          note: g2 tilts 30 degrees, over a limit of 20 (family cartons, line 2) that product tea overrides
+        3 of 3 scenes changed.
+
+        """,
+    }
+  })
+}
+
+test "show gives measured ends in millimeters" with scenarios {
+  in_cartons_cell(() => {
+    write_products([sized_cereal, carton("tea", "0, 100", "-30.001, 20", "-40, 0.001")])
+    write_file(cartons_sheet, """
+      # label
+      forbid z -5..max+5 y 50%-20..50%+20 x max-70..max-10
+      max-tilt 20.0 from +z x 10%..max
+      max-tilt 12.50 from -x x min-5..min+5
+      """)
+    write_file(tea_sheet, "prefer x min+10..40%\nforbid z min..50% x 50..max\n")
+    a = ["135, 50, 600", "160, 35, 600"].map(at => (at, straight_up))
+    b = [("95.5, -2.25, 0", leaning_30), ("60, 15.001, 0", straight_down), ("0, 0, -20", "1, 0, 0")]
+    write_file("scenes/a.json", posed_scene("tea", "100, 50, 600", upside_down, a))
+    write_file("scenes/b.json", posed_scene("tea", "0, 0, 0", no_turn, b))
+    write_file("scenes/c.json", labeled_bin)
+    expect run_command("show tea --full") == CommandResult {
+      stdout: """
+        tea: x 0..100 y -30.001..20 z -40..0.001; 5 grasps
+        product tea, line 1: prefer x 10..40; holds 1, decides 1
+        product tea, line 2: forbid x 50..100 z -40..-19.999; holds 0, decides 0
+        family cartons, line 2: forbid x 30..90 y -25..15 z -5..5.001; holds 2, decides 1
+        family cartons, line 3: max-tilt 20 x 10..100; holds 4, decides 1
+        family cartons, line 4: max-tilt 12.5 from -x x -5..5; holds 1, decides 0
+          a g1 at x 35 y 0 z 0: preferred (product tea, line 1)
+          a g2 at x 60 y 15 z 0: forbidden (family cartons, line 2)
+          b g1 at x 95.5 y -2.25 z 0: too tilted: 30 degrees, over 20 (family cartons, line 3)
+          b g2 at x 60 y 15.001 z 0: usable
+          b g3 at x 0 y 0 z -20: usable
+
+        """,
+    }
+  })
+}
+
+// What's printed if the family's sheet is refused. Each complaint starts with its line.
+fn cartons_refused(complaints: [Str]) -> CommandResult {
+  lines = complaints.map(complaint => "grasp-rules: {cartons_sheet}:{complaint}\n").join("")
+  CommandResult {
+    exit_code: 1,
+    stderr: "{lines}grasp-rules: the sheet is refused, so no scene was re-ranked\n",
+  }
+}
+
+test "a sheet is refused for a product that's in no scene" with scenarios {
+  in_cartons_cell(() => {
+    command = each("rank", "show cereal")
+    write_file("scenes/bin.json", labeled_bin)
+    write_products([sized_cereal, sized_tea])
+    write_file(cartons_sheet, "forbid x max-70..max-10\nprefer x min..min+40\n")
+    expect run_command(command) == cartons_refused([
+      "1: disagrees with line 2, which prefers some of the same region for product tea",
+      "2: disagrees with line 1, which forbids some of the same region for product tea",
+    ])
+
+    write_file(cartons_sheet, "prefer x min+60..max-60\n")
+    expect run_command(command)
+      == cartons_refused(["1: the range min+60..max-60 comes to 60..40 for product tea"])
+
+    write_products([`"tin": "cartons"`, sized_cereal, sized_tea, `"mug": "cartons"`])
+    write_file(cartons_sheet, "max-tilt 20\n{measured_label}")
+    expect run_command(command)
+      == cartons_refused(["2: product mug has no extent in products.json"])
+  })
+}
