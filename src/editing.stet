@@ -82,9 +82,9 @@ fn open_editor(text: Str) -> Text {
   }
 }
 
-// Opens the sheet, and reopens it for as long as it's refused. Closing a refused sheet without a
-// change gives up, and fails with its complaints. Even then, `text` is what the operator wrote
-// last. Returns the products that the sheet was accepted for.
+// Opens the sheet, reopens it for as long as it's refused, and returns the products that it was
+// accepted for. Closing a refused sheet without a change gives up, and fails with its complaints,
+// once the operator has seen them. Even if it fails, `text` is what the operator wrote last.
 pub fn revise(edit text: Text, folder: Path, owner: Owner) -> List<Product> {
   claim if succeeds { sheet_text.parse(text, result) returned _ }
 
@@ -96,8 +96,8 @@ pub fn revise(edit text: Text, folder: Path, owner: Owner) -> List<Product> {
 
     // products.json may have changed while the editor was open.
     products = cell.covered_products(folder, owner)
-    complaints = sheet_text.complaints_about(text, products)
+    shown = replace(edit complaints, sheet_text.complaints_about(text, products))
     if complaints.is_empty() { return products }
-    if not has_changed { fail sheet_text.Refused { complaints } }
+    if not has_changed and complaints == shown { fail sheet_text.Refused { complaints } }
   }
 }

@@ -1157,3 +1157,93 @@ test "a sheet is refused for a product that's in no scene" with scenarios {
       == cartons_refused(["2: product mug has no extent in products.json"])
   })
 }
+
+// Opens the family's sheet, and changes products.json while it's open for the first time.
+fn edit_cartons_during(change: fn()) -> CommandResult {
+  operator = start_command("family cartons")
+  wait(500ms)
+  change()
+  exit_code = operator.wait_for_exit(1m) else panic("the command ends")
+  CommandResult { exit_code, stdout: operator.stdout(), stderr: operator.stderr() }
+}
+
+const cartons_draft = "rules/drafts/family-cartons-1.rules"
+
+const unplaced_label =
+  "{measured_label.trim_end()}  #! REFUSED: product tea has no extent in products.json !#\n"
+
+test "an edit is checked against products.json as it is when the editor closes" with scenarios {
+  in_cartons_cell(() => {
+    write_file("scenes/bin.json", labeled_bin)
+    will_type([measured_label])
+    if each(true, false) {
+      result = edit_cartons_during(() => write_products([sized_cereal, sized_tea]))
+      expect result.exit_code == 0 and result.stdout.contains("before this edit:\nbin: g1 -> g2")
+      expect read_file(cartons_sheet) == measured_label and read_file("shown/2") is none
+    } else {
+      write_products([sized_cereal, sized_tea])
+      result = edit_cartons_during(() => write_products([sized_cereal, `"tea": "cartons"`]))
+      expect result.exit_code == 1 and result.stdout == ""
+      expect read_file("shown/2") == unplaced_label
+      expect read_file(cartons_sheet) is none and read_file(cartons_draft) == measured_label
+    }
+  })
+}
+
+test "if products.json can't be read when the editor closes, the edit is kept as a draft"
+    with scenarios {
+  in_cartons_cell(() => {
+    will_type([label_rule])
+    is_removed = each(true, false)
+    result = edit_cartons_during(() => {
+      if is_removed { remove_file("products.json") } else { write_file("products.json", "\{") }
+    })
+
+    expect result.exit_code == 2 and result.stdout == "" and result.stderr.contains("products.json")
+    expect read_file(cartons_sheet) is none and read_file(cartons_draft) == label_rule
+  })
+}
+
+test "a sheet that products.json has spoiled is like one that was broken by hand" with scenarios {
+  in_cartons_cell(() => {
+    write_products([sized_cereal, `"tea": "cartons"`])
+    write_file("scenes/bin.json", labeled_bin)
+    write_file(cartons_sheet, measured_label)
+    expect run_command("family cartons")
+      == cartons_refused(["1: product tea has no extent in products.json"])
+    expect read_file("shown/1") == unplaced_label and read_file("shown/2") is none
+
+    write_file("typed/2", label_rule)
+    expect run_command("family cartons").stdout.contains("the planner's:\nbin: g1 -> g2")
+  })
+}
+
+test "a sheet that's spoiled while it's open comes back with its comments" with scenarios {
+  in_cartons_cell(() => {
+    write_products([each(sized_cereal, `"cereal": "cartons"`), sized_tea])
+    write_file(cartons_sheet, measured_label)
+    result = edit_cartons_during(() => write_products([sized_cereal, `"tea": "cartons"`]))
+    expect result == cartons_refused(["1: product tea has no extent in products.json"])
+    expect read_file("shown/2") == unplaced_label and read_file("shown/3") is none
+  })
+}
+
+test "a sheet can be mended by changing products.json while it's open" with scenarios {
+  in_cartons_cell(() => {
+    write_file("scenes/bin.json", labeled_bin)
+    write_file(cartons_sheet, measured_label)
+    result = edit_cartons_during(() => write_products([sized_cereal, sized_tea]))
+    expect result.exit_code == 0 and result.stderr == ""
+    expect result.stdout.contains("bin: g2, unchanged")
+  })
+}
+
+test "a sheet whose family has gone is still refused if it contradicts itself" with scenarios {
+  in_cartons_cell(() => {
+    write_file("scenes/bin.json", labeled_bin)
+    (typed, exit_code) = each((measured_label, 0), (measured_label + clash, 1))
+    will_type([typed])
+    expect edit_cartons_during(() => write_products([`"cereal": null`])).exit_code == exit_code
+    expect read_file(if exit_code == 0 { cartons_sheet } else { cartons_draft }) == typed
+  })
+}
