@@ -67,7 +67,9 @@ pub fn without_complaints(text: Str) -> Text {
 fn with_complaints(text: Str, complaints: [Complaint]) -> Text {
   var lines = text.lines().map(line => Text(line))
   for complaint in complaints {
-    lines[complaint.line - 1] += "  {opening} {complaint.message} {closing}"
+    // A product's name may have a `#`, which would pass for the operator's typing.
+    message = complaint.message.replace("#", "＃")
+    lines[complaint.line - 1] += "  {opening} {message} {closing}"
   }
 
   lines.map(line => line + "\n").join("")

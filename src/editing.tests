@@ -1,3 +1,4 @@
+import ./catalog
 import ./samples { Piece, fixed_sheet, text_of }
 
 test "a new sheet has no rules, and its examples are valid ones" {
@@ -33,6 +34,17 @@ test "both lines of a disagreement get a comment, and the operator's own comment
 test "comments always come off again" (lines: List<Text>) {
   text = without_complaints(lines.join("\n"))
   expect without_complaints(with_complaints(text, sheet_text.complaints_about(text, []))) == text
+}
+
+test "a comment comes off whatever its product is called" (
+  name: catalog.Name,
+  pieces: List<Piece>,
+) {
+  full_name = name + text_of(pieces.filter(piece => piece is not (:lf | :cr | :separator)))
+  text = "forbid x min..max\n"
+  complaints = sheet_text.complaints_about(text, [Product { name: full_name, extent: none }])
+  expect complaints.size == 1
+  expect without_complaints(with_complaints(text, complaints)) == text
 }
 
 test "every byte order mark at the start comes off at once" {

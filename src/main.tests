@@ -1247,3 +1247,13 @@ test "a sheet whose family has gone is still refused if it contradicts itself" w
     expect read_file(if exit_code == 0 { cartons_sheet } else { cartons_draft }) == typed
   })
 }
+
+test "a # in a product's name doesn't keep a refused sheet open for ever" with scenarios {
+  in_cartons_cell(() => {
+    write_products([`"box #3": "cartons"`])
+    write_file(cartons_sheet, measured_label)
+    expect run_command("family cartons")
+      == cartons_refused(["1: product box #3 has no extent in products.json"])
+    expect read_file("shown/1") == unplaced_label.replace("tea", "box ＃3")
+  })
+}
