@@ -1,5 +1,6 @@
 // A picking cell's folder: its products, its recorded scenes and its rule sheets.
 import file_changes { Snapshot }
+import file_details
 import io
 import system
 import ./catalog { Catalog, Owner, Product }
@@ -149,9 +150,35 @@ pub fn share_a_sheet(cell: Path, first: Owner, second: Owner) -> Bool {
   io.is_same_file(sheet_path(cell, first), sheet_path(cell, second))
 }
 
-// The products that an edit has to suit, by products.json as it is now.
+// The link may have been made before the sheet's first save, when there's no file to compare.
+fn is_linked_to(cell: Path, other: Owner, owner: Owner) -> Bool {
+  share_a_sheet(cell, owner, other)
+    or (other.scope == owner.scope
+      and file_details.link_target(sheet_path(cell, other)) == "{owner.name}.rules".bytes)
+}
+
+// A sheet that can't be reached stops the report, but not the saving of another. So it's passed
+// over.
+fn linked_owners(cell: Path, owner: Owner) -> List<Owner> {
+  Scope.all
+    .flat_map(scope => owners_with_sheets(cell, scope) catch _ { [] })
+    .filter(other => other != owner and (is_linked_to(cell, other, owner) catch _ { false }))
+}
+
+// The products that an edit has to suit, by products.json as it is now. They include those of any
+// sheet that's a link to this one.
 pub fn covered_products(cell: Path, owner: Owner) -> List<Product> {
-  read_catalog(cell).products_of(owner)
+  claim if succeeds {
+    last read_catalog(cell) returned products and every name, _ in products.families {
+      if products.is_owner_of(owner, name) {
+        result.has(Product { name, extent: products.extent_of(name) })
+      }
+    }
+  }
+
+  products = read_catalog(cell)
+  linked = linked_owners(cell, owner).flat_map(other => products.products_of(other))
+  products.products_of(owner) + linked
 }
 
 // Reads a sheet that's about to be edited. Its bytes are none if it was never saved.

@@ -105,6 +105,31 @@ do
   test "$(wc -l < before)" = 3
 done
 
+# An edit has to suit the products of a sheet that's a link to it, even before its first save.
+sized() {
+  echo "{\"family\": \"cartons\", \"extent_mm\": {\"x\": [$1], \"y\": [-50, 50], \"z\": [-60, 0]}}"
+}
+
+export EDITOR='echo forbid x min+60..max-60 >'
+for saved in 'touch' 'rm -f'; do
+  rm -rf linked
+  cp -R "$example" linked
+  ln -s tea.rules linked/rules/product/cereal.rules
+  $saved linked/rules/product/tea.rules
+  echo "{\"tea\": $(sized '0, 200'), \"cereal\": $(sized '0, 100'), \"aspirin\": null}" > linked/products.json
+  expect_exit 1 "$PROGRAM" --cell linked product tea
+  expect_text err 'tea.rules:1: the range min+60..max-60 comes to 60..40 for product cereal'
+  test ! -s linked/rules/product/tea.rules
+done
+
+# Each of them gets the sheet on its own extent, before an edit as well as after it.
+echo "{\"tea\": $(sized '0, 200'), \"cereal\": $(sized '-80, 80'), \"aspirin\": null}" > linked/products.json
+expect_exit 0 "$PROGRAM" --cell linked product tea
+expect_exit 0 "$PROGRAM" --cell linked product tea
+expect_text out '0 of 3 scenes changed.'
+expect_exit 0 "$PROGRAM" --cell linked show cereal
+expect_text out 'product cereal, line 1: forbid x -20..20;'
+
 # A sheet's link can't lead out of its own folder.
 rm -rf linked
 cp -R "$example" linked
@@ -112,6 +137,11 @@ ln -sf ../product/aspirin.rules linked/rules/family/cartons.rules
 expect_exit 2 "$PROGRAM" --cell linked rank
 expect_text err 'cartons.rules: access is denied'
 test ! -s out
+
+# That doesn't keep another sheet from being saved.
+export EDITOR='echo forbid >'
+expect_exit 2 "$PROGRAM" --cell linked product tea
+expect_text err 'saved rules/product/tea.rules'
 
 # Links and odd names get their warnings and no others, and change nothing in the report.
 cp -R "$example" cluttered
