@@ -7,6 +7,7 @@ import server/scenarios {
   check_all_or_nothing, wait, write_file,
 }
 
+import ./measured_model { MeasuredSheet, ModelExtent, ModelProduct }
 import ./model { Family, ModelItem, ModelRule, ModelSheet, ModelSheets, Product }
 import ./samples { Piece, text_of }
 
@@ -1255,5 +1256,83 @@ test "a # in a product's name doesn't keep a refused sheet open for ever" with s
     expect run_command("family cartons")
       == cartons_refused(["1: product box #3 has no extent in products.json"])
     expect read_file("shown/1") == unplaced_label.replace("tea", "box ＃3")
+  })
+}
+
+// Puts every product of the model in one family.
+fn write_sized_products(extents: [ModelExtent; 4], unsized: Product?) -> List<ModelProduct> {
+  sized = Product.all.map(product => ModelProduct {
+    product,
+    extent: if product == unsized { none } else { extents[Int(product)] },
+  })
+
+  write_products(sized.map(product => product.entry()))
+  sized
+}
+
+test "a measured sheet is refused with the model's complaints, and otherwise saved" (
+  extents: [ModelExtent; 4],
+  unsized: Product?,
+  rules: MeasuredSheet,
+  is_straightened: Bool,
+) with scenarios {
+  in_cell(() => {
+    sized = write_sized_products(extents, unsized)
+    fitting = sized.filter(product => product.extent is not none)
+    typed = rules.map(rule => {
+      if is_straightened { measured_model.straightened(rule, fitting) } else { rule }
+    })
+
+    text = measured_model.sheet_file(typed)
+    will_type([text])
+    complaints = measured_model.complaints(typed, sized)
+    expect run_command("family cartons").exit_code == if complaints.is_empty() { 0 } else { 1 }
+    expect (read_file(cartons_sheet) == text) == complaints.is_empty()
+    if complaints.is_empty() { return }
+
+    expect (read_file("shown/2") else "").count("#! REFUSED") == complaints.size
+    write_file(cartons_sheet, text)
+    expect run_command("rank") == cartons_refused(complaints.map(complaint => complaint[..]))
+  })
+}
+
+// The rules that `show` printed from one sheet, as a sheet.
+fn shown_sheet(shown: CommandResult, owner: Str) -> Text {
+  lines = shown.stdout.lines().filter(line => line.starts_with("{owner}, line "))
+  lines.map(line => "{line.cut_text(": ").1?.cut(';').0 else ""}\n").join("")
+}
+
+test "show prints the model's millimeters, and a product ranks as if those had been typed" (
+  extents: [ModelExtent; 4],
+  own: MeasuredSheet,
+  inherited: MeasuredSheet,
+  product: Product,
+  items: [ModelItem; 4],
+) with scenarios {
+  in_cell(() => {
+    sized = write_sized_products(extents, none)
+    chosen = sized[Int(product)]
+    write_file("scenes/bin.json", model.scene_file(items.map(item => ModelItem {
+      ..item,
+      product,
+    })))
+
+    sheets = [
+      (Edited.product(product), measured_model.mended(own, [chosen])),
+      (Edited.family(:cartons), measured_model.mended(inherited, sized)),
+    ]
+    for (owner, rules) in sheets { write_file(owner.file(), measured_model.sheet_file(rules)) }
+    measured = run_command("rank --full")
+    shown = run_command("show {product.name}")
+    expect measured.exit_code == 0
+
+    for (owner, rules) in sheets {
+      typed = shown_sheet(shown, owner.command())
+      expect typed == rules.map(rule => "{rule.text(chosen)}\n").join("")
+      write_file(owner.file(), typed)
+    }
+
+    write_products([ModelProduct { product, extent: none }.entry()])
+    expect run_command("rank --full") == measured
   })
 }
