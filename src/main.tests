@@ -1336,3 +1336,22 @@ test "show prints the model's millimeters, and a product ranks as if those had b
     expect run_command("rank --full") == measured
   })
 }
+
+test "show's counts, contacts and verdicts match the model" (
+  sheets: ModelSheets,
+  items: [ModelItem; 4],
+) with scenarios {
+  in_cell(() => {
+    saved = write_model_cell(sheets, items)
+    product = items[0].product
+    output = run_command("show {product.name} --full").stdout
+    grasps = 8 * items.count(item => item.product == product)
+    expect output.lines()[0] == "{product.name}: no extent; {grasps} grasps"
+
+    unspelled = output.lines()[1..].map(line => {
+      if line.cut(';').1 is some(counts) { "{line.cut(':').0};{counts}" } else { Text(line) }
+    })
+
+    expect unspelled == saved.survey(product, items)
+  })
+}

@@ -287,3 +287,32 @@ pub fn headline(before: ModelSheets, after: ModelSheets, items: [ModelItem]) -> 
   (was, now) = (before.top_choice(items), after.top_choice(items))
   if was == now { "{was}, unchanged" } else { "{was} -> {now}" }
 }
+
+// What `show --full` prints after its first line, leaving out how each rule is spelled.
+pub fn ModelSheets.survey(self, product: Product, items: [ModelItem]) -> List<Text> {
+  var grasps = List<ModelGrasp>(), rows = List<Text>(), counts = List<Text>()
+  for number, item in items {
+    if item.product != product { continue }
+    for index, grasp in item.grasps {
+      at = grasp.contact.map(step => millimeters(step))
+      why = @judge(product, grasp).1
+      grasps.push(grasp)
+      rows.push("  bin {grasp_id(number, index)} at x {at[0]} y {at[1]} z {at[2]}: {why}")
+    }
+  }
+
+  var owners: List<(Text, ModelSheet)> = [("product {product.name}", @products[Int(product)])]
+  if product.family is some(family) {
+    owners.push(("family {family.name}", @families[Int(family)]))
+  }
+
+  for (owner, rules) in owners {
+    for index, rule in rules {
+      place = "{owner}, line {line_of(index)}"
+      holds = grasps.count(grasp => rule.covers(grasp.contact))
+      counts.push("{place}; holds {holds}, decides {rows.count(row => row.ends_with("({place})"))}")
+    }
+  }
+
+  counts + rows
+}

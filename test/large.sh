@@ -28,3 +28,26 @@ EDITOR='echo prefer x 10..13 >>' "$PROGRAM" --full product tea > out
 test "$(grep -c ': g498 -> g12$' out)" = 1000
 test "$(grep -c 'forbidden (family' out)" = 249000
 test "$(tail -n 1 out)" = '1,000 of 1,000 scenes changed.'
+
+# The family's 500 zones are now measured, for 200 sizes of carton among 2,000 products.
+awk 'BEGIN {
+  extent = "{\"family\": \"cartons\", \"extent_mm\": {\"x\": [0, %d], \"y\": [-9, 9], \"z\": [-9, 0]}}"
+  printf "{\"tea\": " extent, 500 > "products.json"
+  for (i = 1; i < 2000; i++) printf ", \"p%d\": " extent, i, 500 + i % 200 > "products.json"
+  print "}" > "products.json"
+  for (i = 0; i < 500; i++) print "forbid x max-" (500 - i) "..min+" i ".5" > "rules/family/cartons.rules"
+}'
+
+# Only the shortest cartons have room for those ranges.
+code=0
+"$PROGRAM" show tea 2> err || code=$?
+test "$code" = 1
+test "$(grep -c 'comes to .* for product p1$' err)" = 500
+
+sed 's/max-[0-9]*[.][.]min+\([0-9]*\)/min+\1..min+\1/' rules/family/cartons.rules > mended
+mv mended rules/family/cartons.rules
+"$PROGRAM" --full show tea > out
+test "$(head -n 1 out)" = 'tea: x 0..500 y -9..9 z -9..0; 500,000 grasps'
+grep -qx 'family cartons, line 2: forbid x 1..1.5; holds 1,000, decides 1,000' out
+grep -qx 'family cartons, line 12: forbid x 11..11.5; holds 1,000, decides 0' out
+test "$(grep -c 'forbidden (family' out)" = 249000
