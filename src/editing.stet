@@ -24,6 +24,11 @@ pub fn template(owner: Owner) -> Text {
     #
     # Lengths are in millimeters. An axis that's left out has no bounds.
     # A product's rule overrides its family's where the two overlap.
+    #
+    # If products.json gives a product's extent, an end can be measured on it: min, max, or a whole
+    # percentage from 0% (min) to 100% (max). An offset in millimeters may follow, without spaces.
+    # For example: forbid x max-70..max-10 y 50%-20..50%+20 z -5..max+5
+    # To see where the rules land on a product, run grasp-rules show NAME.
 
     """
 }

@@ -17,6 +17,15 @@ test "a new sheet's examples can all be switched on at once" {
   expect fixed_sheet(text).rules.size == 4
 }
 
+test "a new sheet's example of measured ends suits a carton, even beside the other examples" {
+  carton = catalog.parse(`
+    {"cereal": {"family": null, "extent_mm": {"x": [-80, 80], "y": [-50, 50], "z": [-60, 0]}}}
+    `)
+  owner = Owner { scope: :product, name: "cereal" }
+  text = template(owner).replace("#   ", "").replace("# For example: ", "")
+  expect sheet_text.parse(text, carton.products_of(owner)).written.size == 5
+}
+
 test "both lines of a disagreement get a comment, and the operator's own comments stay" {
   text = "# tea\nforbid x 0..10  # label\nmax-tilt 5\nprefer x 5..20\n"
   shown = with_complaints(text, sheet_text.complaints_about(text, []))
