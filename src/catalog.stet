@@ -105,6 +105,10 @@ pub fn Catalog.products_of(self, owner: Owner) -> List<Product> {
     if @is_owner_of(owner, name) { result.has(Product { name, extent: @extent_of(name) }) }
   }
 
+  claim every product in result {
+    @is_owner_of(owner, product.name) and product.extent == @extent_of(product.name)
+  }
+
   match owner.scope {
     :product if @has(owner) => [Product { name: owner.name, extent: @extent_of(owner.name) }]
     :product => []

@@ -117,13 +117,7 @@ pub fn read_policy(cell: Path) -> Policy {
 
   // Each is placed for every product that it covers, whether or not that's in a scene.
   claim if succeeds {
-    every owner, sheet in result.sheets {
-      every product, _ in result.products.families {
-        if result.products.is_owner_of(owner, product) {
-          sheet.fits(result.products.extent_of(product))
-        }
-      }
-    }
+    every product, _ in result.products.families { result.is_fitted_to(product) }
   }
 
   var policy = Policy { products: read_catalog(cell) }

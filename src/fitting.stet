@@ -19,14 +19,25 @@ pub fn WrittenRule.on(self, extent: Extent?) -> Rule? {
 
 // Leaves out the rules that can't be placed. With no extent, those are the measured ones.
 pub fn placed(written: [WrittenRule], extent: Extent?) -> List<Rule> {
+  claim every rule: Rule {
+    result.has(rule) == any source in written { source.on(extent) == rule }
+  }
+
   written.filter_map(rule => rule.on(extent))
 }
 
 pub fn has_measured_end(written: [WrittenRule]) -> Bool {
+  // A sheet with none comes out the same on every extent.
+  claim result or every rule in written {
+    every extent: Extent? {
+      rule.on(extent) is not none and rule.on(extent) == rule.on(none)
+    }
+  }
+
   written.any(rule => rule.bounds.is_measured())
 }
 
-spec fn disagree_on(a: WrittenRule, b: WrittenRule, extent: Extent?) -> Bool {
+pub spec fn disagree_on(a: WrittenRule, b: WrittenRule, extent: Extent?) -> Bool {
   a.on(extent) is some(first) and b.on(extent) is some(second) and sheets.disagree(first, second)
 }
 
@@ -83,9 +94,14 @@ pub fn FittedSheet.of(written: [WrittenRule], products: [Product]) -> FittedShee
   }
 
   if Sheet.of(placed(written, none)) is none { return none }
+  prove every a in written {
+    every b in written { not disagree_on(a, b, none) }
+  }
 
   var by_extent = Map<Extent?, Sheet>()
   for product in products {
+    invariant every extent, _ in by_extent { sheet_on(written, extent) is not none }
+
     if by_extent.has(product.extent) { continue }
     by_extent[product.extent] = try sheet_on(written, product.extent)
   }

@@ -17,6 +17,11 @@ claim before cell.save_sheet(folder, owner, _, text) {
     and sheet_text.parse(text, products) returned _
 }
 
+// They're the products in the catalog as it was read after the editor last closed.
+claim before cell.save_sheet(_, _, _, _) {
+  after user.any_editor returned _ { cell.read_catalog returned _ }
+}
+
 // A save is checked against that same sheet as it was before the editor opened.
 claim before cell.save_sheet(folder, owner, opened, _) {
   last cell.snapshot_sheet(folder, owner) returned seen and identical(seen, opened)
@@ -34,6 +39,11 @@ claim before report.compare(_, candidates, _, after, _) {
   (last cell.read_scene returned recorded and identical(recorded, candidates))
     and last cell.read_policy returned saved
     and identical(saved, after)
+}
+
+// `show` goes by the same catalog and sheets as a ranking does.
+claim before Survey.new(_, policy) {
+  last cell.read_policy returned saved and identical(saved, policy)
 }
 
 claim before editing.revise(_, _, _) { cell.read_policy never called }

@@ -28,6 +28,13 @@ pub spec fn Policy.rules_for(self, product: Str) -> ItemRules {
   }
 }
 
+// Every sheet that covers the product has been placed for it.
+pub spec fn Policy.is_fitted_to(self, product: Str) -> Bool {
+  every owner, sheet in @sheets {
+    if @products.is_owner_of(owner, product) { sheet.fits(@products.extent_of(product)) }
+  }
+}
+
 fn Policy.sheet_on(self, owner: Owner, extent: Extent?) -> read Sheet {
   from self
 
@@ -184,7 +191,15 @@ pub proof fn same_rules_give_same_ranking(candidates: [Candidate], first: Policy
     first.rules_for(candidate.product) == second.rules_for(candidate.product)
   }
 
-  claim rank(candidates, first) == rank(candidates, second)
+  claim if rank(candidates, first) returns ranked and rank(candidates, second) returns again {
+    ranked == again
+  }
+
+  prove every candidate in candidates {
+    if first.judge(candidate) returns verdict and second.judge(candidate) returns other {
+      verdict == other
+    }
+  }
 }
 
 // Returns none if no grasp is usable.

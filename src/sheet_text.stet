@@ -1,6 +1,6 @@
 // A rule sheet as the operator writes it, with one rule on each line.
 import ./catalog { Product }
-import ./extents { Bounds, End, Length, Percent, Range }
+import ./extents { Bounds, End, Extent, Length, Percent, Range }
 import ./fitting { FittedSheet, WrittenRule }
 import ./sheets { Conflict, Degrees, Effect, Rule, Side, Tilt, TiltLimit }
 import ./zones { Millimeters, Span, Zone }
@@ -34,7 +34,7 @@ spec fn is_end_written_as(end: End, word: Str) -> Bool {
 }
 
 spec fn is_written_as(range: Range, word: Str) -> Bool {
-  word.cut_text("..") is (from, some(to)) and match range {
+  word.size <= Size.max_items() and word.cut_text("..") is (from, some(to)) and match range {
     :fixed(span) => Millimeters.read(from) == span.low and Millimeters.read(to) == span.high
     :measured(low, high, _) => is_end_written_as(low, from)
       and is_end_written_as(high, to)
@@ -233,6 +233,9 @@ fn complain(conflict: Conflict, ending: Str) -> Complaint {
 
 // Returns none if the rule can be placed on the product.
 fn complain_of_misfit(rule: WrittenRule, product: Product) -> Complaint? {
+  claim (result is none) == (rule.on(product.extent) is not none)
+  claim if result is some(complaint) { complaint.line == rule.line }
+
   _ = rule.bounds.on(product.extent) catch misfit {
     return Complaint {
       line: rule.line,
@@ -310,21 +313,85 @@ fn parse_lines(lines: [Str]) -> (List<WrittenRule>, List<Complaint>) {
   (rules, mistakes)
 }
 
-// Complains of each rule that can't be placed on the product, or that disagrees with another there.
-fn complaints_for(rules: [WrittenRule], product: Product) -> List<Complaint> {
+// Complains of each rule that disagrees with another on this extent. If either has a measured end,
+// the message gets the ending.
+fn conflicts_on(rules: [WrittenRule], extent: Extent?, ending: Str) -> List<Complaint> {
+  claim every number: Size {
+    mentions(result, number) == any rule in rules {
+      rule.line == number and any other in rules { fitting.disagree_on(rule, other, extent) }
+    }
+  }
+
+  conflicts = sheets.conflicts(fitting.placed(rules, extent))
+  prove every rule in rules {
+    every other in rules {
+      if fitting.disagree_on(rule, other, extent) {
+        any found in conflicts { found.rule.line == rule.line }
+      }
+    }
+  } by {
+    prove if rule.on(extent) is some(first) { fitting.placed(rules, extent).has(first) }
+    prove if other.on(extent) is some(second) { fitting.placed(rules, extent).has(second) }
+  }
+
   measured = Set.of(rules.filter(rule => rule.bounds.is_measured()).map(rule => rule.line))
-  misfits = rules.filter_map(rule => complain_of_misfit(rule, product))
-  misfits + sheets.conflicts(fitting.placed(rules, product.extent)).map(conflict => {
+  conflicts.map(conflict => {
     is_measured = measured.has(conflict.rule.line) or measured.has(conflict.other.line)
-    complain(conflict, if is_measured { " for product {product.name}" } else { "" })
+    complain(conflict, if is_measured { ending } else { "" })
   })
+}
+
+fn misfits_on(rules: [WrittenRule], product: Product) -> List<Complaint> {
+  claim every number: Size {
+    mentions(result, number)
+      == any rule in rules { rule.line == number and rule.on(product.extent) is none }
+  }
+
+  rules.filter_map(rule => complain_of_misfit(rule, product))
 }
 
 // A line keeps the first complaint that it gets.
 fn add_new(edit complaints: List<Complaint>, more: [Complaint]) {
-  for complaint in more {
+  claim every number: Size {
+    mentions(complaints, number) == (mentions(old complaints, number) or mentions(more, number))
+  }
+
+  for index, complaint in more {
+    invariant every number: Size {
+      mentions(complaints, number)
+        == (mentions(old complaints, number) or mentions(more[..index], number))
+    }
+
     if not complaints.any(earlier => earlier.line == complaint.line) { complaints.push(complaint) }
   }
+}
+
+spec fn fails_on(rules: [WrittenRule], extent: Extent?, number: Size) -> Bool {
+  any rule in rules {
+    rule.line == number
+      and (rule.on(extent) is none
+        or any other in rules { fitting.disagree_on(rule, other, extent) })
+  }
+}
+
+// Complains of each line that fails for any of the products, about the first of them.
+fn first_failures(rules: [WrittenRule], products: [Product]) -> List<Complaint> {
+  claim every number: Size {
+    mentions(result, number) == any product in products { fails_on(rules, product.extent, number) }
+  }
+
+  var complaints = List<Complaint>()
+  for index, product in products {
+    invariant every number: Size {
+      mentions(complaints, number)
+        == any earlier in products[..index] { fails_on(rules, earlier.extent, number) }
+    }
+
+    add_new(edit complaints, misfits_on(rules, product))
+    add_new(edit complaints, conflicts_on(rules, product.extent, " for product {product.name}"))
+  }
+
+  complaints
 }
 
 // Adds a complaint for each rule that's at fault, about the first product by name for which it is,
@@ -342,14 +409,12 @@ fn with_faults(
   }
 
   if fitting.has_measured_end(rules) {
-    for product in products.sorted_by(product => product.name[..]) {
-      add_new(edit complaints, complaints_for(rules, product))
-    }
+    by_name = products.sorted_by(product => product.name[..])
+    add_new(edit complaints, first_failures(rules, by_name))
   }
 
   // Rules with no measured end disagree whatever the products are, and even if there are none.
-  fixed = sheets.conflicts(fitting.placed(rules, none))
-  add_new(edit complaints, fixed.map(conflict => complain(conflict, "")))
+  add_new(edit complaints, conflicts_on(rules, none, ""))
   complaints.sort_by(complaint => complaint.line)
   complaints
 }

@@ -1,4 +1,4 @@
-import ./extents { Extent, Reach }
+import ./extents { Reach }
 import ./samples { fixed_sheet }
 
 fn messages(text: Str, products: [Product] = []) -> List<Text> {
