@@ -294,6 +294,8 @@ fn parse_lines(lines: [Str]) -> (List<WrittenRule>, List<Complaint>) {
   var rules = List<WrittenRule>(), mistakes = List<Complaint>()
   for index, line in lines {
     invariant if mistakes.is_empty() { are_rules_of(lines[..index], rules) }
+
+    // Each line so far has given its rule, or else a mistake.
     invariant every rule: WrittenRule {
       rules.has(rule) == (rule.line <= index and is_on_its_line(lines, rule))
     }
@@ -329,9 +331,6 @@ fn conflicts_on(rules: [WrittenRule], extent: Extent?, ending: Str) -> List<Comp
         any found in conflicts { found.rule.line == rule.line }
       }
     }
-  } by {
-    prove if rule.on(extent) is some(first) { fitting.placed(rules, extent).has(first) }
-    prove if other.on(extent) is some(second) { fitting.placed(rules, extent).has(second) }
   }
 
   measured = Set.of(rules.filter(rule => rule.bounds.is_measured()).map(rule => rule.line))
@@ -356,12 +355,7 @@ fn add_new(edit complaints: List<Complaint>, more: [Complaint]) {
     mentions(complaints, number) == (mentions(old complaints, number) or mentions(more, number))
   }
 
-  for index, complaint in more {
-    invariant every number: Size {
-      mentions(complaints, number)
-        == (mentions(old complaints, number) or mentions(more[..index], number))
-    }
-
+  for complaint in more {
     if not complaints.any(earlier => earlier.line == complaint.line) { complaints.push(complaint) }
   }
 }
@@ -381,12 +375,7 @@ fn first_failures(rules: [WrittenRule], products: [Product]) -> List<Complaint> 
   }
 
   var complaints = List<Complaint>()
-  for index, product in products {
-    invariant every number: Size {
-      mentions(complaints, number)
-        == any earlier in products[..index] { fails_on(rules, earlier.extent, number) }
-    }
-
+  for product in products {
     add_new(edit complaints, misfits_on(rules, product))
     add_new(edit complaints, conflicts_on(rules, product.extent, " for product {product.name}"))
   }
