@@ -38,7 +38,7 @@ None.
 - `show` writes `holds` and `decides` with commas, like the number of grasps. A note on a top choice doesn't count toward `decides`. An unknown product is reported before any refused sheet.
 - Any refused sheet, damaged scene or product that's missing from products.json stops the whole report. An accepted edit is saved before that, and stays saved.
 - A cell with no rules folder has no rules. But a sheet or a folder of sheets that's a broken link stops the report, and such a sheet isn't opened.
-- A sheet may be a link to another in the same folder. It's used for ranking, but an edit can only be saved under the name of the file itself, and is checked for the products of both. A sheet whose link leads out of that folder stops the report.
+- A sheet may be a link to another in the same folder. It's used for ranking, but an edit can only be saved under the name of the file itself, and is checked for the products of both. A hard link counts too. A sheet whose link leads out of that folder stops the report.
 - A sheet for a product or family that isn't in products.json is left out, with a warning.
 - The warnings about misnamed files come just before a report, so there are none if it's stopped. They're sorted by path, a folder's contents aren't listed, and the one about having no sheet is last. An empty sheet counts as a sheet, and one that's left out doesn't.
 - Those warnings follow no link, since it may lead out of the cell. A link counts as a folder if its name has no dot. A folder that can't be listed gets a warning that says so.
