@@ -1,7 +1,7 @@
 # Notes
 
 ## Open questions
-None.
+- Should an undo bring back a copy that's refused? That happens if the edit mended a broken sheet, or if products.json has changed since. The ticket says to swap, but rule 4 says that such a sheet is never saved. I kept rule 4: the undo names the copy's bad lines, exits with 1 and changes no file.
 
 ## Rules that must always hold
 1. The robot is never offered a grasp inside a zone that I forbade for that item, however the item lies.
@@ -14,6 +14,8 @@ None.
 8. A file that I put among the sheets, other than an editor's leftover, is used or reported.
 9. If the new top choice breaks a rule on its family's sheet, the report says so.
 10. Each product ranks exactly as if I had typed the millimeters that `show` prints for it.
+11. An edit and then its undo give me back the ranking that I had before the edit.
+12. An undo changes no other sheet, and no other sheet's copy.
 
 ## Other rules
 - A family's rule doesn't apply to an item where its product's rule overrides it.
@@ -36,16 +38,19 @@ None.
 - Closing a sheet unchanged only gives up if it's still refused as its comments said. If products.json has changed what's wrong with it, it reopens.
 - If a sheet's product or family has left products.json when the editor closes, the sheet covers no product, so only its lines with no measured end can disagree.
 - `show` writes `holds` and `decides` with commas, like the number of grasps. A note on a top choice doesn't count toward `decides`. An unknown product is reported before any refused sheet.
-- Any refused sheet, damaged scene or product that's missing from products.json stops the whole report. An accepted edit is saved before that, and stays saved.
+- Any refused sheet, damaged scene or product that's missing from products.json stops the whole report. An accepted edit or undo is saved before that, and stays saved.
 - A cell with no rules folder has no rules. But a sheet or a folder of sheets that's a broken link stops the report, and such a sheet isn't opened.
-- A sheet may be a link to another in the same folder. It's used for ranking, but an edit can only be saved under the name of the file itself, and is checked for the products of both. A hard link counts too. A sheet whose link leads out of that folder stops the report.
+- A sheet may be a link to another in the same folder. It's used for ranking, but an edit or an undo can only be saved under the name of the file itself, and is checked for the products of both. The link is the same sheet, so it follows an undo as it follows an edit. A hard link counts too. A sheet whose link leads out of that folder stops the report.
 - A sheet for a product or family that isn't in products.json is left out, with a warning.
 - The warnings about misnamed files come just before a report, so there are none if it's stopped. They're sorted by path, a folder's contents aren't listed, and the one about having no sheet is last. An empty sheet counts as a sheet, and one that's left out doesn't.
 - Those warnings follow no link, since it may lead out of the cell. A link counts as a folder if its name has no dot. A folder that can't be listed gets a warning that says so.
-- A saved sheet that was broken by hand, or by a change to products.json, opens with its comments, so long as it's UTF-8. Once it's mended, top choices are compared with the planner's, unless products.json now lets the old sheet be used.
-- An empty sheet is valid, and has no rules. No copy is kept of the sheet that an edit replaces. A sheet that wasn't changed isn't written, unless the tidying below is what mends it.
+- A saved sheet that was broken by hand, or by a change to products.json, opens with its comments, so long as it's UTF-8. Once it's mended, by an edit or an undo, top choices are compared with the planner's, unless products.json now lets the old sheet be used.
+- An empty sheet is valid, and has no rules. Undoing a sheet's first edit leaves an empty sheet. A sheet that wasn't changed isn't written, unless the tidying below is what mends it.
 - A line is refused if it has a lone CR or a Unicode line separator in it, even in a comment, since some editors would show what follows as a line of its own.
 - A `#! REFUSED: … !#` comment is removed with all that's between its two marks. What's typed after it is kept, as a comment. One that has lost its `!#`, or has a `#` typed into it, stays until the operator removes it.
-- The warning about U+FFFD comes at every save of a sheet, even for a line that had one before. There's none for a draft, or for a sheet that's closed unchanged.
-- Saving drops byte order marks at the start and spaces at the ends of lines, and ends each line with LF.
+- The warning about U+FFFD comes at every save of a sheet, even for a line that had one before. There's none for a draft, an undo, or a sheet that's closed unchanged.
+- Saving an edit drops byte order marks at the start and spaces at the ends of lines, and ends each line with LF.
 - If someone else saves a sheet while it's open, their version stays. That edit, or any other that can't be saved, goes to a new file in rules/drafts/, or to standard error if that fails too. If the editor saves and then exits with an error, the message names its temporary file. If the command is killed or its terminal closes while the editor is open, the text is only in that file, whose name ends with `-draft.rules`. A sheet that wasn't changed gets no draft. Drafts are never read or removed.
+- An undo swaps whatever the sheet holds now, even if a colleague saved it or it was changed by hand. Saves and undos in one cell take turns.
+- A copy that's a link can't be written, so its sheet can't be saved or undone.
+- While a sheet is being saved, its earlier copy is set aside under a name that ends with `.spare` in place of `.rules`. If the command is cut off after writing the new copy but before replacing the sheet, the spare counts as the copy. With no earlier copy, an undo then swaps two equal texts.
