@@ -24,6 +24,18 @@ fn sheet_path(cell: Path, owner: Owner) -> Path {
   "{sheet_folder(cell, owner.scope)}/{owner.name}.rules"
 }
 
+fn copies_folder(cell: Path) -> Path { "{cell}/rules/previous" }
+
+// Holds the text that the sheet's last save replaced.
+fn copy_path(cell: Path, owner: Owner) -> Path {
+  "{copies_folder(cell)}/{owner.scope.name}-{owner.name}.rules"
+}
+
+// Holds the earlier copy while a save is under way.
+fn spare_path(cell: Path, owner: Owner) -> Path {
+  "{copies_folder(cell)}/{owner.scope.name}-{owner.name}.spare"
+}
+
 pub fn warn(message: Str) {
   Log.line("grasp-rules: warning: {system.unquoted_line(message)}")
 }
@@ -211,25 +223,58 @@ pub fn warn_of_replaced_characters(owner: Owner, text: Str) {
   }
 }
 
-// Fails if someone else has saved the sheet since the snapshot.
-pub fn save_sheet(cell: Path, owner: Owner, opened: Snapshot, text: Str) {
-  claim never uses files except [io.make_folders, Snapshot.replace_if_unchanged]
+// A save changes both a sheet and its copy, so saves take turns.
+pub fn wait_to_save(cell: Path) -> io.Lock {
+  claim never uses files except [io.make_folders, io.lock]
+
+  io.make_folders(copies_folder(cell))
+  io.lock("{copies_folder(cell)}/")
+}
+
+fn saved_by_someone_else(owner: Owner) -> BadFile {
+  BadFile { name: sheet_name(owner), problem: "someone else saved it while you were editing" }
+}
+
+// Puts the earlier copy back after a save has failed, unless that was after it replaced the sheet.
+fn put_copy_back(cell: Path, owner: Owner, earlier: [u8]?, new_text: [u8]) {
+  if file_changes.snapshot(sheet_path(cell, owner)).bytes == new_text { return }
+
+  if file_changes.snapshot(copy_path(cell, owner)).bytes == earlier {
+    io.remove(spare_path(cell, owner))
+  } else if earlier is none {
+    io.remove(copy_path(cell, owner))
+  } else {
+    io.rename(spare_path(cell, owner), copy_path(cell, owner))
+  }
+}
+
+// Replaces the sheet, and keeps what it held as its copy. Fails if someone else has saved the sheet
+// since the snapshot.
+pub fn save_sheet(cell: Path, owner: Owner, opened: Snapshot, text: [u8], _turn: io.Lock) {
   claim before Snapshot.replace_if_unchanged(seen, path, bytes, _) {
-    identical(seen, opened) and path == sheet_path(cell, owner) and bytes == text.bytes
+    identical(seen, opened) and path == sheet_path(cell, owner) and bytes == text
   }
 
   claim if succeeds { Snapshot.replace_if_unchanged returned _ }
 
   io.make_folders(sheet_folder(cell, owner.scope))
-  opened.replace_if_unchanged(
-    sheet_path(cell, owner),
-    text,
-  ) catch io.Error { reason: :changed, .. } {
-    fail BadFile {
-      name: sheet_name(owner),
-      problem: "someone else saved it while you were editing",
-    }
+  if file_changes.snapshot(sheet_path(cell, owner)).bytes != opened.bytes {
+    fail saved_by_someone_else(owner)
   }
+
+  earlier = file_changes.snapshot(copy_path(cell, owner)).bytes
+  if earlier is some(bytes) { io.save(spare_path(cell, owner), bytes) }
+  {
+    io.save(copy_path(cell, owner), opened.bytes else [])
+    opened.replace_if_unchanged(sheet_path(cell, owner), text)
+  } catch failure {
+    put_copy_back(cell, owner, earlier, text) catch e { warn(e.unquoted()) }
+    if failure.reason is :changed { fail saved_by_someone_else(owner) }
+    fail failure
+  }
+
+  // The sheet is saved, whether or not this works.
+  io.remove(spare_path(cell, owner)) catch e { warn(e.unquoted()) }
 }
 
 // An earlier save may have failed after its rename, and left a sheet that a power cut would undo.
@@ -288,7 +333,7 @@ fn is_folder(entry: io.Entry) -> Bool {
 }
 
 fn is_folder_of_sheets(entry: io.Entry) -> Bool {
-  is_folder(entry) and entry.name is "product" | "family" | "drafts"
+  is_folder(entry) and entry.name is "product" | "family" | "drafts" | "previous"
 }
 
 fn is_misnamed_scene(entry: io.Entry) -> Bool {

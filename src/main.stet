@@ -12,18 +12,18 @@ import ./sheet_text
 import ./survey { Survey }
 
 // Only text that was accepted as a sheet, for the products that it covers, is saved as one.
-claim before cell.save_sheet(folder, owner, _, text) {
+claim before cell.save_sheet(folder, owner, _, text, _) {
   last cell.covered_products(folder, owner) returned products
-    and sheet_text.parse(text, products) returned _
+    and sheet_text.parse(text.utf8_lossy(), products) returned _
 }
 
 // They're the products in the catalog as it was read after the editor last closed.
-claim before cell.save_sheet(_, _, _, _) {
+claim before cell.save_sheet(_, _, _, _, _) {
   after user.any_editor returned _ { cell.read_catalog returned _ }
 }
 
 // A save is checked against that same sheet as it was before the editor opened.
-claim before cell.save_sheet(folder, owner, opened, _) {
+claim before cell.save_sheet(folder, owner, opened, _, _) {
   last cell.snapshot_sheet(folder, owner) returned seen and identical(seen, opened)
 }
 
@@ -47,10 +47,11 @@ claim before Survey.new(_, policy) {
 }
 
 claim before editing.revise(_, _, _) { cell.read_policy never called }
-claim before cell.save_sheet(_, _, _, _) { cell.read_policy never called }
+claim before cell.save_sheet(_, _, _, _, _) { cell.read_policy never called }
 
 claim never uses files except [
   files.read,
+  cell.wait_to_save,
   cell.save_sheet,
   cell.sync_sheet,
   cell.save_draft,
@@ -150,7 +151,7 @@ fn edit_sheet(folder: Path, owner: Owner) -> Text {
 
     // Tidying a sheet for the editor may be all that it took to mend it.
     if text != original or not sheet_text.complaints_about(saved, products).is_empty() {
-      cell.save_sheet(folder, owner, opened, text)
+      cell.save_sheet(folder, owner, opened, text, cell.wait_to_save(folder))
       tell("saved {cell.sheet_name(owner)}")
       cell.warn_of_replaced_characters(owner, text)
     } else if opened.bytes is not none {

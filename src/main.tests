@@ -1355,3 +1355,120 @@ test "show's counts, contacts and verdicts match the model" (
     expect unspelled == saved.survey(product, items)
   })
 }
+
+const tea_copy = "rules/previous/product-tea.rules"
+const cartons_copy = "rules/previous/family-cartons.rules"
+const tea_draft = "rules/drafts/product-tea-1.rules"
+
+// It's a valid sheet, but an edit wouldn't save it like this.
+const untidy_sheet = "# label  \r\nforbid x 0..10"
+
+// The name and bytes of each file among the sheets, their copies and the drafts.
+fn rules_files() -> List<(Text, List<u8>)> {
+  var found = List<(Text, List<u8>)>()
+  scenarios.main_host().edit_disk((edit disk) => {
+    found = disk.files.filter_map((path, bytes) => {
+      if path.starts_with("rules/") { (copy path, copy bytes) } else { none }
+    })
+  })
+
+  found.sorted()
+}
+
+test "an edit keeps the bytes that it replaces, in place of any earlier copy" with scenarios {
+  in_cell(() => {
+    (command, sheet, kept) =
+      each(("product tea", tea_sheet, tea_copy), ("family cartons", cartons_sheet, cartons_copy))
+    will_type(["forbid\n", "prefer\n"])
+    expect run_command(command).stderr == "grasp-rules: saved {sheet}\n"
+    expect read_file(kept) == ""
+
+    write_file(sheet, untidy_sheet)
+    expect run_command(command).stderr == "grasp-rules: saved {sheet}\n"
+    expect read_file(kept) == untidy_sheet and read_file(sheet) == "prefer\n"
+    expect rules_files().size == 2
+  })
+}
+
+type Unsaved = unchanged | given_up | editor_fails | sheet_is_read_only
+
+test "an edit that saves nothing leaves the copy as it was" with scenarios {
+  in_cell(() => {
+    earlier: Str? = each("max-tilt 5\n", none)
+    if earlier is some(text) { write_file(tea_copy, text) }
+    write_file(tea_sheet, untidy_sheet)
+    before = rules_files()
+    how = each(Unsaved.all)
+    match how {
+      :unchanged => {}
+      :given_up => will_type([clash])
+      :editor_fails => write_file("fail/1", "")
+      :sheet_is_read_only => {
+        will_type(["forbid\n"])
+        file_details.chmod(tea_sheet, 0o444)
+      }
+    }
+
+    expect (run_command("product tea").exit_code == 0) == (how is :unchanged)
+    remove_file(tea_draft)
+    expect rules_files() == before
+  })
+}
+
+type Obstacle = file_for_folder | folder_for_copy | read_only_copy | read_only_folder
+
+fn block_tea_copy(obstacle: Obstacle) {
+  match obstacle {
+    :file_for_folder => write_file("rules/previous", "")
+    :folder_for_copy => write_file("{tea_copy}/notes", "")
+    :read_only_copy => {
+      write_file(tea_copy, "max-tilt 5\n")
+      file_details.chmod(tea_copy, 0o444)
+    }
+    :read_only_folder => {
+      write_file(tea_copy, "max-tilt 5\n")
+      file_details.chmod("rules/previous", 0o555)
+    }
+  }
+}
+
+test "if the copy can't be written, the sheet stays as it was and the edit is kept as a draft"
+    with scenarios {
+  in_cell(() => {
+    if each(true, false) { write_file(tea_sheet, untidy_sheet) }
+    block_tea_copy(each(Obstacle.all))
+    before = rules_files()
+    will_type(["forbid\n"])
+    result = run_command("product tea")
+    expect result.exit_code == 2 and result.stdout == ""
+    expect result.stderr.contains("rules/previous")
+    expect read_file(tea_draft) == "forbid\n"
+    remove_file(tea_draft)
+    expect rules_files() == before
+  })
+}
+
+test "an edit that a colleague got ahead of leaves the colleague's copy" with scenarios {
+  in_cell(() => {
+    write_file(tea_sheet, untidy_sheet)
+    will_type(["forbid\n"])
+    operator = start_command("product tea")
+    wait(500ms)
+    write_file(tea_sheet, "prefer\n")
+    write_file(tea_copy, "max-tilt 5\n")
+    expect operator.wait_for_exit(1m) == 2
+    expect read_file(tea_sheet) == "prefer\n" and read_file(tea_copy) == "max-tilt 5\n"
+  })
+}
+
+test "copies play no part in rank or show, and get no warning" with scenarios {
+  in_cell(() => {
+    command = each("rank --full", "show tea --full")
+    if each(true, false) { write_file(cartons_sheet, "forbid x 0..10\n") }
+    without = run_command(command)
+    write_file(tea_copy, clash)
+    write_file(cartons_copy, "forbid\n")
+    write_file("rules/previous/notes.txt", "")
+    expect run_command(command) == without
+  })
+}
