@@ -15,8 +15,12 @@ pub data BadFile { name: Text, problem: Text }
 
 pub data RefusedSheet { name: Text, complaints: List<Complaint> }
 
+pub data NothingToUndo { owner: Owner }
+
 // The name of a sheet's file, within the cell's folder.
 pub fn sheet_name(owner: Owner) -> Text { "rules/{owner.scope.name}/{owner.name}.rules" }
+
+pub fn copy_name(owner: Owner) -> Text { "rules/previous/{owner.scope.name}-{owner.name}.rules" }
 
 fn sheet_folder(cell: Path, scope: Scope) -> Path { "{cell}/rules/{scope.name}" }
 
@@ -187,7 +191,7 @@ pub fn covered_products(cell: Path, owner: Owner) -> List<Product> {
   products.products_of(owner) + linked
 }
 
-// Reads a sheet that's about to be edited. Its bytes are none if it was never saved.
+// Reads a sheet that's about to be changed. Its bytes are none if it was never saved.
 pub fn snapshot_sheet(cell: Path, owner: Owner) -> Snapshot {
   claim if succeeds {
     last file_changes.snapshot(sheet_path(cell, owner), _) returned seen and identical(result, seen)
@@ -231,6 +235,23 @@ pub fn wait_to_save(cell: Path) -> io.Lock {
   io.lock("{copies_folder(cell)}/")
 }
 
+// Takes the same turn, but makes no folder.
+pub fn wait_to_undo(cell: Path, owner: Owner) -> io.Lock {
+  claim never uses files except [files.read, io.lock]
+
+  if is_broken_link("{cell}/rules") or is_broken_link(copies_folder(cell)) {
+    fail BadFile { name: copy_name(owner), problem: "it's behind a broken link" }
+  }
+
+  if io.stat(copies_folder(cell))?.kind != :folder { fail NothingToUndo { owner } }
+  io.lock("{copies_folder(cell)}/")
+}
+
+// Returns none if the sheet has no copy.
+pub fn read_copy(cell: Path, owner: Owner) -> List<u8>? {
+  file_changes.snapshot(copy_path(cell, owner)).bytes
+}
+
 fn saved_by_someone_else(owner: Owner) -> BadFile {
   BadFile { name: sheet_name(owner), problem: "someone else saved it while you were editing" }
 }
@@ -262,7 +283,7 @@ pub fn save_sheet(cell: Path, owner: Owner, opened: Snapshot, text: [u8], _turn:
     fail saved_by_someone_else(owner)
   }
 
-  earlier = file_changes.snapshot(copy_path(cell, owner)).bytes
+  earlier = read_copy(cell, owner)
   if earlier is some(bytes) { io.save(spare_path(cell, owner), bytes) }
   {
     io.save(copy_path(cell, owner), opened.bytes else [])

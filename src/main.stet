@@ -52,6 +52,7 @@ claim before cell.save_sheet(_, _, _, _, _) { cell.read_policy never called }
 claim never uses files except [
   files.read,
   cell.wait_to_save,
+  cell.wait_to_undo,
   cell.save_sheet,
   cell.sync_sheet,
   cell.save_draft,
@@ -68,8 +69,13 @@ data Options {
 type Command =
   | product(name: Text)  // edit a product's sheet, and re-rank the scenes
   | family(name: Text)   // edit a family's sheet, and re-rank the scenes
+  | undo(Undo)           // take back a sheet's last edit, and re-rank the scenes
   | rank                 // rank the scenes by the saved sheets
   | show(name: Text)     // list a product's rules in millimeters, and the grasps in each
+
+type Undo =
+  | product(name: Text)  // take back the last edit of a product's sheet, and re-rank
+  | family(name: Text)   // take back the last edit of a family's sheet, and re-rank
 
 Options is cli.Cli { cell as "-C --cell FOLDER", command as "COMMAND" }
 
@@ -165,6 +171,25 @@ fn edit_sheet(folder: Path, owner: Owner) -> Text {
   saved
 }
 
+// Swaps the sheet's text with its copy's, and returns the text that the sheet had.
+fn undo_sheet(folder: Path, owner: Owner) -> Text {
+  turn = cell.wait_to_undo(folder, owner)
+  opened = cell.snapshot_sheet(folder, owner)
+  kept = cell.read_copy(folder, owner) else fail cell.NothingToUndo { owner }
+
+  // The edit may have mended a broken sheet, or products.json may have changed since.
+  _ = sheet_text.parse(
+    kept.utf8_lossy(),
+    cell.covered_products(folder, owner),
+  ) catch sheet_text.Refused(refused) {
+    fail cell.RefusedSheet { name: cell.copy_name(owner), complaints: refused.complaints }
+  }
+
+  cell.save_sheet(folder, owner, opened, kept, turn)
+  tell("restored {cell.sheet_name(owner)}")
+  (opened.bytes else []).utf8_lossy()
+}
+
 // Puts the old text back in place of the edited sheet, under each name that leads to it.
 fn policy_before(folder: Path, edited: Owner, old_text: Str, after: Policy) -> Policy {
   var before = copy after
@@ -178,12 +203,7 @@ fn policy_before(folder: Path, edited: Owner, old_text: Str, after: Policy) -> P
   before
 }
 
-fn edit_and_rank(folder: Path, owner: Owner, is_full: Bool) {
-  // No scene is re-ranked after the operator gives up on a refused sheet.
-  claim before ranking.rank(_, _) { editing.revise returned _ }
-
-  check_known(folder, owner)
-  old_text = edit_sheet(folder, owner)
+fn compare_with_old_text(folder: Path, owner: Owner, old_text: Str, is_full: Bool) {
   after = cell.read_policy(folder)
 
   // A sheet that was refused never had a ranking to compare with.
@@ -194,10 +214,25 @@ fn edit_and_rank(folder: Path, owner: Owner, is_full: Bool) {
   print_changes(folder, "the one before this edit", before, after, is_full)
 }
 
+fn edit_and_rank(folder: Path, owner: Owner, is_full: Bool) {
+  // No scene is re-ranked after the operator gives up on a refused sheet.
+  claim before ranking.rank(_, _) { editing.revise returned _ }
+
+  check_known(folder, owner)
+  compare_with_old_text(folder, owner, edit_sheet(folder, owner), is_full)
+}
+
+fn undo_and_rank(folder: Path, owner: Owner, is_full: Bool) {
+  check_known(folder, owner)
+  compare_with_old_text(folder, owner, undo_sheet(folder, owner), is_full)
+}
+
 fn run(command: Command, folder: Path, is_full: Bool) {
   match command {
     :product(name) => edit_and_rank(folder, Owner { scope: :product, name }, is_full)
     :family(name) => edit_and_rank(folder, Owner { scope: :family, name }, is_full)
+    :undo(:product(name)) => undo_and_rank(folder, Owner { scope: :product, name }, is_full)
+    :undo(:family(name)) => undo_and_rank(folder, Owner { scope: :family, name }, is_full)
     :rank => compare_with_planner(folder, cell.read_policy(folder), is_full)
     :show(name) => show(folder, name, is_full)
   }
@@ -234,6 +269,7 @@ fn main() -> u8 {
     return match failure {
       cell.RefusedSheet(refused) => report_refusal(refused)
       cell.BadFile(bad) => give_up("{bad.name}: {bad.problem}")
+      cell.NothingToUndo(nothing) => give_up("nothing to undo for {nothing.owner.title()}")
       editing.EditorFailure(e) => give_up(editor_message(e))
       io.Error(e) => give_up("{e.unquoted()}")
     }
