@@ -247,9 +247,12 @@ pub fn wait_to_undo(cell: Path, owner: Owner) -> io.Lock {
   io.lock("{copies_folder(cell)}/")
 }
 
-// Returns none if the sheet has no copy.
-pub fn read_copy(cell: Path, owner: Owner) -> List<u8>? {
-  file_changes.snapshot(copy_path(cell, owner)).bytes
+// Returns none if the sheet has no copy. A save that was cut off before it replaced the sheet
+// leaves the sheet's own text in the copy's file, and the real copy in the spare.
+pub fn read_copy(cell: Path, owner: Owner, sheet: Snapshot) -> List<u8>? {
+  kept = try file_changes.snapshot(copy_path(cell, owner)).bytes
+  if kept != (sheet.bytes else []) { return kept }
+  file_changes.snapshot(spare_path(cell, owner)).bytes else kept
 }
 
 fn saved_by_someone_else(owner: Owner) -> BadFile {
@@ -283,8 +286,15 @@ pub fn save_sheet(cell: Path, owner: Owner, opened: Snapshot, text: [u8], _turn:
     fail saved_by_someone_else(owner)
   }
 
-  earlier = read_copy(cell, owner)
-  if earlier is some(bytes) { io.save(spare_path(cell, owner), bytes) }
+  // The spare and the copy are about to be replaced, and may have the sheet's only synced text.
+  if opened.bytes is not none { sync_sheet(cell, owner) }
+
+  earlier = read_copy(cell, owner, opened)
+  match earlier {
+    some(bytes) => io.save(spare_path(cell, owner), bytes)
+    none => io.remove(spare_path(cell, owner))
+  }
+
   {
     io.save(copy_path(cell, owner), opened.bytes else [])
     opened.replace_if_unchanged(sheet_path(cell, owner), text)

@@ -175,7 +175,7 @@ fn edit_sheet(folder: Path, owner: Owner) -> Text {
 fn undo_sheet(folder: Path, owner: Owner) -> Text {
   turn = cell.wait_to_undo(folder, owner)
   opened = cell.snapshot_sheet(folder, owner)
-  kept = cell.read_copy(folder, owner) else fail cell.NothingToUndo { owner }
+  kept = cell.read_copy(folder, owner, opened) else fail cell.NothingToUndo { owner }
 
   // The edit may have mended a broken sheet, or products.json may have changed since.
   _ = sheet_text.parse(

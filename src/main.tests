@@ -1,10 +1,11 @@
 // These tests run the real main on a simulated machine.
 import file_details
 import io
+import sim
 import tasks
 import server/scenarios {
   CommandResult, read_file, read_file_bytes, remove_file, run_command, start_command,
-  check_all_or_nothing, wait, write_file,
+  check_all_or_nothing, check_concurrent, wait, write_file,
 }
 
 import ./measured_model { MeasuredSheet, ModelExtent, ModelProduct }
@@ -1637,5 +1638,73 @@ test "an undo that can't write one of the two files changes neither" with scenar
     before = rules_files()
     result = run_command("undo product tea")
     expect result.exit_code == 2 and result.stdout == "" and rules_files() == before
+  })
+}
+
+const tea_spare = "rules/previous/product-tea.spare"
+
+// The tea has a sheet and a copy, and an edit saves a third text. Each has its own top choice.
+fn in_edited_cell(scene: fn()) {
+  files: List<(Str, [u8])> = [
+    ("products.json", products),
+    ("scenes/bin.json", bin),
+    (tea_sheet, "forbid x 0..10\n"),
+    (tea_copy, "max-tilt 5\n"),
+    ("temp/keep", ""),
+  ]
+  scenarios.run(
+    main,
+    autostart: false,
+    settings: ["EDITOR=ed", "TMPDIR=temp"],
+    files: files,
+    other_programs: widening_editor,
+    scene,
+  )
+}
+
+test "whatever fails, an undo happens or doesn't, and neither text is lost" with scenarios {
+  in_edited_cell(() => {
+    check_all_or_nothing("undo product tea", reads: ["--full rank"], ignored_files: [tea_spare])
+  })
+}
+
+test "however an edit is cut off, an undo takes back the last edit that was saved" with scenarios {
+  in_edited_cell(() => {
+    simulate(() => { _ = run_command("product tea") })
+    sheet = read_file(tea_sheet)
+    expect sheet is "forbid x 0..10\n" | "forbid x 0..20\n"
+    expect run_command("undo product tea").exit_code == 0
+    expect read_file(tea_copy) == sheet and read_file(tea_spare) is none
+    expect read_file(tea_sheet)
+      == if sheet == "forbid x 0..10\n" { "max-tilt 5\n" } else { "forbid x 0..10\n" }
+  })
+}
+
+test "two undos at once take turns" with scenarios {
+  in_edited_cell(() => check_concurrent("undo product tea", "undo product tea"))
+}
+
+test "an undo and an edit at once take turns, or the edit is kept as a draft" with scenarios {
+  run_as_written()  // Shorter tests try both commands on damaged input.
+  in_edited_cell(() => {
+    (first, second) = each(("product tea", "undo product tea"), ("undo product tea", "product tea"))
+    operation = each(1..=150)
+
+    // A longer pause could outlast the time limit on a read.
+    (one, other) =
+      sim.pause_at_file_operation(operation, 5s, () => run_command(first), _ => run_command(second))
+
+    if operation == 150 { expect other is none }  // So no operation was left out.
+    some(two) = other else return
+    (edited, undone) = if first == "product tea" { (one, two) } else { (two, one) }
+    expect undone.exit_code == 0
+    texts = (read_file(tea_sheet) else "", read_file(tea_copy) else "")
+    if edited.exit_code == 0 {
+      expect texts is ("forbid x 0..20\n", "max-tilt 5\n")
+        | ("forbid x 0..10\n", "forbid x 0..20\n")
+    } else {
+      expect texts == ("max-tilt 5\n", "forbid x 0..10\n")
+      expect read_file(tea_draft) == "forbid x 0..20\n"
+    }
   })
 }
