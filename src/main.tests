@@ -1708,3 +1708,55 @@ test "an undo and an edit at once take turns, or the edit is kept as a draft" wi
     }
   })
 }
+
+fn Edited.copy_file(self) -> Text { "rules/previous/{@command().replace(" ", "-")}.rules" }
+
+test "an edit and its undo give back the model's ranking, and touch no other sheet or copy" (
+  sheets: ModelSheets,
+  owner: Edited,
+  typed: ModelSheet,
+  items: [ModelItem; 4],
+) with scenarios {
+  in_cell(() => {
+    before = write_model_cell(sheets, items)
+    after = with_sheet(before, owner, model.mended(typed))
+    everyone = Product.all.map(product => Edited.product(product))
+      + Family.all.map(family => Edited.family(family))
+    for other in everyone {
+      write_file(other.copy_file(), "forbid  # {other.command()}\n")
+    }
+
+    others = rules_files().filter(((path, _)) => path != owner.file() and path != owner.copy_file())
+    ranked = run_command("--full rank")
+    old_text = read_file(owner.file()) else ""
+
+    // The comment makes it a change, even if the rules are the same.
+    new_text = "{model.sheet_file(model.mended(typed))}# edited\n"
+    will_type([new_text])
+    expect run_command(owner.command()).exit_code == 0
+
+    for (was, now, sheet, kept) in [
+      (after, before, old_text, new_text),
+      (before, after, new_text, old_text),
+    ] {
+      result = run_command("--full undo {owner.command()}")
+      expect result.stderr == "grasp-rules: restored {owner.file()}\n"
+      expect unpadded_rows(result) == now.ranking(items)
+      expect result.stdout.lines()[1] == "bin: {model.headline(was, now, items)}"
+      expect notes_in(result) == now.notes(items)
+      own = [(owner.file(), concat([sheet])), (owner.copy_file(), concat([kept]))]
+      expect rules_files() == (others + own).sorted()
+      if sheet == old_text { expect run_command("--full rank").stdout == ranked.stdout }
+    }
+  })
+}
+
+test "an undo stays done if a damaged scene stops its report" with scenarios {
+  in_edited_cell(() => {
+    write_file("scenes/bin.json", "damaged")
+    result = run_command("undo product tea")
+    expect result.exit_code == 2 and result.stdout == ""
+    expect result.stderr.starts_with("grasp-rules: restored {tea_sheet}\n")
+    expect read_file(tea_sheet) == "max-tilt 5\n" and read_file(tea_copy) == "forbid x 0..10\n"
+  })
+}

@@ -51,3 +51,8 @@ test "$(head -n 1 out)" = 'tea: x 0..500 y -9..9 z -9..0; 500,000 grasps'
 grep -qx 'family cartons, line 2: forbid x 1..1.5; holds 1,000, decides 1,000' out
 grep -qx 'family cartons, line 12: forbid x 11..11.5; holds 1,000, decides 0' out
 test "$(grep -c 'forbidden (family' out)" = 249000
+
+# An undo takes back the edit at the top.
+"$PROGRAM" --full undo product tea > out
+test "$(grep -c ': g12 -> g498$' out)" = 1000
+test "$(grep -c 'forbidden (family' out)" = 250000

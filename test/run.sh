@@ -88,7 +88,8 @@ export EDITOR='echo forbid >>'
 expect_exit 0 "$PROGRAM" --cell linked product tea
 expect_text out 'bin-01: g3 -> no usable grasp'
 
-# However sheets are linked, an edit is compared with the top choices that rank gave before it.
+# However sheets are linked, an edit is compared with the top choices that rank gave before it, and
+# its undo gives them back.
 for link in \
   'ln -s tea.rules product/cereal.rules' \
   'ln -s tea.rules product/middle; ln -s middle product/cereal.rules' \
@@ -103,7 +104,31 @@ do
   expect_exit 0 "$PROGRAM" --cell linked product tea
   sed -n 's/, unchanged$//; s/ -> .*//; /^bin-/p' out | diff before -
   test "$(wc -l < before)" = 3
+  sed -n 's/, unchanged$//; s/: .* -> /: /; /^bin-/p' out > edited
+  expect_exit 0 "$PROGRAM" --cell linked undo product tea
+  sed -n 's/, unchanged$//; s/ -> .*//; /^bin-/p' out | diff edited -
+  sed -n 's/, unchanged$//; s/: .* -> /: /; /^bin-/p' out | diff before -
 done
+
+# An undo doesn't write through a link to another sheet or copy.
+for link in product/cereal.rules:tea.rules previous/product-cereal.rules:product-tea.rules; do
+  rm -rf linked untouched
+  cp -R "$example" linked
+  expect_exit 0 "$PROGRAM" --cell linked product tea
+  expect_exit 0 "$PROGRAM" --cell linked product cereal
+  echo 'max-tilt 20' > linked/rules/previous/product-tea.rules
+  ln -sf "${link#*:}" "linked/rules/${link%:*}"
+  cp -RP linked untouched
+  expect_exit 2 "$PROGRAM" --cell linked undo product cereal
+  diff -r untouched linked
+  test -L "linked/rules/${link%:*}"
+done
+
+# Copies on a disk that isn't mounted don't pass for having none.
+rm -r linked/rules/previous
+ln -s gone linked/rules/previous
+expect_exit 2 "$PROGRAM" --cell linked undo product tea
+expect_text err "rules/previous/product-tea.rules: it's behind a broken link"
 
 # An edit has to suit the products of a sheet that's a link to it, even before its first save.
 sized() {
@@ -119,6 +144,13 @@ for saved in 'touch' 'rm -f'; do
   echo "{\"tea\": $(sized '0, 200'), \"cereal\": $(sized '0, 100'), \"aspirin\": null}" > linked/products.json
   expect_exit 1 "$PROGRAM" --cell linked product tea
   expect_text err 'tea.rules:1: the range min+60..max-60 comes to 60..40 for product cereal'
+  test ! -s linked/rules/product/tea.rules
+
+  # So has an undo.
+  mkdir linked/rules/previous
+  cp linked/rules/drafts/product-tea-1.rules linked/rules/previous/product-tea.rules
+  expect_exit 1 "$PROGRAM" --cell linked undo product tea
+  expect_text err 'product-tea.rules:1: the range min+60..max-60 comes to 60..40 for product cereal'
   test ! -s linked/rules/product/tea.rules
 done
 
@@ -169,8 +201,16 @@ unset EDITOR
 expect_exit 2 "$PROGRAM" --cell cell product tea
 expect_text err 'set VISUAL or EDITOR'
 
+# An undo needs no editor, and an even number of them at once leaves both texts where they were.
+cp -R cell/rules settled
+for _ in 1 2 3 4 5 6 7 8; do "$PROGRAM" --cell cell undo family cartons > /dev/null 2>> undone & done
+wait
+test "$(grep -cx 'grasp-rules: restored rules/family/cartons.rules' undone)" = 8
+diff -r settled cell/rules
+
 expect_exit 2 "$PROGRAM" rank
 expect_text err 'products.json: no such file or folder'
 
 expect_exit 0 "$PROGRAM" --help
 expect_text out usage
+expect_text out undo
