@@ -272,14 +272,45 @@ fn put_copy_back(cell: Path, owner: Owner, earlier: [u8]?, new_text: [u8]) {
   }
 }
 
+spec fn is_copy_or_spare(cell: Path, owner: Owner, path: Path) -> Bool {
+  path == copy_path(cell, owner) or path == spare_path(cell, owner)
+}
+
 // Replaces the sheet, and keeps what it held as its copy. Fails if someone else has saved the sheet
 // since the snapshot.
 pub fn save_sheet(cell: Path, owner: Owner, opened: Snapshot, text: [u8], _turn: io.Lock) {
+  claim never uses files except [
+    files.read,
+    sync_sheet,
+    io.make_folders,
+    io.save,
+    io.remove,
+    io.rename,
+    Snapshot.replace_if_unchanged,
+  ]
+
   claim before Snapshot.replace_if_unchanged(seen, path, bytes, _) {
     identical(seen, opened) and path == sheet_path(cell, owner) and bytes == text
   }
 
   claim if succeeds { Snapshot.replace_if_unchanged returned _ }
+
+  // The sheet isn't touched until its old text has been saved as the copy.
+  claim before Snapshot.replace_if_unchanged(_, _, _, _) {
+    last io.save(path, bytes, _) returned _
+      and path == copy_path(cell, owner)
+      and bytes == (opened.bytes else [])
+  }
+
+  // Apart from the sheet, only this owner's copy and spare are written.
+  claim before io.save(path, _, _) { is_copy_or_spare(cell, owner, path) }
+  claim before io.remove(path, _) { is_copy_or_spare(cell, owner, path) }
+  claim before io.rename(from, to, _) {
+    is_copy_or_spare(cell, owner, from) and is_copy_or_spare(cell, owner, to)
+  }
+
+  // Once the sheet has been replaced, the copy stays.
+  claim if succeeds { put_copy_back never called }
 
   io.make_folders(sheet_folder(cell, owner.scope))
   if file_changes.snapshot(sheet_path(cell, owner)).bytes != opened.bytes {

@@ -223,6 +223,20 @@ fn edit_and_rank(folder: Path, owner: Owner, is_full: Bool) {
 }
 
 fn undo_and_rank(folder: Path, owner: Owner, is_full: Bool) {
+  claim never uses programs
+  claim never uses files except [files.read, cell.wait_to_undo, cell.save_sheet]
+
+  // Only the named sheet is saved, and it gets the very bytes that were read as its copy.
+  claim before cell.save_sheet(saved_in, saved_for, _, text, _) {
+    saved_in == folder
+      and saved_for == owner
+      and last cell.read_copy(folder, owner, _) returned some(kept)
+      and kept == text
+  }
+
+  // No scene is re-ranked unless the undo was saved.
+  claim before ranking.rank(_, _) { cell.save_sheet returned _ }
+
   check_known(folder, owner)
   compare_with_old_text(folder, owner, undo_sheet(folder, owner), is_full)
 }
