@@ -1,7 +1,7 @@
 # Notes
 
 ## Open questions
-- Should an undo bring back a copy that's refused? That happens if the edit mended a broken sheet, or if products.json has changed since. The ticket says to swap, but rule 4 says that such a sheet is never saved. I kept rule 4: the undo names the copy's bad lines, exits with 1 and changes no file.
+None.
 
 ## Rules that must always hold
 1. The robot is never offered a grasp inside a zone that I forbade for that item, however the item lies.
@@ -51,6 +51,7 @@
 - The warning about U+FFFD comes at every save of a sheet, even for a line that had one before. There's none for a draft, an undo, or a sheet that's closed unchanged.
 - Saving an edit drops byte order marks at the start and spaces at the ends of lines, and ends each line with LF.
 - If someone else saves a sheet while it's open, their version stays. That edit, or any other that can't be saved, goes to a new file in rules/drafts/, or to standard error if that fails too. If the editor saves and then exits with an error, the message names its temporary file. If the command is killed or its terminal closes while the editor is open, the text is only in that file, whose name ends with `-draft.rules`. A sheet that wasn't changed gets no draft. Drafts are never read or removed.
+- An undo never restores a refused copy, even if the edit was what mended the sheet.
 - An undo swaps whatever the sheet holds now, even if a colleague saved it or it was changed by hand. Saves and undos in one cell take turns.
 - A copy that's a link can't be written, so its sheet can't be saved or undone.
 - While a sheet is being saved, its earlier copy is set aside under a name that ends with `.spare` in place of `.rules`. If the command is cut off after writing the new copy but before replacing the sheet, the spare counts as the copy. With no earlier copy, an undo then swaps two equal texts.
