@@ -1760,3 +1760,66 @@ test "an undo stays done if a damaged scene stops its report" with scenarios {
     expect read_file(tea_sheet) == "max-tilt 5\n" and read_file(tea_copy) == "forbid x 0..10\n"
   })
 }
+
+fn no_family_sheet(family: Str, product: Str) -> Text {
+  "grasp-rules: warning: family {family} has no sheet, so no family rule applies to product {product}\n"
+}
+
+const g1_to_g2 = """
+  g1 -> g2
+    g1 was usable, and is forbidden (family cartons, line 1)
+    g2 is usable
+  """
+
+const since_planner = "Top choice in each scene, compared with the planner's:"
+
+// Cereal is in scene a and tea is in b, and only tea's family is spelled as its sheet is.
+fn write_misspelled_cell(family: Str) {
+  write_products(["\"cereal\": \"{family}\"", `"tea": "cartons"`])
+  write_file("scenes/a.json", labeled_bin)
+  write_file("scenes/b.json", labeled_bin.replace("cereal", "tea"))
+}
+
+test "a misspelled family gets a warning, even when another product is shown" with scenarios {
+  in_cartons_cell(() => {
+    write_misspelled_cell("Cartons")
+    write_file(cartons_sheet, "forbid x 10..70\n")
+    expect run_command("rank") == CommandResult {
+      stderr: no_family_sheet("Cartons", "cereal"),
+      stdout: "{since_planner}\na: g1, unchanged\nb: {g1_to_g2}\n1 of 2 scenes changed.\n",
+    }
+
+    expect run_command("show tea") == CommandResult {
+      stderr: no_family_sheet("Cartons", "cereal"),
+      stdout: "tea: no extent; 2 grasps\nfamily cartons, line 1: forbid x 10..70; holds 1, decides 1\n",
+    }
+  })
+}
+
+test "an undo's report warns of a misspelled family too" with scenarios {
+  in_cartons_cell(() => {
+    write_misspelled_cell("carton")
+    write_file(cartons_sheet, "")
+    write_file(cartons_copy, "forbid x 10..70\n")
+    quiet = restored(cartons_sheet, "a: g1, unchanged\nb: {g1_to_g2}\n1 of 2 scenes changed.")
+    expect run_command("undo family cartons")
+      == CommandResult { ..quiet, stderr: quiet.stderr + no_family_sheet("carton", "cereal") }
+  })
+}
+
+test "a family's warning names its first product with a grasp, even one with its own sheet"
+    with scenarios {
+  in_cartons_cell(() => {
+    write_file(
+      "products.json",
+      `{"pickles": "jars", "jam": "jars", "honey": "jars", "capers": "jars", "mug": null}`,
+    )
+    write_file("rules/product/jam.rules", "prefer x -30..0\n")
+    write_file("scenes/a.json", labeled_bin.replace("cereal", "pickles"))
+    write_file("scenes/b.json", labeled_bin.replace("cereal", "jam"))
+    write_file("scenes/c.json", labeled_bin.replace("cereal", "mug"))
+    write_file("scenes/d.json", upright_scene("honey", []))
+    result = run_command("rank")
+    expect result.exit_code == 0 and result.stderr == no_family_sheet("jars", "jam")
+  })
+}
