@@ -1823,3 +1823,66 @@ test "a family's warning names its first product with a grasp, even one with its
     expect result.exit_code == 0 and result.stderr == no_family_sheet("jars", "jam")
   })
 }
+
+// Each of these is in the order of its names' bytes.
+const jar_families = ["Jars", "jam", "jars"]
+const jar_products = ["Olives", "capers", "honey", "jam", "pickles"]
+
+// An index in jar_families.
+type JarFamily = Int where 0 <= it <= 2
+
+// Where a product was recorded.
+type Sighting = nowhere | without_grasps | early_scene | late_scene
+
+data Jar { family: JarFamily?, has_sheet: Bool, sighting: Sighting }
+
+test "every report warns of just the families that have a grasp and no sheet" (
+  jars: [Jar; 5],
+  has_sheet: [Bool; 3],
+) with scenarios {
+  in_cartons_cell(() => {
+    var entries: List<Text> = [`"mug": null`]
+    write_file("scenes/mug.json", upright_scene("mug", [("0", straight_down)]))
+    for index, jar in reverse jars {
+      name = jar_products[index]
+      family = if jar.family is some(at) { "\"{jar_families[at]}\"" } else { "null" }
+      entries.push("\"{name}\": {family}")
+      if jar.has_sheet { write_file("rules/product/{name}.rules", "max-tilt 20\n") }
+      match jar.sighting {
+        :nowhere => {}
+        :without_grasps => write_file("scenes/{name}.json", upright_scene(name, []))
+        :early_scene => write_file("scenes/1{name}.json", labeled_bin.replace("cereal", name))
+        :late_scene => write_file("scenes/2{name}.json", labeled_bin.replace("cereal", name))
+      }
+    }
+
+    write_products(entries)
+    write_file("scenes/notes.JSON", "")
+    var warnings = "", is_any_sheet_used = jars.any(jar => jar.has_sheet)
+    for index, family in jar_families {
+      if has_sheet[index] and jars.any(jar => jar.family == index) {
+        write_file("rules/family/{family}.rules", "")
+        is_any_sheet_used = true
+      } else if jars.find_where(jar => {
+        jar.family == index and jar.sighting is :early_scene | :late_scene
+      }) is some(first) {
+        warnings += no_family_sheet(family, jar_products[first])
+      }
+    }
+
+    // The first edit changes nothing, and the second gives the cell a sheet.
+    write_file("typed/2", "max-tilt 5\n")
+    for (command, news) in [
+      ("rank", ""),
+      ("show mug", ""),
+      ("product mug", ""),
+      ("product mug", "grasp-rules: saved rules/product/mug.rules\n"),
+      ("undo product mug", "grasp-rules: restored rules/product/mug.rules\n"),
+    ] {
+      result = run_command(command)
+      last = if is_any_sheet_used or news != "" { warnings[..] } else { no_sheet }
+      expect result.exit_code == 0
+      expect result.stderr == news + unread_scene("scenes/notes.JSON") + last
+    }
+  })
+}
