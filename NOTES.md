@@ -16,6 +16,7 @@ None.
 10. Each product ranks exactly as if I had typed the millimeters that `show` prints for it.
 11. An edit and then its undo give me back the ranking that I had before the edit.
 12. An undo changes no other sheet, and no other sheet's copy.
+13. If a ranked grasp's product has a family with no sheet, I'm warned.
 
 ## Other rules
 - A family's rule doesn't apply to an item where its product's rule overrides it.
@@ -42,7 +43,7 @@ None.
 - A cell with no rules folder has no rules. But a sheet or a folder of sheets that's a broken link stops the report, and such a sheet isn't opened.
 - A sheet may be a link to another in the same folder. It's used for ranking, but an edit or an undo can only be saved under the name of the file itself, and is checked for the products of both. The link is the same sheet, so it follows an undo as it follows an edit. A hard link counts too. A sheet whose link leads out of that folder stops the report.
 - A sheet for a product or family that isn't in products.json is left out, with a warning.
-- The warnings about misnamed files come just before a report, so there are none if it's stopped. They're sorted by path, a folder's contents aren't listed, and the one about having no sheet is last. An empty sheet counts as a sheet, and one that's left out doesn't.
+- The warnings about misnamed files come just before a report, so there are none if it's stopped. They're sorted by path, a folder's contents aren't listed, and those about having no sheet are last. An empty sheet counts as a sheet, and one that's left out doesn't. Families and their products are ordered by their names' bytes.
 - Those warnings follow no link, since it may lead out of the cell. A link counts as a folder if its name has no dot. A folder that can't be listed gets a warning that says so.
 - A saved sheet that was broken by hand, or by a change to products.json, opens with its comments, so long as it's UTF-8. Once it's mended, by an edit or an undo, top choices are compared with the planner's, unless products.json now lets the old sheet be used.
 - An empty sheet is valid, and has no rules. Undoing a sheet's first edit leaves an empty sheet. A sheet that wasn't changed isn't written, unless the tidying below is what mends it.

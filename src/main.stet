@@ -82,10 +82,17 @@ Options is cli.Cli { cell as "-C --cell FOLDER", command as "COMMAND" }
 const exit_refused: u8 = 1
 const exit_failed: u8 = 2
 
-fn print_with_warnings(folder: Path, policy: Policy, text: Str) {
+// `grasped` has the products that have a grasp in some scene.
+fn print_with_warnings(folder: Path, policy: Policy, grasped: Set<Text>, text: Str) {
   cell.warn_of_misnamed_files(folder)
   if policy.sheets.is_empty() {
     cell.warn("no rule sheet was found, so every grasp is usable")
+  } else {
+    missing = policy.families_without_sheets(grasped)
+    for family in missing.keys().sorted() {
+      product = missing[family]
+      cell.warn("family {family} has no sheet, so no family rule applies to product {product}")
+    }
   }
 
   io.with_stdout(add => add(text))
@@ -94,16 +101,18 @@ fn print_with_warnings(folder: Path, policy: Policy, text: Str) {
 // Prints nothing unless every scene can be read, so a partial report can't pass for a whole one.
 fn print_changes(folder: Path, baseline: Str, before: Policy, after: Policy, is_full: Bool) {
   var text = "Top choice in each scene, compared with {baseline}:\n", changed = 0
+  var grasped = Set<Text>()
   names = cell.scene_names(folder)
   for name in names {
     candidates = cell.read_scene(folder, name, after.products)
+    for candidate in candidates { grasped.add(candidate.product) }
     comparison = report.compare(name, candidates, before, after, is_full)
     text += comparison.text
     if comparison.has_changed { changed += 1 }
   }
 
   text += "{changed.with_commas()} of {names.size.with_noun("scene", "scenes")} changed.\n"
-  print_with_warnings(folder, after, text)
+  print_with_warnings(folder, after, grasped, text)
 }
 
 fn compare_with_planner(folder: Path, policy: Policy, is_full: Bool) {
@@ -121,12 +130,14 @@ fn show(folder: Path, product: Str, is_full: Bool) {
 
   check_known(folder, Owner { scope: :product, name: product })
   policy = cell.read_policy(folder)
-  var survey = Survey.new(product, policy)
+  var survey = Survey.new(product, policy), grasped = Set<Text>()
   for name in cell.scene_names(folder) {
-    survey.add_scene(name, cell.read_scene(folder, name, policy.products), policy, is_full)
+    candidates = cell.read_scene(folder, name, policy.products)
+    for candidate in candidates { grasped.add(candidate.product) }
+    survey.add_scene(name, candidates, policy, is_full)
   }
 
-  print_with_warnings(folder, policy, survey.text(policy))
+  print_with_warnings(folder, policy, grasped, survey.text(policy))
 }
 
 fn keep_draft(folder: Path, owner: Owner, text: Str) {

@@ -266,7 +266,7 @@ test "an unchanged sheet reproduces the ranking" with scenarios {
     will_type(["forbid x 0..10\nprefer x 20..30\n"])
     first = run_command("--full product tea")
     again = run_command("--full product tea")
-    expect again.exit_code == 0 and again.stderr == ""
+    expect again.exit_code == 0 and again.stderr == no_cartons_sheet
     expect again.stdout.contains("bin: c, unchanged")
     expect ranked_rows(first).size == 3
     expect ranked_rows(again) == ranked_rows(first)
@@ -551,6 +551,12 @@ fn unread_scene(path: Str) -> Text {
 
 const no_sheet = "grasp-rules: warning: no rule sheet was found, so every grasp is usable\n"
 
+fn no_family_sheet(family: Str, product: Str) -> Text {
+  "grasp-rules: warning: family {family} has no sheet, so no family rule applies to product {product}\n"
+}
+
+const no_cartons_sheet = no_family_sheet("cartons", "tea")
+
 const g1_unchanged = """
   Top choice in each scene, compared with the planner's:
   bin: g1, unchanged
@@ -567,8 +573,10 @@ test "a misnamed sheet, or folder of sheets, gets a warning" with scenarios {
     write_file("scenes/bin.json", labeled_bin)
     write_file(cereal_sheet, "max-tilt 20\n")
     write_file(file, label_rule)
-    expect run_command("rank")
-      == CommandResult { stdout: g1_unchanged, stderr: unread_sheet(named) }
+    expect run_command("rank") == CommandResult {
+      stdout: g1_unchanged,
+      stderr: unread_sheet(named) + no_family_sheet("cartons", "cereal"),
+    }
   })
 }
 
@@ -697,7 +705,7 @@ test "files that aren't read are named once, in order, and change nothing else" 
     warnings = unread.map(placed => placed.warning()).join("")
     expect run_command(command) == CommandResult {
       stdout: tidy.stdout,
-      stderr: if has_sheet { warnings } else { warnings + no_sheet },
+      stderr: if has_sheet { warnings + no_cartons_sheet } else { warnings + no_sheet },
     }
   })
 }
@@ -721,6 +729,7 @@ test "an edit's warnings come after it's saved, sorted by their whole paths" wit
         unread_sheet("rules/family/a"),
         unread_sheet("rules/family/a b"),
         unread_sheet("rules/family/b"),
+        no_cartons_sheet,
       ].join("")
   })
 }
@@ -732,7 +741,8 @@ test "a rules folder that can't be listed doesn't stop the report" with scenario
     file_details.chmod("rules", 0o311)
     expect run_command("rank") == CommandResult {
       stdout: listed.stdout,
-      stderr: "grasp-rules: warning: rules couldn't be checked for misnamed files: access is denied\n",
+      stderr: "grasp-rules: warning: rules couldn't be checked for misnamed files: access is denied\n"
+        + no_cartons_sheet,
     }
   })
 }
@@ -917,7 +927,7 @@ test "a save names just the lines with a character that couldn't be read" (comme
     }
 
     result = run_command("product tea")
-    expect result.exit_code == 0 and result.stderr == expected
+    expect result.exit_code == 0 and result.stderr == expected + no_cartons_sheet
   })
 }
 
@@ -1381,11 +1391,13 @@ test "an edit keeps the bytes that it replaces, in place of any earlier copy" wi
     (command, sheet, kept) =
       each(("product tea", tea_sheet, tea_copy), ("family cartons", cartons_sheet, cartons_copy))
     will_type(["forbid\n", "prefer\n"])
-    expect run_command(command).stderr == "grasp-rules: saved {sheet}\n"
+    saved =
+      "grasp-rules: saved {sheet}\n{if sheet == tea_sheet { no_cartons_sheet[..] } else { "" }}"
+    expect run_command(command).stderr == saved
     expect read_file(kept) == ""
 
     write_file(sheet, untidy_sheet)
-    expect run_command(command).stderr == "grasp-rules: saved {sheet}\n"
+    expect run_command(command).stderr == saved
     expect read_file(kept) == untidy_sheet and read_file(sheet) == "prefer\n"
     expect rules_files().size == 2
   })
@@ -1599,7 +1611,9 @@ test "an undo keeps every byte of both texts, and a missing sheet counts as empt
     if sheet is some(bytes) { write_file(tea_sheet, bytes) }
     write_file(tea_copy, kept)
     result = run_command("undo product tea")
-    expect result.exit_code == 0 and result.stderr == "grasp-rules: restored {tea_sheet}\n"
+    expect result.exit_code == 0
+    expect result.stderr
+      == "grasp-rules: restored {tea_sheet}\n" + no_family_sheet("cartons", "rice")
     expect result.stdout.contains("before this edit")
     expect read_file_bytes(tea_sheet) == kept and read_file_bytes(tea_copy) == (sheet else [])
   })
@@ -1711,6 +1725,16 @@ test "an undo and an edit at once take turns, or the edit is kept as a draft" wi
 
 fn Edited.copy_file(self) -> Text { "rules/previous/{@command().replace(" ", "-")}.rules" }
 
+fn family_warnings(items: [ModelItem]) -> Text {
+  Family.all
+    .filter(family => read_file(Edited.family(family).file()) is none)
+    .filter_map(family => {
+      members = items.filter(item => item.product.family == family).map(item => item.product.name)
+      no_family_sheet(family.name, try members.min())
+    })
+    .join("")
+}
+
 test "an edit and its undo give back the model's ranking, and touch no other sheet or copy" (
   sheets: ModelSheets,
   owner: Edited,
@@ -1740,7 +1764,7 @@ test "an edit and its undo give back the model's ranking, and touch no other she
       (before, after, new_text, old_text),
     ] {
       result = run_command("--full undo {owner.command()}")
-      expect result.stderr == "grasp-rules: restored {owner.file()}\n"
+      expect result.stderr == "grasp-rules: restored {owner.file()}\n" + family_warnings(items)
       expect unpadded_rows(result) == now.ranking(items)
       expect result.stdout.lines()[1] == "bin: {model.headline(was, now, items)}"
       expect notes_in(result) == now.notes(items)
@@ -1759,10 +1783,6 @@ test "an undo stays done if a damaged scene stops its report" with scenarios {
     expect result.stderr.starts_with("grasp-rules: restored {tea_sheet}\n")
     expect read_file(tea_sheet) == "max-tilt 5\n" and read_file(tea_copy) == "forbid x 0..10\n"
   })
-}
-
-fn no_family_sheet(family: Str, product: Str) -> Text {
-  "grasp-rules: warning: family {family} has no sheet, so no family rule applies to product {product}\n"
 }
 
 const g1_to_g2 = """

@@ -56,6 +56,34 @@ pub fn Policy.rulebook(self, product: Str) -> Rulebook {
   }
 }
 
+// The product is in this family, which has no sheet.
+spec fn Policy.misses_sheet(self, product: Str, family: Str) -> Bool {
+  owner = Owner { scope: :family, name: family }
+  @products.is_owner_of(owner, product) and not @sheets.has(owner)
+}
+
+// Maps each of these products' families that has no sheet to the first of them by name that's in
+// it.
+pub fn Policy.families_without_sheets(self, products: Set<Text>) -> Map<Text, Text> {
+  claim every product in products {
+    every family: Text {
+      if @misses_sheet(product, family) { result.get(family) is some(first) and first <= product }
+    }
+  }
+
+  claim every family, first in result { products.has(first) and @misses_sheet(first, family) }
+
+  var found = Map<Text, Text>()
+  for product in products {
+    family = @products.family_of(product) else continue
+    if @sheets.has(family) { continue }
+    if found.get(family.name) is some(first) and first <= product { continue }
+    found[family.name] = product
+  }
+
+  found
+}
+
 pub fn Policy.judge(self, candidate: Candidate) -> Verdict {
   claim (result is not :refused(_)) == is_safe(candidate, self)
   claim if result is not :refused(_) { (result is :preferred(_)) == is_preferred(candidate, self) }
