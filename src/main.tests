@@ -2,6 +2,7 @@
 import file_details
 import io
 import sim
+import system
 import tasks
 import server/scenarios {
   CommandResult, read_file, read_file_bytes, remove_file, run_command, start_command,
@@ -1904,5 +1905,92 @@ test "every report warns of just the families that have a grasp and no sheet" (
       expect result.exit_code == 0
       expect result.stderr == news + unread_scene("scenes/notes.JSON") + last
     }
+  })
+}
+
+// Ways to spell the folder rules/product in a link that's in it. `same` is a link to that folder.
+table Spelling | text: Str {
+  plain        | ""
+  dot          | "./"
+  doubled      | ".//./"
+  by_subfolder | "old/../"
+  by_link      | "same/"
+  by_parent    | "../product/"
+  full         | "/here/rules/product/"
+}
+
+// Each link on the way from one name to another.
+type Route = List<Spelling> where 1 <= it.size <= 3
+
+fn link_by(route: Route, from: Str, to: Str) {
+  for index, spelling in route {
+    name = if index == 0 { Text(from) } else { "{from}.{index}" }
+    next = if index == route.size - 1 { Text(to) } else { "{from}.{index + 1}" }
+    file_details.make_symlink(system.any_path(spelling.text + next), "rules/product/{name}")
+  }
+}
+
+// Only the tea has an extent. The family has a sheet, and neither product has.
+fn in_linkable_cell(scene: fn()) {
+  in_cartons_cell(() => {
+    write_products([sized_tea, `"cereal": "cartons"`])
+    write_file("scenes/bin.json", labeled_bin)
+    write_file(cartons_sheet, "")
+    io.make_folders("rules/product/old")
+    io.make_folders("rules/previous")
+    file_details.make_symlink(".", "rules/product/same")
+    scene()
+  })
+}
+
+type Stage = before_command | in_editor | waiting_to_save
+
+// Runs an edit while a colleague's save is stalled, and makes a change at one of its stages.
+fn edit_with_change(command: Str, stage: Stage, change: fn()) -> CommandResult {
+  turn = io.lock("rules/previous/")
+  if stage is :before_command { change() }
+  operator = start_command(command)
+  wait(500ms)
+  if stage is :in_editor { change() }
+  wait(1s)
+  if stage is :waiting_to_save { change() }
+  _ = take turn
+  exit_code = operator.wait_for_exit(1m) else panic("the command ends")
+  CommandResult { exit_code, stdout: operator.stdout(), stderr: operator.stderr() }
+}
+
+test "an edit has to suit a linked product just if its link leads to that sheet" (
+  route: Route,
+  leads_to_tea: Bool,
+  is_first_save: Bool,
+  stage: Stage,
+) with scenarios {
+  in_linkable_cell(() => {
+    if not is_first_save { write_file(tea_sheet, "") }
+    before = read_file(tea_sheet)
+    will_type([measured_label])
+    result = edit_with_change("product tea", stage, () => {
+      link_by(route, "cereal.rules", if leads_to_tea { "tea.rules" } else { "old/tea.rules" })
+    })
+
+    if leads_to_tea {
+      expect read_file(tea_sheet) == before and read_file(tea_draft) == measured_label
+      expect result.exit_code == 1 and result.stderr.contains("product cereal has no extent")
+      expect (read_file("shown/2") is none) == (stage is :waiting_to_save)
+    } else {
+      expect read_file(tea_sheet) == measured_label
+    }
+  })
+}
+
+test "if the two folders of sheets are one, a first save has to suit both owners of its name"
+    with scenarios {
+  in_cell(() => {
+    write_products([sized_tea, `"mug": "tea"`])
+    io.make_folders("rules/product")
+    file_details.make_symlink("product", "rules/family")
+    will_type([measured_label])
+    expect run_command("product tea").stderr.contains("product mug has no extent")
+    expect read_file(tea_sheet) is none
   })
 }
