@@ -1,7 +1,7 @@
 # Notes
 
 ## Open questions
-None.
+- Should a link that leaves its folder and comes back be used for ranking? `../product/tea.rules` is one, and so is a full path that goes through another link. An edit of tea is checked for such a link's products, as for any other spelling. But the report still stops with `access is denied`, as for any link that leads out of its folder.
 
 ## Rules that must always hold
 1. The robot is never offered a grasp inside a zone that I forbade for that item, however the item lies.
@@ -17,6 +17,7 @@ None.
 11. An edit and then its undo give me back the ranking that I had before the edit.
 12. An undo changes no other sheet, and no other sheet's copy.
 13. If a ranked grasp's product has a family with no sheet, I'm warned.
+14. No save leaves a linked sheet refused, or silently out of step.
 
 ## Other rules
 - A family's rule doesn't apply to an item where its product's rule overrides it.
@@ -41,7 +42,8 @@ None.
 - `show` writes `holds` and `decides` with commas, like the number of grasps. A note on a top choice doesn't count toward `decides`. An unknown product is reported before any refused sheet.
 - Any refused sheet, damaged scene or product that's missing from products.json stops the whole report. An accepted edit or undo is saved before that, and stays saved.
 - A cell with no rules folder has no rules. But a sheet or a folder of sheets that's a broken link stops the report, and such a sheet isn't opened.
-- A sheet may be a link to another in the same folder. It's used for ranking, but an edit or an undo can only be saved under the name of the file itself, and is checked for the products of both. The link is the same sheet, so it follows an undo as it follows an edit. A hard link counts too. A sheet whose link leads out of that folder stops the report.
+- A sheet may be a link to another in the same folder. It's used for ranking, but an edit or an undo can only be saved under the name of the file itself, and is checked for the products of both, however the link is spelled, and even before the first save. The link is the same sheet, so it follows an undo as it follows an edit. A hard link counts too. A sheet whose link leads out of that folder stops the report.
+- A sheet that has links is checked again once it's the edit's turn to save. If it's refused then, it isn't reopened: its bad lines are named, the text is kept as a draft, and the exit code is 1.
 - A sheet for a product or family that isn't in products.json is left out, with a warning.
 - The warnings about misnamed files come just before a report, so there are none if it's stopped. They're sorted by path, a folder's contents aren't listed, and those about having no sheet are last. An empty sheet counts as a sheet, and one that's left out doesn't. Families and their products are ordered by their names' bytes.
 - Those warnings follow no link, since it may lead out of the cell. A link counts as a folder if its name has no dot. A folder that can't be listed gets a warning that says so.

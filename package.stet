@@ -7,3 +7,5 @@ limits src/main.stet
   // The operator's editor can be any program, and it's the only one that is started.
   may run anything
   only src/editing may use programs
+  // A link's own text says which folder it leads to. The lines above still limit what's looked at.
+  only src/links may use system.any_path

@@ -1,10 +1,10 @@
 // A picking cell's folder: its products, its recorded scenes and its rule sheets.
 import file_changes { Snapshot }
-import file_details
 import io
 import system
 import ./catalog { Catalog, Owner, Product }
 import ./fitting { FittedSheet, WrittenRule }
+import ./links { Place }
 import ./ranking { Policy }
 import ./scenes { Candidate }
 import ./sheet_text { Complaint }
@@ -160,19 +160,49 @@ pub fn share_a_sheet(cell: Path, first: Owner, second: Owner) -> Bool {
   io.is_same_file(sheet_path(cell, first), sheet_path(cell, second))
 }
 
-// The link may have been made before the sheet's first save, when there's no file to compare.
-fn is_linked_to(cell: Path, other: Owner, owner: Owner) -> Bool {
-  share_a_sheet(cell, owner, other)
-    or (other.scope == owner.scope
-      and file_details.link_target(sheet_path(cell, other)) == "{owner.name}.rules".bytes)
+fn share_a_folder(cell: Path, first: Owner, second: Owner) -> Bool {
+  io.is_same_file(sheet_folder(cell, first.scope), sheet_folder(cell, second.scope))
+}
+
+// Where the sheet's text is, or will be once it has been saved.
+fn sheet_end(cell: Path, owner: Owner) -> Place {
+  Place { folder: sheet_folder(cell, owner.scope), name: "{owner.name}.rules" }.end()
 }
 
 // A sheet that can't be reached stops the report, but not the saving of another. So it's passed
 // over.
-fn linked_owners(cell: Path, owner: Owner) -> List<Owner> {
-  Scope.all
-    .flat_map(scope => owners_with_sheets(cell, scope) catch _ { [] })
-    .filter(other => other != owner and (is_linked_to(cell, other, owner) catch _ { false }))
+fn is_out_of_reach(e: io.Error) -> Bool { e.reason is :denied | :invalid | :not_folder }
+
+// The other owners whose sheets pass the test.
+fn others_where(cell: Path, owner: Owner, passes: fn(Owner) -> Bool fails io.Error) -> List<Owner> {
+  var found = List<Owner>()
+  for scope in Scope.all {
+    var others = owners_with_sheets(cell, scope) catch failure {
+      if failure is io.Error(e) and not is_out_of_reach(e) { fail e }
+      continue
+    }
+
+    // If one folder is a link to the other, a first save gives a sheet to both owners of its name.
+    others.push_unique(Owner { scope, name: owner.name })
+    found += others.filter(other => {
+      other != owner
+        and (passes(other) catch e {
+          if is_out_of_reach(e) { false } else { fail e }
+        })
+    })
+  }
+
+  found
+}
+
+// The owners whose sheets are links to this one. A link may have been made before the sheet's first
+// save, when there's no file to compare.
+pub fn linked_owners(cell: Path, owner: Owner) -> List<Owner> {
+  end = sheet_end(cell, owner)
+  others_where(cell, owner, other => {
+    (sheet_end(cell, other).is_same(end) and share_a_folder(cell, owner, other))
+      or share_a_sheet(cell, owner, other)
+  })
 }
 
 // The products that an edit has to suit, by products.json as it is now. They include those of any

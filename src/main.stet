@@ -150,6 +150,16 @@ fn keep_draft(folder: Path, owner: Owner, text: Str) {
   tell("what you wrote is kept in {name}")
 }
 
+// Fails unless the text suits the sheet's products as they are now. `name` is the text's file.
+fn check_text(folder: Path, owner: Owner, text: Str, name: Str) {
+  _ = sheet_text.parse(
+    text,
+    cell.covered_products(folder, owner),
+  ) catch sheet_text.Refused(refused) {
+    fail cell.RefusedSheet { name, complaints: refused.complaints }
+  }
+}
+
 // Returns the text that was saved before the edit, which is empty if there was none.
 fn edit_sheet(folder: Path, owner: Owner) -> Text {
   opened = cell.snapshot_sheet(folder, owner)
@@ -168,7 +178,14 @@ fn edit_sheet(folder: Path, owner: Owner) -> Text {
 
     // Tidying a sheet for the editor may be all that it took to mend it.
     if text != original or not sheet_text.complaints_about(saved, products).is_empty() {
-      cell.save_sheet(folder, owner, opened, text, cell.wait_to_save(folder))
+      turn = cell.wait_to_save(folder)
+
+      // The wait can be long, and a link may have been made meanwhile.
+      if not cell.linked_owners(folder, owner).is_empty() {
+        check_text(folder, owner, text, cell.sheet_name(owner))
+      }
+
+      cell.save_sheet(folder, owner, opened, text, turn)
       tell("saved {cell.sheet_name(owner)}")
       cell.warn_of_replaced_characters(owner, text)
     } else if opened.bytes is not none {
@@ -189,13 +206,7 @@ fn undo_sheet(folder: Path, owner: Owner) -> Text {
   kept = cell.read_copy(folder, owner, opened) else fail cell.NothingToUndo { owner }
 
   // The edit may have mended a broken sheet, or products.json may have changed since.
-  _ = sheet_text.parse(
-    kept.utf8_lossy(),
-    cell.covered_products(folder, owner),
-  ) catch sheet_text.Refused(refused) {
-    fail cell.RefusedSheet { name: cell.copy_name(owner), complaints: refused.complaints }
-  }
-
+  check_text(folder, owner, kept.utf8_lossy(), cell.copy_name(owner))
   cell.save_sheet(folder, owner, opened, kept, turn)
   tell("restored {cell.sheet_name(owner)}")
   (opened.bytes else []).utf8_lossy()
