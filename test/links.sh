@@ -38,3 +38,24 @@ for folder in . "$top/cell/rules/product" "$top/alias/rules/product" ../product;
   expect 1 'product cereal has no extent in products.json' "$PROGRAM" product tea
   test ! -e rules/product/tea.rules || { echo "saved through $folder"; exit 1; }
 done
+
+# Neither of two hard-linked sheets is opened or undone, and only a backup doesn't count.
+enter_cell
+echo 'max-tilt 20' > rules/product/tea.rules
+ln rules/product/tea.rules rules/product/cereal.rules
+cp -R rules "$top/untouched"
+export VISUAL='touch opened; echo forbid >>'
+for undo in '' undo; do
+  expect 2 rules/product/cereal.rules "$PROGRAM" $undo product tea
+  expect 2 rules/product/tea.rules "$PROGRAM" $undo product cereal
+done
+diff -r "$top/untouched" rules
+test ! -e opened
+
+mv rules/product/cereal.rules "$top/backup"
+expect 0 'saved rules/product/tea.rules' "$PROGRAM" product tea
+
+export VISUAL='ln rules/product/tea.rules rules/product/cereal.rules; echo "# more" >>'
+expect 2 rules/product/cereal.rules "$PROGRAM" product tea
+test rules/product/tea.rules -ef rules/product/cereal.rules
+grep -q '# more' rules/drafts/product-tea-1.rules
