@@ -24,6 +24,7 @@ cp -R "$example" cell
 expect_exit 0 "$PROGRAM" --cell cell rank
 expect_text out 'bin-01: g1 -> g3'
 expect_text out '2 of 3 scenes changed.'
+expect_text err 'family blister-packs has no sheet, so no family rule applies to product aspirin'
 
 # This editor first adds a rule that disagrees with the label's, and then mends it.
 cat > editor <<'END'
@@ -177,6 +178,7 @@ expect_text err 'saved rules/product/tea.rules'
 
 # Links and odd names get their warnings and no others, and change nothing in the report.
 cp -R "$example" cluttered
+touch cluttered/rules/family/blister-packs.rules
 expect_exit 0 "$PROGRAM" --cell cluttered rank
 test ! -s err
 mv out tidy
