@@ -1994,3 +1994,89 @@ test "if the two folders of sheets are one, a first save has to suit both owners
     expect read_file(tea_sheet) is none
   })
 }
+
+// Another name for the tea's sheet, and the other owner's sheet that a save would part from it.
+table Twin         | parted: Str? {
+  product          | "rules/product/cereal.rules"
+  family           | "rules/family/cartons.rules"
+  behind_symbolic  | "rules/product/cereal.rules"
+  symbolic         | none
+  symbolic_to_both | none
+  backup           | none
+  unknown_product  | none
+  own_copy         | none
+}
+
+fn Twin.make(self) {
+  match self {
+    :product => file_details.make_hard_link("rules/product/tea.rules", "rules/product/cereal.rules")
+    :family => {
+      io.remove("rules/family/cartons.rules")
+      file_details.make_hard_link("rules/product/tea.rules", "rules/family/cartons.rules")
+    }
+    :behind_symbolic => {
+      file_details.make_hard_link("rules/product/tea.rules", "rules/product/old/tea.rules")
+      link_by([:plain], "cereal.rules", "old/tea.rules")
+    }
+    :symbolic => link_by([:dot, :full], "cereal.rules", "tea.rules")
+    :symbolic_to_both => {
+      Twin.symbolic.make()
+      Twin.backup.make()
+    }
+    :backup => file_details.make_hard_link("rules/product/tea.rules", "backup.rules")
+    :unknown_product =>
+      file_details.make_hard_link("rules/product/tea.rules", "rules/product/tea-old.rules")
+    :own_copy => {
+      io.remove("rules/previous/product-tea.rules")
+      file_details.make_hard_link("rules/product/tea.rules", "rules/previous/product-tea.rules")
+    }
+  }
+}
+
+test "sheets that were one file are still one after a save, or else it's refused" with scenarios {
+  run_as_written()  // Shorter tests try both commands on damaged input.
+  in_linkable_cell(() => {
+    twin = each(Twin.all)
+    (command, stage) = each(
+      ("product tea", Stage.before_command),
+      ("product tea", Stage.in_editor),
+      ("product tea", Stage.waiting_to_save),
+      ("undo product tea", Stage.before_command),
+      ("undo product tea", Stage.waiting_to_save),
+    )
+    is_edit = command == "product tea"
+    write_file(tea_sheet, "max-tilt 20\n")
+    write_file(tea_copy, "forbid\n")
+    will_type(["forbid\n"])
+    var before = rules_files()
+    result = edit_with_change(command, stage, () => {
+      twin.make()
+      before = rules_files()
+    })
+
+    if twin.parted is some(other) {
+      expect result.exit_code == 2 and result.stdout == "" and result.stderr.contains(other)
+      was_typed = is_edit and stage is not :before_command
+      expect (read_file("shown/1") is not none) == was_typed
+      expect read_file(tea_draft) == if was_typed { "forbid\n" } else { none }
+      remove_file(tea_draft)
+      expect rules_files() == before
+      expect io.is_same_file("rules/product/tea.rules", system.any_path(other))
+    } else {
+      expect result.exit_code == 0 and read_file(tea_draft) is none
+      if is_edit { expect io.read_text("rules/product/tea.rules") == "forbid\n" }
+      expect result.stdout.contains("no usable grasp") == (twin is :symbolic | :symbolic_to_both)
+    }
+  })
+}
+
+test "a sheet that's hard-linked while it's open isn't reopened for the other's product"
+    with scenarios {
+  in_linkable_cell(() => {
+    write_file(tea_sheet, "")
+    will_type([measured_label])
+    result = edit_with_change("product tea", :in_editor, () => Twin.product.make())
+    expect result.exit_code == 2 and result.stderr.contains(cereal_sheet)
+    expect read_file("shown/2") is none and read_file(tea_draft) == measured_label
+  })
+}
