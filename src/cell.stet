@@ -1,5 +1,6 @@
 // A picking cell's folder: its products, its recorded scenes and its rule sheets.
 import file_changes { Snapshot }
+import file_details
 import io
 import system
 import ./catalog { Catalog, Owner, Product }
@@ -205,6 +206,26 @@ pub fn linked_owners(cell: Path, owner: Owner) -> List<Owner> {
   })
 }
 
+// A save gives the sheet a new file, so another sheet that's a hard link would keep the old rules.
+pub fn check_not_hard_linked(cell: Path, owner: Owner) {
+  file = file_details.metadata(sheet_path(cell, owner), follow: true) else return
+  if file.links == 1 { return }
+
+  end = sheet_end(cell, owner)
+  parted = others_where(cell, owner, other => {
+    share_a_sheet(cell, owner, other) and not sheet_end(cell, other).is_same(end)
+  })
+
+  if parted.is_empty() { return }
+
+  products = read_catalog(cell)
+  other = parted.first_where(other => products.has(other)) else return
+  fail BadFile {
+    name: sheet_name(owner),
+    problem: "it's hard-linked to {sheet_name(other)}, which a save would leave behind",
+  }
+}
+
 // The products that an edit has to suit, by products.json as it is now. They include those of any
 // sheet that's a link to this one.
 pub fn covered_products(cell: Path, owner: Owner) -> List<Product> {
@@ -325,6 +346,11 @@ pub fn save_sheet(cell: Path, owner: Owner, opened: Snapshot, text: [u8], _turn:
 
   claim if succeeds { Snapshot.replace_if_unchanged returned _ }
 
+  // Whichever command saves it, the sheet is first found to be no other sheet's hard link.
+  claim before Snapshot.replace_if_unchanged(_, _, _, _) {
+    check_not_hard_linked(cell, owner) returned _
+  }
+
   // The sheet isn't touched until its old text has been saved as the copy.
   claim before Snapshot.replace_if_unchanged(_, _, _, _) {
     last io.save(path, bytes, _) returned _
@@ -342,6 +368,7 @@ pub fn save_sheet(cell: Path, owner: Owner, opened: Snapshot, text: [u8], _turn:
   // Once the sheet has been replaced, the copy stays.
   claim if succeeds { put_copy_back never called }
 
+  check_not_hard_linked(cell, owner)
   io.make_folders(sheet_folder(cell, owner.scope))
   if file_changes.snapshot(sheet_path(cell, owner)).bytes != opened.bytes {
     fail saved_by_someone_else(owner)

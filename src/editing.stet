@@ -101,7 +101,8 @@ pub fn revise(edit text: Text, folder: Path, owner: Owner) -> List<Product> {
     has_changed = edited != text
     text = edited
 
-    // products.json may have changed while the editor was open.
+    // The links and products.json may have changed while the editor was open.
+    cell.check_not_hard_linked(folder, owner)
     products = cell.covered_products(folder, owner)
     shown = replace(edit complaints, sheet_text.complaints_about(text, products))
     if complaints.is_empty() { return products }

@@ -241,6 +241,7 @@ fn edit_and_rank(folder: Path, owner: Owner, is_full: Bool) {
   claim before ranking.rank(_, _) { editing.revise returned _ }
 
   check_known(folder, owner)
+  cell.check_not_hard_linked(folder, owner)
   compare_with_old_text(folder, owner, edit_sheet(folder, owner), is_full)
 }
 
@@ -260,6 +261,7 @@ fn undo_and_rank(folder: Path, owner: Owner, is_full: Bool) {
   claim before ranking.rank(_, _) { cell.save_sheet returned _ }
 
   check_known(folder, owner)
+  cell.check_not_hard_linked(folder, owner)
   compare_with_old_text(folder, owner, undo_sheet(folder, owner), is_full)
 }
 

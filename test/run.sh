@@ -94,7 +94,7 @@ expect_text out 'bin-01: g3 -> no usable grasp'
 for link in \
   'ln -s tea.rules product/cereal.rules' \
   'ln -s tea.rules product/middle; ln -s middle product/cereal.rules' \
-  'ln product/tea.rules product/cereal.rules' \
+  'ln product/tea.rules ../backup; ln -s tea.rules product/cereal.rules' \
   'mv family/* product; rmdir family; ln -s product family; ln -s tea.rules family/blister-packs.rules'
 do
   rm -rf linked
