@@ -4,6 +4,7 @@ import io
 import sim
 import system
 import tasks
+import unix
 import server/scenarios {
   CommandResult, read_file, read_file_bytes, remove_file, run_command, start_command,
   check_all_or_nothing, check_concurrent, wait, write_file,
@@ -2078,5 +2079,80 @@ test "a sheet that's hard-linked while it's open isn't reopened for the other's 
     result = edit_with_change("product tea", :in_editor, () => Twin.product.make())
     expect result.exit_code == 2 and result.stderr.contains(cereal_sheet)
     expect read_file("shown/2") is none and read_file(tea_draft) == measured_label
+  })
+}
+
+const widened = "forbid x 0..20\n"
+
+// Types what's in the file `typed`, and makes the file `closed` as its last act.
+fn closing_editor(_program: Str) -> u8 {
+  {
+    io.save(edited_file(), io.read("typed"), durable: false)
+    io.save("closed", "", durable: false)
+  } catch _ {
+    return 1
+  }
+
+  0
+}
+
+test "wherever a signal comes, what was typed is saved or a draft, and the operator is told which"
+    with scenarios {
+  run_as_written()  // Shorter tests try the command on damaged input.
+  set_time_limit(120s)
+  scenarios.run(
+    main,
+    autostart: false,
+    settings: ["EDITOR=ed", "TMPDIR=temp"],
+    files: [("products.json", products), ("scenes/bin.json", bin), ("temp/keep", "")],
+    other_programs: closing_editor,
+    () => {
+      old_text = "forbid x 0..10\n"
+      typed = each(widened, clash, old_text)
+      signal: unix.SignalKind = each(:int, :hup)
+      operation = each(1..=200)
+      write_file(tea_sheet, old_text)
+      write_file("typed", typed)
+      operator = start_command("product tea")
+
+      // The operator is impatient, and a terminal that closes sends its signal more than once.
+      (exit_code, sent) = sim.pause_at_file_operation(
+        operation,
+        1s,
+        () => operator.wait_for_exit(1m),
+        _ => {
+          operator.signal(signal)
+          wait(300ms)
+          operator.signal(signal)
+        },
+      )
+
+      if operation == 200 { expect sent is none }  // So no operation was left out.
+      expect exit_code is not none
+      if read_file("closed") is none { return }
+
+      is_saved = typed != old_text and read_file(tea_sheet) == typed
+      is_draft = typed != old_text and not is_saved
+      expect read_file(tea_sheet) == if is_saved { typed } else { old_text }
+      expect read_file(tea_copy) == if is_saved { old_text } else { none }
+      expect read_file(tea_draft) == if is_draft { typed } else { none }
+      expect operator.stderr().contains("saved {tea_sheet}") == is_saved
+      expect operator.stderr().contains("kept in {tea_draft}") == is_draft
+      expect rules_files().size == if typed == old_text { 1 } else { 2 }
+    },
+  )
+}
+
+test "any request to stop ends a wait for a colleague's save at once, with a draft" with scenarios {
+  in_linkable_cell(() => {
+    signal: unix.SignalKind = each(:int, :hup, :term, :quit)
+    will_type([widened])
+    _turn = io.lock("rules/previous/")
+    operator = start_command("product tea")
+    wait(3s)
+    operator.signal(signal)
+    expect operator.wait_for_exit(1s) == Int(signal.exit_code())
+    expect operator.stdout() == "" and operator.stderr().contains("kept in {tea_draft}")
+    expect read_file(tea_sheet) is none and read_file(tea_draft) == widened
   })
 }
