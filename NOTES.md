@@ -10,7 +10,7 @@
 4. A sheet that can't be placed, or contradicts itself, for any of its products is never saved or used. It comes back to me with a comment at each such line, and no scene is re-ranked.
 5. If I change nothing, I get exactly the same ranking again.
 6. Every candidate that the planner proposed is ranked or refused, and none is refused without a rule that says so.
-7. What I typed is never lost, and never replaces what a colleague saved in the meantime.
+7. What I typed is never lost, even if I interrupt the command, and never replaces what a colleague saved in the meantime.
 8. A file that I put among the sheets, other than an editor's leftover, is used or reported.
 9. If the new top choice breaks a rule on its family's sheet, the report says so.
 10. Each product ranks exactly as if I had typed the millimeters that `show` prints for it.
@@ -54,7 +54,8 @@
 - A `#! REFUSED: … !#` comment is removed with all that's between its two marks. What's typed after it is kept, as a comment. One that has lost its `!#`, or has a `#` typed into it, stays until the operator removes it.
 - The warning about U+FFFD comes at every save of a sheet, even for a line that had one before. There's none for a draft, an undo, or a sheet that's closed unchanged.
 - Saving an edit drops byte order marks at the start and spaces at the ends of lines, and ends each line with LF.
-- If someone else saves a sheet while it's open, their version stays. That edit, or any other that can't be saved, goes to a new file in rules/drafts/, or to standard error if that fails too. If the editor saves and then exits with an error, the message names its temporary file. If the command is killed or its terminal closes while the editor is open, the text is only in that file, whose name ends with `-draft.rules`. A sheet that wasn't changed gets no draft. Drafts are never read or removed.
+- If someone else saves a sheet while it's open, their version stays. That edit, or any other that can't be saved, goes to a new file in rules/drafts/, or to standard error if that fails too. If the editor saves and then exits with an error, the message names its temporary file. If the command is killed outright while the editor is open, the text is only in that file, whose name ends with `-draft.rules`. A sheet that wasn't changed gets no draft. Drafts are never read or removed.
+- A closed terminal, SIGTERM and Ctrl-\ stop an edit as Ctrl-C does, and the command ends by that signal. A save that has begun is finished first, and a second Ctrl-C doesn't cut it or a draft short. While the editor is open, Ctrl-C and Ctrl-\ are the editor's. The other two close it, and what it last wrote becomes a draft.
 - An undo never restores a refused copy, even if the edit was what mended the sheet.
 - An undo swaps whatever the sheet holds now, even if a colleague saved it or it was changed by hand. Saves and undos in one cell take turns.
 - A copy that's a link can't be written, so its sheet can't be saved or undone.

@@ -1,5 +1,7 @@
 // Has the operator edit a sheet until it's accepted.
+import cores
 import io
+import tasks
 import user
 import ./catalog { Owner, Product }
 import ./cell
@@ -80,12 +82,36 @@ fn with_complaints(text: Str, complaints: [Complaint]) -> Text {
   lines.map(line => line + "\n").join("")
 }
 
-fn open_editor(text: Str) -> Text {
-  match user.any_editor(text, io.temp_folder(), ".rules") {
-    :saved(edited) => without_complaints(edited)
+// A large family's sheet can take a minute to check, so this stops if it's canceled.
+pub fn complaints_about(text: Str, products: [Product]) -> List<Complaint> {
+  cores.compute(() => sheet_text.complaints_about(text, products))
+    else fail io.error(".", :canceled)
+}
+
+// A signal can come as the editor closes, before its file has been read back.
+fn rescue(edit text: Text, file: Path) {
+  bytes = as_cleanup(() => io.read(file)) catch io.Error { reason: :missing, .. } { return }
+  text = without_complaints(bytes.utf8_lossy())
+}
+
+fn open_editor(edit text: Text, complaints: [Complaint]) {
+  folder = io.temp_folder()
+  result = user.any_editor(with_complaints(text, complaints), folder, ".rules") catch e {
+    if e.reason is :canceled and e.path.cut_last('/') is (_, some(name)) {
+      rescue(edit text, "{folder}/{name}")
+    }
+
+    fail e
+  }
+
+  match result {
+    :saved(edited) => text = without_complaints(edited)
     :no_editor => fail EditorFailure.no_editor
     :failed(_) => fail EditorFailure.failed
-    :draft_left(path, _) => fail EditorFailure.draft_left(path)
+    :draft_left(file, _) => {
+      if tasks.is_canceled() { rescue(edit text, file) }
+      fail EditorFailure.draft_left(file)
+    }
   }
 }
 
@@ -95,17 +121,16 @@ fn open_editor(text: Str) -> Text {
 pub fn revise(edit text: Text, folder: Path, owner: Owner) -> List<Product> {
   claim if succeeds { sheet_text.parse(text, result) returned _ }
 
-  var complaints = sheet_text.complaints_about(text, cell.covered_products(folder, owner))
+  var complaints = complaints_about(text, cell.covered_products(folder, owner))
   loop {
-    edited = open_editor(with_complaints(text, complaints))
-    has_changed = edited != text
-    text = edited
+    earlier = copy text
+    open_editor(edit text, complaints)
 
     // The links and products.json may have changed while the editor was open.
     cell.check_not_hard_linked(folder, owner)
     products = cell.covered_products(folder, owner)
-    shown = replace(edit complaints, sheet_text.complaints_about(text, products))
+    shown = replace(edit complaints, complaints_about(text, products))
     if complaints.is_empty() { return products }
-    if not has_changed and complaints == shown { fail sheet_text.Refused { complaints } }
+    if text == earlier and complaints == shown { fail sheet_text.Refused { complaints } }
   }
 }

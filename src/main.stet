@@ -2,10 +2,13 @@
 import cli
 import io
 import system
+import tasks
+import unix
 import user
 import ./catalog { Owner }
 import ./cell
 import ./editing
+import ./interrupts
 import ./ranking { Policy }
 import ./report
 import ./sheet_text
@@ -141,7 +144,7 @@ fn show(folder: Path, product: Str, is_full: Bool) {
 }
 
 fn keep_draft(folder: Path, owner: Owner, text: Str) {
-  name = cell.save_draft(folder, owner, text) catch e {
+  name = tasks.uncanceled(forever, () => cell.save_draft(folder, owner, text)) catch e {
     tell("couldn't keep a draft ({e.unquoted()}), so here is what you wrote:")
     io.print_error(text)
     return
@@ -152,12 +155,8 @@ fn keep_draft(folder: Path, owner: Owner, text: Str) {
 
 // Fails unless the text suits the sheet's products as they are now. `name` is the text's file.
 fn check_text(folder: Path, owner: Owner, text: Str, name: Str) {
-  _ = sheet_text.parse(
-    text,
-    cell.covered_products(folder, owner),
-  ) catch sheet_text.Refused(refused) {
-    fail cell.RefusedSheet { name, complaints: refused.complaints }
-  }
+  complaints = editing.complaints_about(text, cell.covered_products(folder, owner))
+  if not complaints.is_empty() { fail cell.RefusedSheet { name, complaints } }
 }
 
 // Returns the text that was saved before the edit, which is empty if there was none.
@@ -177,7 +176,7 @@ fn edit_sheet(folder: Path, owner: Owner) -> Text {
     }
 
     // Tidying a sheet for the editor may be all that it took to mend it.
-    if text != original or not sheet_text.complaints_about(saved, products).is_empty() {
+    if text != original or not editing.complaints_about(saved, products).is_empty() {
       turn = cell.wait_to_save(folder)
 
       // The wait can be long, and a link may have been made meanwhile.
@@ -185,7 +184,8 @@ fn edit_sheet(folder: Path, owner: Owner) -> Text {
         check_text(folder, owner, text, cell.sheet_name(owner))
       }
 
-      cell.save_sheet(folder, owner, opened, text, turn)
+      // A save that was canceled partway could leave it in doubt whether the sheet was replaced.
+      tasks.uncanceled(forever, () => cell.save_sheet(folder, owner, opened, text, turn))
       tell("saved {cell.sheet_name(owner)}")
       cell.warn_of_replaced_characters(owner, text)
     } else if opened.bytes is not none {
@@ -242,7 +242,8 @@ fn edit_and_rank(folder: Path, owner: Owner, is_full: Bool) {
 
   check_known(folder, owner)
   cell.check_not_hard_linked(folder, owner)
-  compare_with_old_text(folder, owner, edit_sheet(folder, owner), is_full)
+  old_text = interrupts.cancel_at_signal(() => edit_sheet(folder, owner))
+  compare_with_old_text(folder, owner, old_text, is_full)
 }
 
 fn undo_and_rank(folder: Path, owner: Owner, is_full: Bool) {
@@ -292,6 +293,13 @@ fn report_refusal(refused: cell.RefusedSheet) -> u8 {
   exit_refused
 }
 
+// Shells expect a program to end by the signal that it received.
+fn end_by(signal: unix.SignalKind) -> u8 {
+  tell("interrupted, so no scene was re-ranked")
+  Signals.exit_with_signal(signal)
+  signal.exit_code()
+}
+
 fn editor_message(failure: editing.EditorFailure) -> Text {
   match failure {
     :no_editor => "set VISUAL or EDITOR to your text editor"
@@ -309,6 +317,7 @@ fn main() -> u8 {
       cell.BadFile(bad) => give_up("{bad.name}: {bad.problem}")
       cell.NothingToUndo(nothing) => give_up("nothing to undo for {nothing.owner.title()}")
       editing.EditorFailure(e) => give_up(editor_message(e))
+      interrupts.Interrupted(interrupted) => end_by(interrupted.signal)
       io.Error(e) => give_up("{e.unquoted()}")
     }
   }

@@ -2129,7 +2129,10 @@ test "wherever a signal comes, what was typed is saved or a draft, and the opera
 
       if operation == 200 { expect sent is none }  // So no operation was left out.
       expect exit_code is not none
-      if read_file("closed") is none { return }
+      if read_file("closed") is none {
+        expect read_file(tea_sheet) == old_text and (read_file(tea_draft) else typed) == typed
+        return
+      }
 
       is_saved = typed != old_text and read_file(tea_sheet) == typed
       is_draft = typed != old_text and not is_saved
