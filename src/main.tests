@@ -2159,3 +2159,49 @@ test "any request to stop ends a wait for a colleague's save at once, with a dra
     expect read_file(tea_sheet) is none and read_file(tea_draft) == widened
   })
 }
+
+const mac_junk = "Mac OS X\n"
+
+test "hidden files among the scenes are passed over, and #12.json is a scene" with scenarios {
+  in_cartons_cell(() => {
+    write_file(cartons_sheet, "forbid x 10..70\n")
+    write_file("scenes/bin.json", labeled_bin)
+    write_file("scenes/#12.json", labeled_bin.replace("cereal", "tea"))
+    write_file("scenes/._bin.json", mac_junk)
+    write_file("scenes/.old.json", labeled_bin)
+    file_details.make_symlink("ann@cell.4242", "scenes/.#bin.json")
+    expect run_command("rank") == CommandResult {
+      stdout: "{since_planner}\n#12: {g1_to_g2}\nbin: {g1_to_g2}\n2 of 2 scenes changed.\n",
+    }
+
+    expect run_command("show cereal --full") == CommandResult {
+      stdout: """
+        cereal: no extent; 2 grasps
+        family cartons, line 1: forbid x 10..70; holds 1, decides 1
+          bin g1 at x 40 y 0 z 0: forbidden (family cartons, line 1)
+          bin g2 at x -20 y 0 z 0: usable
+
+        """,
+    }
+
+    write_file("scenes/_bin.json", mac_junk)
+    result = run_command("rank")
+    expect result.exit_code == 2 and result.stdout == ""
+    expect result.stderr.contains("scenes/_bin.json")
+  })
+}
+
+test "hidden files among the sheets get no warning, and a name with a dot keeps its sheet"
+    with scenarios {
+  in_cartons_cell(() => {
+    write_products([`"tea": ".5l"`])
+    write_file("scenes/bin.json", labeled_bin.replace("cereal", "tea"))
+    write_file("rules/family/.5l.rules", "forbid x 10..70\n")
+    write_file("rules/family/._.5l.rules", mac_junk)
+    write_file("rules/product/._tea.rules", mac_junk)
+    file_details.make_symlink("ann@cell.4242", "rules/family/.#cartons.rules")
+    change = g1_to_g2.replace("cartons", ".5l")
+    expect run_command("rank")
+      == CommandResult { stdout: "{since_planner}\nbin: {change}\n1 of 1 scene changed.\n" }
+  })
+}
