@@ -2205,3 +2205,31 @@ test "hidden files among the sheets get no warning, and a name with a dot keeps 
       == CommandResult { stdout: "{since_planner}\nbin: {change}\n1 of 1 scene changed.\n" }
   })
 }
+
+// What a hidden name may stand for.
+type HiddenKind = junk | valid | folder | broken_link
+
+data Hidden { folder: Folder, pieces: FileName, kind: HiddenKind }
+type HiddenFiles = List<Hidden> where it.size <= 8
+
+test "no hidden name in any folder changes what a command prints" (files: HiddenFiles)
+    with scenarios {
+  in_cell(() => {
+    write_file(tea_sheet, "forbid x 0..10\n")
+    write_file(cartons_sheet, "")
+    commands = ["rank --full", "show tea --full", "product tea"]
+    tidy = commands.map(command => run_command(command))
+    for Hidden { folder, pieces, kind } in files {
+      path = "{folder.path}/.{pieces.map(piece => piece.text).join("")}"
+      if io.exists(system.any_path(path)) { continue }
+      match kind {
+        :junk => write_file(path, mac_junk)
+        :valid => write_file(path, if folder is :scenes { bin } else { "forbid\n" })
+        :folder => write_file("{path}/notes", "")
+        :broken_link => file_details.make_symlink("gone", system.any_path(path))
+      }
+    }
+
+    expect commands.map(command => run_command(command)) == tidy
+  })
+}
