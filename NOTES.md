@@ -45,7 +45,7 @@
 - A sheet may be a symbolic link to another in the same folder. It's used for ranking, but an edit or an undo can only be saved under the name of the file itself, and is checked for the products of both, however the link is spelled, and even before the first save. The link is the same sheet, so it follows an undo as it follows an edit. A sheet whose link leads out of that folder stops the report.
 - A hard link is only an obstacle if it's the sheet of a product or family in products.json, or the file that such a sheet's symbolic link leads to. The message names the first such sheet, with products before families. An undo says so even if there's no copy.
 - A sheet that has links is checked again once it's the edit's turn to save. If it's refused then, it isn't reopened: its bad lines are named, the text is kept as a draft, and the exit code is 1.
-- A sheet for a product or family that isn't in products.json is left out, with a warning.
+- A sheet for a product or family that isn't in products.json is left out, with a warning unless its name starts with a dot.
 - The warnings about misnamed files come just before a report, so there are none if it's stopped. They're sorted by path, a folder's contents aren't listed, and those about having no sheet are last. An empty sheet counts as a sheet, and one that's left out doesn't. Families and their products are ordered by their names' bytes.
 - Those warnings follow no link, since it may lead out of the cell. A link counts as a folder if its name has no dot. A folder that can't be listed gets a warning that says so.
 - A saved sheet that was broken by hand, or by a change to products.json, opens with its comments, so long as it's UTF-8. Once it's mended, by an edit or an undo, top choices are compared with the planner's, unless products.json now lets the old sheet be used.

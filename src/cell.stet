@@ -54,6 +54,9 @@ pub fn read_catalog(cell: Path) -> Catalog {
   }
 }
 
+// Macs and editors leave such files beside the real ones.
+fn is_hidden(file: Str) -> Bool { file.starts_with(".") }
+
 fn is_broken_link(path: Path) -> Bool { io.exists(path) and io.stat(path) is none }
 
 // Sheets on a disk that isn't mounted mustn't pass for sheets that were never written.
@@ -146,6 +149,7 @@ pub fn read_policy(cell: Path) -> Policy {
 
     // A product that was renamed would otherwise lose its rules without a word.
     if not policy.products.has(owner) {
+      if is_hidden("{owner.name}.rules") { continue }
       warn("{sheet_name(owner)} isn't used, since products.json has no such {owner.scope.name}")
       continue
     }
@@ -427,7 +431,9 @@ pub fn save_draft(cell: Path, owner: Owner, text: Str) -> Text {
 
 // The names are sorted, so a report doesn't depend on the order of files on the disk.
 pub fn scene_names(cell: Path) -> List<Text> {
-  io.list_names("{cell}/scenes").filter_map(file => Text(try file.strip_suffix(".json")))
+  io.list_names("{cell}/scenes")
+    .filter(file => not is_hidden(file))
+    .filter_map(file => Text(try file.strip_suffix(".json")))
 }
 
 pub fn read_scene(cell: Path, name: Str, products: Catalog) -> List<Candidate> {
@@ -442,7 +448,7 @@ pub fn read_scene(cell: Path, name: Str, products: Catalog) -> List<Candidate> {
 }
 
 fn is_editors_leftover(name: Str) -> Bool {
-  name.starts_with(".") or name.starts_with("#") or name.ends_with("~")
+  is_hidden(name) or name.starts_with("#") or name.ends_with("~")
 }
 
 // A link may lead out of the cell, where this program can't look, so it's judged by its name.
