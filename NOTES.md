@@ -1,8 +1,5 @@
 # Notes
 
-## Open questions
-- Should a link that leaves its folder and comes back be used for ranking? `../product/tea.rules` is one, and so is a full path that goes through another link. An edit of tea is checked for such a link's products, as for any other spelling. But the report still stops with `access is denied`, as for any link that leads out of its folder.
-
 ## Rules that must always hold
 1. The robot is never offered a grasp inside a zone that I forbade for that item, however the item lies.
 2. It's never offered a grasp that tilts more than I allowed.
