@@ -55,14 +55,25 @@ fn will_type(texts: [Str]) {
   for index, text in texts { write_file("typed/{index + 1}", text) }
 }
 
-fn in_cell(scene: fn()) {
+// Runs the steps in a cell that has `products`, the scene `bin` and any other files that are given.
+fn in_cell(
+  files: [(Str, [u8])] = [],
+  editor: concurrent fn(Str) -> u8 = fake_editor,
+  settings: [Str] = ["EDITOR=ed", "TMPDIR=temp"],
+  steps: fn(),
+) {
+  usual: List<(Str, [u8])> = [
+    ("products.json", products),
+    ("scenes/bin.json", bin),
+    ("temp/keep", ""),
+  ]
   scenarios.run(
     main,
     autostart: false,
-    settings: ["EDITOR=ed", "TMPDIR=temp"],
-    files: [("products.json", products), ("scenes/bin.json", bin), ("temp/keep", "")],
-    other_programs: fake_editor,
-    scene,
+    settings: settings,
+    files: usual + files,
+    other_programs: editor,
+    steps,
   )
 }
 
@@ -365,20 +376,9 @@ test "a product that joins a family while a sheet is open gets that family's rul
 }
 
 test "whatever fails, a sheet is the old one or the new one" with scenarios {
-  files: List<(Str, [u8])> = [
-    ("products.json", products),
-    ("scenes/bin.json", bin),
-    (tea_sheet, "forbid x 0..10\n"),
-    ("temp/keep", ""),
-  ]
-  scenarios.run(
-    main,
-    autostart: false,
-    settings: ["EDITOR=ed", "TMPDIR=temp"],
-    files: files,
-    other_programs: widening_editor,
-    () => { check_all_or_nothing("product tea", reads: ["--full rank"]) },
-  )
+  in_cell(files: [(tea_sheet, "forbid x 0..10\n")], editor: widening_editor, () => {
+    check_all_or_nothing("product tea", reads: ["--full rank"])
+  })
 }
 
 fn widening_editor(_program: Str) -> u8 {
@@ -535,11 +535,11 @@ const label_rule = "forbid x 10..70 y -30..30 z -5..5\n"
 const labeled_bin = upright_scene("cereal", [("40", straight_down), ("-20", straight_down)])
 
 // A cell of cereal and tea, which has no scenes yet.
-fn in_cartons_cell(scene: fn()) {
+fn in_cartons_cell(steps: fn()) {
   in_cell(() => {
     write_file("products.json", `{"cereal": "cartons", "tea": "cartons"}`)
     remove_file("scenes/bin.json")
-    scene()
+    steps()
   })
 }
 
@@ -1493,14 +1493,15 @@ const too_wide_sheet = "forbid x min..max-10\n"
 
 // Two sizes of carton in a scene each, and a product that has their family's name. No editor is
 // set.
-fn in_undo_cell(scene: fn()) {
-  scenarios.run(main, autostart: false, other_programs: fake_editor, () => {
+fn in_undo_cell(steps: fn()) {
+  in_cell(settings: [], () => {
+    remove_file("scenes/bin.json")
     write_products([sized_tea, carton("rice", "0, 200"), `"cartons": null`])
     on_tea = ["40", "10", "95"].map(x => (x, straight_down))
     on_rice = ["150", "100"].map(x => (x, straight_down))
     write_file("scenes/bin-1.json", upright_scene("tea", on_tea))
     write_file("scenes/bin-2.json", upright_scene("rice", on_rice))
-    scene()
+    steps()
   })
 }
 
@@ -1660,22 +1661,9 @@ test "an undo that can't write one of the two files changes neither" with scenar
 const tea_spare = "rules/previous/product-tea.spare"
 
 // The tea has a sheet and a copy, and an edit saves a third text. Each has its own top choice.
-fn in_edited_cell(scene: fn()) {
-  files: List<(Str, [u8])> = [
-    ("products.json", products),
-    ("scenes/bin.json", bin),
-    (tea_sheet, "forbid x 0..10\n"),
-    (tea_copy, "max-tilt 5\n"),
-    ("temp/keep", ""),
-  ]
-  scenarios.run(
-    main,
-    autostart: false,
-    settings: ["EDITOR=ed", "TMPDIR=temp"],
-    files: files,
-    other_programs: widening_editor,
-    scene,
-  )
+fn in_edited_cell(steps: fn()) {
+  files: List<(Str, [u8])> = [(tea_sheet, "forbid x 0..10\n"), (tea_copy, "max-tilt 5\n")]
+  in_cell(files, widening_editor, steps)
 }
 
 test "whatever fails, an undo happens or doesn't, and neither text is lost" with scenarios {
@@ -1932,7 +1920,7 @@ fn link_by(route: Route, from: Str, to: Str) {
 }
 
 // Only the tea has an extent. The family has a sheet, and neither product has.
-fn in_linkable_cell(scene: fn()) {
+fn in_linkable_cell(steps: fn()) {
   in_cartons_cell(() => {
     write_products([sized_tea, `"cereal": "cartons"`])
     write_file("scenes/bin.json", labeled_bin)
@@ -1940,7 +1928,7 @@ fn in_linkable_cell(scene: fn()) {
     io.make_folders("rules/product/old")
     io.make_folders("rules/previous")
     file_details.make_symlink(".", "rules/product/same")
-    scene()
+    steps()
   })
 }
 
@@ -2100,50 +2088,43 @@ test "wherever a signal comes, what was typed is saved or a draft, and the opera
     with scenarios {
   run_as_written()  // Shorter tests try the command on damaged input.
   set_time_limit(120s)
-  scenarios.run(
-    main,
-    autostart: false,
-    settings: ["EDITOR=ed", "TMPDIR=temp"],
-    files: [("products.json", products), ("scenes/bin.json", bin), ("temp/keep", "")],
-    other_programs: closing_editor,
-    () => {
-      old_text = "forbid x 0..10\n"
-      typed = each(widened, clash, old_text)
-      signal: unix.SignalKind = each(:int, :hup)
-      operation = each(1..=200)
-      write_file(tea_sheet, old_text)
-      write_file("typed", typed)
-      operator = start_command("product tea")
+  in_cell(editor: closing_editor, () => {
+    old_text = "forbid x 0..10\n"
+    typed = each(widened, clash, old_text)
+    signal: unix.SignalKind = each(:int, :hup)
+    operation = each(1..=200)
+    write_file(tea_sheet, old_text)
+    write_file("typed", typed)
+    operator = start_command("product tea")
 
-      // The operator is impatient, and a terminal that closes sends its signal more than once.
-      (exit_code, sent) = sim.pause_at_file_operation(
-        operation,
-        1s,
-        () => operator.wait_for_exit(1m),
-        _ => {
-          operator.signal(signal)
-          wait(300ms)
-          operator.signal(signal)
-        },
-      )
+    // The operator is impatient, and a terminal that closes sends its signal more than once.
+    (exit_code, sent) = sim.pause_at_file_operation(
+      operation,
+      1s,
+      () => operator.wait_for_exit(1m),
+      _ => {
+        operator.signal(signal)
+        wait(300ms)
+        operator.signal(signal)
+      },
+    )
 
-      if operation == 200 { expect sent is none }  // So no operation was left out.
-      expect exit_code is not none
-      if read_file("closed") is none {
-        expect read_file(tea_sheet) == old_text and (read_file(tea_draft) else typed) == typed
-        return
-      }
+    if operation == 200 { expect sent is none }  // So no operation was left out.
+    expect exit_code is not none
+    if read_file("closed") is none {
+      expect read_file(tea_sheet) == old_text and (read_file(tea_draft) else typed) == typed
+      return
+    }
 
-      is_saved = typed != old_text and read_file(tea_sheet) == typed
-      is_draft = typed != old_text and not is_saved
-      expect read_file(tea_sheet) == if is_saved { typed } else { old_text }
-      expect read_file(tea_copy) == if is_saved { old_text } else { none }
-      expect read_file(tea_draft) == if is_draft { typed } else { none }
-      expect operator.stderr().contains("saved {tea_sheet}") == is_saved
-      expect operator.stderr().contains("kept in {tea_draft}") == is_draft
-      expect rules_files().size == if typed == old_text { 1 } else { 2 }
-    },
-  )
+    is_saved = typed != old_text and read_file(tea_sheet) == typed
+    is_draft = typed != old_text and not is_saved
+    expect read_file(tea_sheet) == if is_saved { typed } else { old_text }
+    expect read_file(tea_copy) == if is_saved { old_text } else { none }
+    expect read_file(tea_draft) == if is_draft { typed } else { none }
+    expect operator.stderr().contains("saved {tea_sheet}") == is_saved
+    expect operator.stderr().contains("kept in {tea_draft}") == is_draft
+    expect rules_files().size == if typed == old_text { 1 } else { 2 }
+  })
 }
 
 test "any request to stop ends a wait for a colleague's save at once, with a draft" with scenarios {
