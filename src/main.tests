@@ -77,6 +77,16 @@ fn in_cell(
   )
 }
 
+// Starts a command, does something else while its editor is open for the first time, and waits for
+// the command to end.
+fn edit_during(command: Str, meanwhile: fn()) -> CommandResult {
+  operator = start_command(command)
+  wait(500ms)
+  meanwhile()
+  exit_code = operator.wait_for_exit(1m) else panic("the command ends")
+  CommandResult { exit_code, stdout: operator.stdout(), stderr: operator.stderr() }
+}
+
 fn failure(message: Str) -> CommandResult {
   CommandResult { exit_code: 2, stderr: "grasp-rules: {message}\n" }
 }
@@ -197,13 +207,15 @@ test "closing a refused sheet unchanged gives up, and nothing is saved or ranked
 }
 
 // Once the sheet has reopened, the operator types this at the very end of its second line.
-fn type_after_complaint(typed: Str, mended: Str) -> Int? {
+fn type_after_complaint(typed: Str, mended: Str) -> Int {
   will_type([clash])
-  operator = start_command("product tea")
-  wait(1500ms)
-  shown = read_file("shown/2") else panic("the sheet has reopened")
-  write_file("typed/2", "{shown.trim_end().replace("5..30", mended)}{typed}\n")
-  operator.wait_for_exit(1m)
+  result = edit_during("product tea", () => {
+    wait(1s)
+    shown = read_file("shown/2") else panic("the sheet has reopened")
+    write_file("typed/2", "{shown.trim_end().replace("5..30", mended)}{typed}\n")
+  })
+
+  result.exit_code
 }
 
 test "a note that's typed after a complaint is saved" with scenarios {
@@ -337,10 +349,11 @@ test "an accepted edit that the disk won't take is kept as a draft" with scenari
   in_cell(() => {
     write_file(tea_sheet, "max-tilt 5\n")
     will_type(["forbid\n"])
-    operator = start_command("product tea")
-    wait(500ms)
-    scenarios.main_host().edit_disk((edit disk) => disk.denied = [tea_sheet])
-    expect operator.wait_for_exit(1m) == 2 and operator.stdout() == ""
+    result = edit_during("product tea", () => {
+      scenarios.main_host().edit_disk((edit disk) => disk.denied = [tea_sheet])
+    })
+
+    expect result.exit_code == 2 and result.stdout == ""
     scenarios.main_host().edit_disk((edit disk) => disk.denied = [])
     expect read_file(tea_sheet) == "max-tilt 5\n"
     expect read_file("rules/drafts/product-tea-1.rules") == "forbid\n"
@@ -352,12 +365,13 @@ test "of two operators who edit a sheet at once, one saves it and the other keep
   in_cell(() => {
     if each(true, false) { write_file(tea_sheet, "max-tilt 5\n") }
     will_type(["forbid x 0..10\n", "forbid x 0..20\n"])
-    first = start_command("product tea")
-    wait(500ms)
-    second = start_command("product tea")
-    expect first.wait_for_exit(1m) == 0
-    expect second.wait_for_exit(1m) == 2
-    expect second.stdout() == "" and second.stderr().contains("someone else saved it")
+    first = edit_during("product tea", () => {
+      second = run_command("product tea")
+      expect second.exit_code == 2
+      expect second.stdout == "" and second.stderr.contains("someone else saved it")
+    })
+
+    expect first.exit_code == 0
     expect read_file(tea_sheet) == "forbid x 0..10\n"
     expect read_file("rules/drafts/product-tea-1.rules") == "forbid x 0..20\n"
   })
@@ -367,11 +381,8 @@ test "a product that joins a family while a sheet is open gets that family's rul
   in_cell(() => {
     write_file("products.json", `{"tea": null, "mug": "cartons"}`)
     will_type(["forbid x 0..10\n"])
-    operator = start_command("family cartons")
-    wait(500ms)
-    write_file("products.json", products)
-    expect operator.wait_for_exit(1m) == 0
-    expect operator.stdout().contains("bin: a -> b")
+    result = edit_during("family cartons", () => write_file("products.json", products))
+    expect result.exit_code == 0 and result.stdout.contains("bin: a -> b")
   })
 }
 
@@ -901,18 +912,15 @@ test "adding a rule keeps every byte of a sheet's comments, or else the sheet is
   in_cell(() => {
     saved = commented_sheet(comments)
     write_file(tea_sheet, saved)
-    operator = start_command("product tea")
-    wait(500ms)
-    shown = read_file("shown/1")
-    if shown is some(text) { write_file("typed/1", "{text}forbid\n") }
-    exit_code = operator.wait_for_exit(1m)
+    result = edit_during("product tea", () => {
+      if read_file("shown/1") is some(text) { write_file("typed/1", "{text}forbid\n") }
+    })
 
     if comments.find_where(comment => comment.any(character => not character.is_utf8)) is some(at) {
-      expect read_file_bytes(tea_sheet) == saved and shown is none
-      expect exit_code == 2 and operator.stdout() == ""
-      expect operator.stderr() == not_opened(tea_sheet, at + 1).stderr
+      expect read_file_bytes(tea_sheet) == saved and read_file("shown/1") is none
+      expect result == not_opened(tea_sheet, at + 1)
     } else {
-      expect exit_code == 0 and read_file_bytes(tea_sheet) == concat([saved, "forbid\n"])
+      expect result.exit_code == 0 and read_file_bytes(tea_sheet) == concat([saved, "forbid\n"])
     }
   })
 }
@@ -1172,15 +1180,6 @@ test "a sheet is refused for a product that's in no scene" with scenarios {
   })
 }
 
-// Opens the family's sheet, and changes products.json while it's open for the first time.
-fn edit_cartons_during(change: fn()) -> CommandResult {
-  operator = start_command("family cartons")
-  wait(500ms)
-  change()
-  exit_code = operator.wait_for_exit(1m) else panic("the command ends")
-  CommandResult { exit_code, stdout: operator.stdout(), stderr: operator.stderr() }
-}
-
 const cartons_draft = "rules/drafts/family-cartons-1.rules"
 
 const unplaced_label =
@@ -1191,12 +1190,13 @@ test "an edit is checked against products.json as it is when the editor closes" 
     write_file("scenes/bin.json", labeled_bin)
     will_type([measured_label])
     if each(true, false) {
-      result = edit_cartons_during(() => write_products([sized_cereal, sized_tea]))
+      result = edit_during("family cartons", () => write_products([sized_cereal, sized_tea]))
       expect result.exit_code == 0 and result.stdout.contains("before this edit:\nbin: g1 -> g2")
       expect read_file(cartons_sheet) == measured_label and read_file("shown/2") is none
     } else {
       write_products([sized_cereal, sized_tea])
-      result = edit_cartons_during(() => write_products([sized_cereal, `"tea": "cartons"`]))
+      result =
+        edit_during("family cartons", () => write_products([sized_cereal, `"tea": "cartons"`]))
       expect result.exit_code == 1 and result.stdout == ""
       expect read_file("shown/2") == unplaced_label
       expect read_file(cartons_sheet) is none and read_file(cartons_draft) == measured_label
@@ -1209,7 +1209,7 @@ test "if products.json can't be read when the editor closes, the edit is kept as
   in_cartons_cell(() => {
     will_type([label_rule])
     is_removed = each(true, false)
-    result = edit_cartons_during(() => {
+    result = edit_during("family cartons", () => {
       if is_removed { remove_file("products.json") } else { write_file("products.json", "\{") }
     })
 
@@ -1236,7 +1236,7 @@ test "a sheet that's spoiled while it's open comes back with its comments" with 
   in_cartons_cell(() => {
     write_products([each(sized_cereal, `"cereal": "cartons"`), sized_tea])
     write_file(cartons_sheet, measured_label)
-    result = edit_cartons_during(() => write_products([sized_cereal, `"tea": "cartons"`]))
+    result = edit_during("family cartons", () => write_products([sized_cereal, `"tea": "cartons"`]))
     expect result == cartons_refused(["1: product tea has no extent in products.json"])
     expect read_file("shown/2") == unplaced_label and read_file("shown/3") is none
   })
@@ -1246,7 +1246,7 @@ test "a sheet can be mended by changing products.json while it's open" with scen
   in_cartons_cell(() => {
     write_file("scenes/bin.json", labeled_bin)
     write_file(cartons_sheet, measured_label)
-    result = edit_cartons_during(() => write_products([sized_cereal, sized_tea]))
+    result = edit_during("family cartons", () => write_products([sized_cereal, sized_tea]))
     expect result.exit_code == 0 and result.stderr == ""
     expect result.stdout.contains("bin: g2, unchanged")
   })
@@ -1257,7 +1257,8 @@ test "a sheet whose family has gone is still refused if it contradicts itself" w
     write_file("scenes/bin.json", labeled_bin)
     (typed, exit_code) = each((measured_label, 0), (measured_label + clash, 1))
     will_type([typed])
-    expect edit_cartons_during(() => write_products([`"cereal": null`])).exit_code == exit_code
+    result = edit_during("family cartons", () => write_products([`"cereal": null`]))
+    expect result.exit_code == exit_code
     expect read_file(if exit_code == 0 { cartons_sheet } else { cartons_draft }) == typed
   })
 }
@@ -1467,11 +1468,12 @@ test "an edit that a colleague got ahead of leaves the colleague's copy" with sc
   in_cell(() => {
     write_file(tea_sheet, untidy_sheet)
     will_type(["forbid\n"])
-    operator = start_command("product tea")
-    wait(500ms)
-    write_file(tea_sheet, "prefer\n")
-    write_file(tea_copy, "max-tilt 5\n")
-    expect operator.wait_for_exit(1m) == 2
+    result = edit_during("product tea", () => {
+      write_file(tea_sheet, "prefer\n")
+      write_file(tea_copy, "max-tilt 5\n")
+    })
+
+    expect result.exit_code == 2
     expect read_file(tea_sheet) == "prefer\n" and read_file(tea_copy) == "max-tilt 5\n"
   })
 }
@@ -1934,18 +1936,16 @@ fn in_linkable_cell(steps: fn()) {
 
 type Stage = before_command | in_editor | waiting_to_save
 
-// Runs an edit while a colleague's save is stalled, and makes a change at one of its stages.
-fn edit_with_change(command: Str, stage: Stage, change: fn()) -> CommandResult {
-  turn = io.lock("rules/previous/")
+// Runs a command while a colleague's save is stalled, and makes a change at one of its stages.
+fn change_at(stage: Stage, command: Str, change: fn()) -> CommandResult {
+  var colleagues_turn: io.Lock? = io.lock("rules/previous/")
   if stage is :before_command { change() }
-  operator = start_command(command)
-  wait(500ms)
-  if stage is :in_editor { change() }
-  wait(1s)
-  if stage is :waiting_to_save { change() }
-  _ = take turn
-  exit_code = operator.wait_for_exit(1m) else panic("the command ends")
-  CommandResult { exit_code, stdout: operator.stdout(), stderr: operator.stderr() }
+  edit_during(command, () => {
+    if stage is :in_editor { change() }
+    wait(1s)
+    if stage is :waiting_to_save { change() }
+    colleagues_turn = none
+  })
 }
 
 test "an edit has to suit a linked product just if its link leads to that sheet" (
@@ -1958,7 +1958,7 @@ test "an edit has to suit a linked product just if its link leads to that sheet"
     if not is_first_save { write_file(tea_sheet, "") }
     before = read_file(tea_sheet)
     will_type([measured_label])
-    result = edit_with_change("product tea", stage, () => {
+    result = change_at(stage, "product tea", () => {
       link_by(route, "cereal.rules", if leads_to_tea { "tea.rules" } else { "old/tea.rules" })
     })
 
@@ -2038,7 +2038,7 @@ test "sheets that were one file are still one after a save, or else it's refused
     write_file(tea_copy, "forbid\n")
     will_type(["forbid\n"])
     var before = rules_files()
-    result = edit_with_change(command, stage, () => {
+    result = change_at(stage, command, () => {
       twin.make()
       before = rules_files()
     })
@@ -2064,7 +2064,7 @@ test "a sheet that's hard-linked while it's open isn't reopened for the other's 
   in_linkable_cell(() => {
     write_file(tea_sheet, "")
     will_type([measured_label])
-    result = edit_with_change("product tea", :in_editor, () => Twin.product.make())
+    result = change_at(:in_editor, "product tea", () => Twin.product.make())
     expect result.exit_code == 2 and result.stderr.contains(cereal_sheet)
     expect read_file("shown/2") is none and read_file(tea_draft) == measured_label
   })
