@@ -520,30 +520,50 @@ test "refusals and their comments match the model" (
   })
 }
 
-// An item that lies as the camera sees it. Each grasp is its place along x and its approach, and
+// Rotations.
+const no_turn = `"x": 0, "y": 0, "z": 0, "w": 1`
+const half_turn = `"x": 0, "y": 0, "z": 1, "w": 0`
+const upside_down = `"x": 1, "y": 0, "z": 0, "w": 0`
+
+// Approaches.
+const straight_down = "0, 0, -1"
+const straight_up = "0, 0, 1"
+const leaning_30 = "0.5, 0, -0.8660254"
+
+// A scene of one item. Each grasp is its contact and its approach, in the camera's coordinates, and
 // they're named g1, g2 and so on, from the best down.
-fn upright_scene(product: Str, grasps: [(Str, Str)]) -> Text {
+fn posed_scene(product: Str, position: Str, turn: Str, grasps: [(Str, Str)]) -> Text {
   var recorded = List<Text>()
-  for index, (x, approach) in grasps {
+  for index, (contact, approach) in grasps {
     recorded.push("""
       \{"id": "g{index + 1}", "score": 0.{9 - index},
-        "contact_mm": [{x}, 0, 0], "approach": [{approach}]}
+        "contact_mm": [{contact}], "approach": [{approach}]}
       """)
   }
 
   """
     \{"items": [\{"product": "{product}",
-      "pose": \{"position_mm": [0, 0, 0], "rotation": \{"x": 0, "y": 0, "z": 0, "w": 1}},
+      "pose": \{"position_mm": [{position}], "rotation": \{{turn}}},
       "grasps": [{recorded.join(", ")}]}]}
     """
 }
 
-const straight_down = "0, 0, -1"
+// An item that lies as the camera sees it. Each grasp is its place along x and its approach.
+fn upright_scene(product: Str, grasps: [(Str, Str)]) -> Text {
+  contacts = grasps.map(((x, _)) => "{x}, 0, 0")
+  placed = List.filled_by(grasps.size, index => (contacts[index][..], grasps[index].1))
+  posed_scene(product, "0, 0, 0", no_turn, placed)
+}
+
 const cereal_sheet = "rules/product/cereal.rules"
 const label_rule = "forbid x 10..70 y -30..30 z -5..5\n"
 
 // The planner's choice, g1, is on the label.
-const labeled_bin = upright_scene("cereal", [("40", straight_down), ("-20", straight_down)])
+fn labeled_scene(product: Str) -> Text {
+  upright_scene(product, [("40", straight_down), ("-20", straight_down)])
+}
+
+const labeled_bin = labeled_scene("cereal")
 
 // A cell of cereal and tea, which has no scenes yet.
 fn in_cartons_cell(steps: fn()) {
@@ -692,7 +712,7 @@ fn Placed.is_read(self) -> Bool {
   }
 }
 
-// The ticket's words on what gets a warning, for a name that isn't read.
+// The warning for a name that isn't read, which is empty if it gets none.
 fn Placed.warning(self) -> Text {
   if @is_leftover() or (@path() == "rules/drafts" and @is_folder) { return "" }
   if @folder is not :scenes { return unread_sheet(@path()) }
@@ -759,8 +779,6 @@ test "a rules folder that can't be listed doesn't stop the report" with scenario
     }
   })
 }
-
-const leaning_30 = "0.5, 0, -0.8660254"
 
 test "a top choice that's over its family's tilt limit gets a note, before the rows"
     with scenarios {
@@ -1039,18 +1057,6 @@ test "a recording can't send control characters to the terminal by show" with sc
 }
 
 const measured_label = "forbid x max-70..max-10 y 50%-20..50%+20 z -5..max+5\n"
-
-// Each grasp is its contact and its approach, in the camera's coordinates.
-fn posed_scene(product: Str, position: Str, turn: Str, grasps: [(Str, Str)]) -> Text {
-  var scene = upright_scene(product, grasps).replace(`, 0, 0], "approach"`, `], "approach"`)
-  scene = scene.replace(`"position_mm": [0, 0, 0]`, "\"position_mm\": [{position}]")
-  scene.replace(`"x": 0, "y": 0, "z": 0, "w": 1`, turn)
-}
-
-const upside_down = `"x": 1, "y": 0, "z": 0, "w": 0`
-const half_turn = `"x": 0, "y": 0, "z": 1, "w": 0`
-const no_turn = `"x": 0, "y": 0, "z": 0, "w": 1`
-const straight_up = "0, 0, 1"
 
 test "one family's line protects the label on each size of carton" with scenarios {
   in_cartons_cell(() => {
@@ -1789,7 +1795,7 @@ const since_planner = "Top choice in each scene, compared with the planner's:"
 fn write_misspelled_cell(family: Str) {
   write_products(["\"cereal\": \"{family}\"", `"tea": "cartons"`])
   write_file("scenes/a.json", labeled_bin)
-  write_file("scenes/b.json", labeled_bin.replace("cereal", "tea"))
+  write_file("scenes/b.json", labeled_scene("tea"))
 }
 
 test "a misspelled family gets a warning, even when another product is shown" with scenarios {
@@ -1827,9 +1833,9 @@ test "a family's warning names its first product with a grasp, even one with its
       `{"pickles": "jars", "jam": "jars", "honey": "jars", "capers": "jars", "mug": null}`,
     )
     write_file("rules/product/jam.rules", "prefer x -30..0\n")
-    write_file("scenes/a.json", labeled_bin.replace("cereal", "pickles"))
-    write_file("scenes/b.json", labeled_bin.replace("cereal", "jam"))
-    write_file("scenes/c.json", labeled_bin.replace("cereal", "mug"))
+    write_file("scenes/a.json", labeled_scene("pickles"))
+    write_file("scenes/b.json", labeled_scene("jam"))
+    write_file("scenes/c.json", labeled_scene("mug"))
     write_file("scenes/d.json", upright_scene("honey", []))
     result = run_command("rank")
     expect result.exit_code == 0 and result.stderr == no_family_sheet("jars", "jam")
@@ -1863,8 +1869,8 @@ test "every report warns of just the families that have a grasp and no sheet" (
       match jar.sighting {
         :nowhere => {}
         :without_grasps => write_file("scenes/{name}.json", upright_scene(name, []))
-        :early_scene => write_file("scenes/1{name}.json", labeled_bin.replace("cereal", name))
-        :late_scene => write_file("scenes/2{name}.json", labeled_bin.replace("cereal", name))
+        :early_scene => write_file("scenes/1{name}.json", labeled_scene(name))
+        :late_scene => write_file("scenes/2{name}.json", labeled_scene(name))
       }
     }
 
@@ -2147,7 +2153,7 @@ test "hidden files among the scenes are passed over, and #12.json is a scene" wi
   in_cartons_cell(() => {
     write_file(cartons_sheet, "forbid x 10..70\n")
     write_file("scenes/bin.json", labeled_bin)
-    write_file("scenes/#12.json", labeled_bin.replace("cereal", "tea"))
+    write_file("scenes/#12.json", labeled_scene("tea"))
     write_file("scenes/._bin.json", mac_junk)
     write_file("scenes/.old.json", labeled_bin)
     file_details.make_symlink("ann@cell.4242", "scenes/.#bin.json")
@@ -2176,7 +2182,7 @@ test "hidden files among the sheets get no warning, and a name with a dot keeps 
     with scenarios {
   in_cartons_cell(() => {
     write_products([`"tea": ".5l"`])
-    write_file("scenes/bin.json", labeled_bin.replace("cereal", "tea"))
+    write_file("scenes/bin.json", labeled_scene("tea"))
     write_file("rules/family/.5l.rules", "forbid x 10..70\n")
     write_file("rules/family/._.5l.rules", mac_junk)
     write_file("rules/product/._tea.rules", mac_junk)
