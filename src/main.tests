@@ -6,29 +6,22 @@ import system
 import tasks
 import unix
 import server/scenarios {
-  CommandResult, read_file, read_file_bytes, remove_file, run_command, start_command,
-  check_all_or_nothing, check_concurrent, wait, write_file,
+  CommandResult, check_all_or_nothing, check_concurrent, read_file, read_file_bytes, remove_file,
+  run_command, start_command, wait, write_file,
 }
-
 import ./measured_model { MeasuredSheet, ModelExtent, ModelProduct }
 import ./model { Family, ModelItem, ModelRule, ModelSheet, ModelSheets, Product }
 import ./samples { Piece, text_of }
-
-const products = `{"tea": "cartons", "mug": null}`
-
-// The tea is turned half way round, so a, b and c are at 5, 15 and 25 along its own x.
-const bin = `
-  {"items": [{
-    "product": "tea",
-    "pose": {"position_mm": [100, 0, 0], "rotation": {"x": 0, "y": 0, "z": 1, "w": 0}},
-    "grasps": [
-      {"id": "a", "score": 0.9, "contact_mm": [95, 0, 0], "approach": [0, 0, -1]},
-      {"id": "b", "score": 0.8, "contact_mm": [85, 0, 0], "approach": [0, 0, -1]},
-      {"id": "c", "score": 0.7, "contact_mm": [75, 0, 0], "approach": [0, 0, -1]}]}]}
-  `
-
-const tea_sheet = "rules/product/tea.rules"
-const cartons_sheet = "rules/family/cartons.rules"
+import ./end_to_end/fixtures {
+  bin, carton, cartons_copy, cartons_draft, cartons_sheet, cereal_sheet, clash, french_sheet,
+  half_turn, label_rule, labeled_bin, labeled_scene, latin1, leaning_30, measured_label, no_turn,
+  posed_scene, products, sized_cereal, sized_tea, straight_down, straight_up, tea_copy, tea_draft,
+  tea_sheet, untidy_sheet, upright_scene, upside_down,
+}
+import ./end_to_end/outputs {
+  cartons_refused, failure, g1_to_g2, g1_unchanged, no_cartons_sheet, no_family_sheet, no_sheet,
+  ranked_rows, restored, since_planner, unplaced_label, unread_scene, unread_sheet,
+}
 
 fn edited_file() -> Path {
   "{Env.get("APP_FILE") else panic("std passes the file in this variable")}"
@@ -53,6 +46,13 @@ fn fake_editor(_program: Str) -> u8 {
 // Sets what the operator types, each time that the editor opens.
 fn will_type(texts: [Str]) {
   for index, text in texts { write_file("typed/{index + 1}", text) }
+}
+
+const widened = "forbid x 0..20\n"
+
+fn widening_editor(_program: Str) -> u8 {
+  io.save(edited_file(), widened) catch _ { return 1 }
+  0
 }
 
 // Runs the steps in a cell that has `products`, the scene `bin` and any other files that are given.
@@ -87,8 +87,57 @@ fn edit_during(command: Str, meanwhile: fn()) -> CommandResult {
   CommandResult { exit_code, stdout: operator.stdout(), stderr: operator.stderr() }
 }
 
-fn failure(message: Str) -> CommandResult {
-  CommandResult { exit_code: 2, stderr: "grasp-rules: {message}\n" }
+// A cell of cereal and tea, which has no scenes yet.
+fn in_cartons_cell(steps: fn()) {
+  in_cell(() => {
+    write_file("products.json", `{"cereal": "cartons", "tea": "cartons"}`)
+    remove_file("scenes/bin.json")
+    steps()
+  })
+}
+
+// Only the tea has an extent. The family has a sheet, and neither product has.
+fn in_linkable_cell(steps: fn()) {
+  in_cartons_cell(() => {
+    write_products([sized_tea, `"cereal": "cartons"`])
+    write_file("scenes/bin.json", labeled_bin)
+    write_file(cartons_sheet, "")
+    io.make_folders("rules/product/old")
+    io.make_folders("rules/previous")
+    file_details.make_symlink(".", "rules/product/same")
+    steps()
+  })
+}
+
+fn write_products(entries: [Text]) { write_file("products.json", "\{{entries.join(", ")}}") }
+
+// The name and bytes of each file among the sheets, their copies and the drafts.
+fn rules_files() -> List<(Text, List<u8>)> {
+  var found = List<(Text, List<u8>)>()
+  scenarios.main_host().edit_disk((edit disk) => {
+    found = disk.files.filter_map((path, bytes) => {
+      if path.starts_with("rules/") { (copy path, copy bytes) } else { none }
+    })
+  })
+
+  found.sorted()
+}
+
+type Obstacle = file_for_folder | folder_for_copy | read_only_copy | read_only_folder
+
+fn block_tea_copy(obstacle: Obstacle) {
+  match obstacle {
+    :file_for_folder => write_file("rules/previous", "")
+    :folder_for_copy => write_file("{tea_copy}/notes", "")
+    :read_only_copy => {
+      write_file(tea_copy, "max-tilt 5\n")
+      file_details.chmod(tea_copy, 0o444)
+    }
+    :read_only_folder => {
+      write_file(tea_copy, "max-tilt 5\n")
+      file_details.chmod("rules/previous", 0o555)
+    }
+  }
 }
 
 test "rank compares each scene with the planner's choice" with scenarios {
@@ -176,7 +225,6 @@ test "an edit is saved, and compared with the sheet as it was" with scenarios {
   })
 }
 
-const clash = "forbid x 0..10\nprefer x 5..30\n"
 const clash_with_comments = """
   forbid x 0..10  #! REFUSED: disagrees with line 2, which prefers some of the same region !#
   prefer x 5..30  #! REFUSED: disagrees with line 1, which forbids some of the same region !#
@@ -280,10 +328,6 @@ test "any saved sheet that's closed unchanged is refused just if it was shown wi
       expect result.stdout.contains("compared with the planner's") == was_refused
     }
   })
-}
-
-fn ranked_rows(result: CommandResult) -> List<Text> {
-  result.stdout.lines().filter_map(line => Text(try line.strip_prefix("    ")))
 }
 
 test "an unchanged sheet reproduces the ranking" with scenarios {
@@ -390,11 +434,6 @@ test "whatever fails, a sheet is the old one or the new one" with scenarios {
   in_cell(files: [(tea_sheet, "forbid x 0..10\n")], editor: widening_editor, () => {
     check_all_or_nothing("product tea", reads: ["--full rank"])
   })
-}
-
-fn widening_editor(_program: Str) -> u8 {
-  io.save(edited_file(), "forbid x 0..20\n") catch _ { return 1 }
-  0
 }
 
 type Edited = product(Product) | family(Family)
@@ -519,83 +558,6 @@ test "refusals and their comments match the model" (
     }
   })
 }
-
-// Rotations.
-const no_turn = `"x": 0, "y": 0, "z": 0, "w": 1`
-const half_turn = `"x": 0, "y": 0, "z": 1, "w": 0`
-const upside_down = `"x": 1, "y": 0, "z": 0, "w": 0`
-
-// Approaches.
-const straight_down = "0, 0, -1"
-const straight_up = "0, 0, 1"
-const leaning_30 = "0.5, 0, -0.8660254"
-
-// A scene of one item. Each grasp is its contact and its approach, in the camera's coordinates, and
-// they're named g1, g2 and so on, from the best down.
-fn posed_scene(product: Str, position: Str, turn: Str, grasps: [(Str, Str)]) -> Text {
-  var recorded = List<Text>()
-  for index, (contact, approach) in grasps {
-    recorded.push("""
-      \{"id": "g{index + 1}", "score": 0.{9 - index},
-        "contact_mm": [{contact}], "approach": [{approach}]}
-      """)
-  }
-
-  """
-    \{"items": [\{"product": "{product}",
-      "pose": \{"position_mm": [{position}], "rotation": \{{turn}}},
-      "grasps": [{recorded.join(", ")}]}]}
-    """
-}
-
-// An item that lies as the camera sees it. Each grasp is its place along x and its approach.
-fn upright_scene(product: Str, grasps: [(Str, Str)]) -> Text {
-  contacts = grasps.map(((x, _)) => "{x}, 0, 0")
-  placed = List.filled_by(grasps.size, index => (contacts[index][..], grasps[index].1))
-  posed_scene(product, "0, 0, 0", no_turn, placed)
-}
-
-const cereal_sheet = "rules/product/cereal.rules"
-const label_rule = "forbid x 10..70 y -30..30 z -5..5\n"
-
-// The planner's choice, g1, is on the label.
-fn labeled_scene(product: Str) -> Text {
-  upright_scene(product, [("40", straight_down), ("-20", straight_down)])
-}
-
-const labeled_bin = labeled_scene("cereal")
-
-// A cell of cereal and tea, which has no scenes yet.
-fn in_cartons_cell(steps: fn()) {
-  in_cell(() => {
-    write_file("products.json", `{"cereal": "cartons", "tea": "cartons"}`)
-    remove_file("scenes/bin.json")
-    steps()
-  })
-}
-
-fn unread_sheet(path: Str) -> Text {
-  "grasp-rules: warning: {path} isn't read; sheets are rules/product/NAME.rules and rules/family/NAME.rules\n"
-}
-
-fn unread_scene(path: Str) -> Text {
-  "grasp-rules: warning: {path} isn't read; scenes are scenes/NAME.json\n"
-}
-
-const no_sheet = "grasp-rules: warning: no rule sheet was found, so every grasp is usable\n"
-
-fn no_family_sheet(family: Str, product: Str) -> Text {
-  "grasp-rules: warning: family {family} has no sheet, so no family rule applies to product {product}\n"
-}
-
-const no_cartons_sheet = no_family_sheet("cartons", "tea")
-
-const g1_unchanged = """
-  Top choice in each scene, compared with the planner's:
-  bin: g1, unchanged
-  0 of 1 scene changed.
-
-  """
 
 test "a misnamed sheet, or folder of sheets, gets a warning" with scenarios {
   in_cartons_cell(() => {
@@ -854,9 +816,6 @@ test "the note on tilt follows the one on a zone, and names the first limit that
   })
 }
 
-// Each character becomes one byte.
-fn latin1(text: Str) -> List<u8> { text.char_list().map(c => u8(Int(c))) }
-
 fn not_opened(sheet: Str, line: Int) -> CommandResult {
   failure("{sheet}:{line}: isn't UTF-8, so the sheet wasn't opened")
 }
@@ -864,8 +823,6 @@ fn not_opened(sheet: Str, line: Int) -> CommandResult {
 fn unreadable_character(sheet: Str, line: Int) -> Text {
   "grasp-rules: warning: {sheet}:{line}: has a character that couldn't be read as UTF-8\n"
 }
-
-const french_sheet = "# cartons\nforbid x 0..10\n\n# Étiquette 20°\n"
 
 test "a sheet with a Latin-1 comment isn't opened, and is still used for ranking" with scenarios {
   in_cell(() => {
@@ -959,17 +916,6 @@ test "a save names just the lines with a character that couldn't be read" (comme
   })
 }
 
-// An entry of products.json, for a product that reaches this far along x.
-fn carton(name: Str, x: Str, y: Str = "-30, 30", z: Str = "-40, 0") -> Text {
-  extent = "\{\"x\": [{x}], \"y\": [{y}], \"z\": [{z}]}"
-  "\"{name}\": \{\"family\": \"cartons\", \"extent_mm\": {extent}}"
-}
-
-fn write_products(entries: [Text]) { write_file("products.json", "\{{entries.join(", ")}}") }
-
-const sized_cereal = carton("cereal", "-80, 80", "-50, 50", "-60, 0")
-const sized_tea = carton("tea", "0, 100")
-
 test "a bad entry in products.json stops the report, and names its product" with scenarios {
   in_cartons_cell(() => {
     write_file(cartons_sheet, "max-tilt 20\n")
@@ -1055,8 +1001,6 @@ test "a recording can't send control characters to the terminal by show" with sc
     expect result.exit_code == 0 and not result.stdout.contains("\u{1b}")
   })
 }
-
-const measured_label = "forbid x max-70..max-10 y 50%-20..50%+20 z -5..max+5\n"
 
 test "one family's line protects the label on each size of carton" with scenarios {
   in_cartons_cell(() => {
@@ -1155,15 +1099,6 @@ test "show gives measured ends in millimeters" with scenarios {
   })
 }
 
-// What's printed if the family's sheet is refused. Each complaint starts with its line.
-fn cartons_refused(complaints: [Str]) -> CommandResult {
-  lines = complaints.map(complaint => "grasp-rules: {cartons_sheet}:{complaint}\n").join("")
-  CommandResult {
-    exit_code: 1,
-    stderr: "{lines}grasp-rules: the sheet is refused, so no scene was re-ranked\n",
-  }
-}
-
 test "a sheet is refused for a product that's in no scene" with scenarios {
   in_cartons_cell(() => {
     command = each("rank", "show cereal")
@@ -1185,11 +1120,6 @@ test "a sheet is refused for a product that's in no scene" with scenarios {
       == cartons_refused(["2: product mug has no extent in products.json"])
   })
 }
-
-const cartons_draft = "rules/drafts/family-cartons-1.rules"
-
-const unplaced_label =
-  "{measured_label.trim_end()}  #! REFUSED: product tea has no extent in products.json !#\n"
 
 test "an edit is checked against products.json as it is when the editor closes" with scenarios {
   in_cartons_cell(() => {
@@ -1376,25 +1306,6 @@ test "show's counts, contacts and verdicts match the model" (
   })
 }
 
-const tea_copy = "rules/previous/product-tea.rules"
-const cartons_copy = "rules/previous/family-cartons.rules"
-const tea_draft = "rules/drafts/product-tea-1.rules"
-
-// It's a valid sheet, but an edit wouldn't save it like this.
-const untidy_sheet = "# label  \r\nforbid x 0..10"
-
-// The name and bytes of each file among the sheets, their copies and the drafts.
-fn rules_files() -> List<(Text, List<u8>)> {
-  var found = List<(Text, List<u8>)>()
-  scenarios.main_host().edit_disk((edit disk) => {
-    found = disk.files.filter_map((path, bytes) => {
-      if path.starts_with("rules/") { (copy path, copy bytes) } else { none }
-    })
-  })
-
-  found.sorted()
-}
-
 test "an edit keeps the bytes that it replaces, in place of any earlier copy" with scenarios {
   in_cell(() => {
     (command, sheet, kept) =
@@ -1435,23 +1346,6 @@ test "an edit that saves nothing leaves the copy as it was" with scenarios {
     remove_file(tea_draft)
     expect rules_files() == before
   })
-}
-
-type Obstacle = file_for_folder | folder_for_copy | read_only_copy | read_only_folder
-
-fn block_tea_copy(obstacle: Obstacle) {
-  match obstacle {
-    :file_for_folder => write_file("rules/previous", "")
-    :folder_for_copy => write_file("{tea_copy}/notes", "")
-    :read_only_copy => {
-      write_file(tea_copy, "max-tilt 5\n")
-      file_details.chmod(tea_copy, 0o444)
-    }
-    :read_only_folder => {
-      write_file(tea_copy, "max-tilt 5\n")
-      file_details.chmod("rules/previous", 0o555)
-    }
-  }
 }
 
 test "if the copy can't be written, the sheet stays as it was and the edit is kept as a draft"
@@ -1511,13 +1405,6 @@ fn in_undo_cell(steps: fn()) {
     write_file("scenes/bin-2.json", upright_scene("rice", on_rice))
     steps()
   })
-}
-
-fn restored(sheet: Str, changes: Str) -> CommandResult {
-  CommandResult {
-    stderr: "grasp-rules: restored {sheet}\n",
-    stdout: "Top choice in each scene, compared with the one before this edit:\n{changes}\n",
-  }
 }
 
 test "an undo swaps a family's sheet with its copy, and a second brings the edit back"
@@ -1783,14 +1670,6 @@ test "an undo stays done if a damaged scene stops its report" with scenarios {
   })
 }
 
-const g1_to_g2 = """
-  g1 -> g2
-    g1 was usable, and is forbidden (family cartons, line 1)
-    g2 is usable
-  """
-
-const since_planner = "Top choice in each scene, compared with the planner's:"
-
 // Cereal is in scene a and tea is in b, and only tea's family is spelled as its sheet is.
 fn write_misspelled_cell(family: Str) {
   write_products(["\"cereal\": \"{family}\"", `"tea": "cartons"`])
@@ -1925,19 +1804,6 @@ fn link_by(route: Route, from: Str, to: Str) {
     next = if index == route.size - 1 { Text(to) } else { "{from}.{index + 1}" }
     file_details.make_symlink(system.any_path(spelling.text + next), "rules/product/{name}")
   }
-}
-
-// Only the tea has an extent. The family has a sheet, and neither product has.
-fn in_linkable_cell(steps: fn()) {
-  in_cartons_cell(() => {
-    write_products([sized_tea, `"cereal": "cartons"`])
-    write_file("scenes/bin.json", labeled_bin)
-    write_file(cartons_sheet, "")
-    io.make_folders("rules/product/old")
-    io.make_folders("rules/previous")
-    file_details.make_symlink(".", "rules/product/same")
-    steps()
-  })
 }
 
 type Stage = before_command | in_editor | waiting_to_save
@@ -2075,8 +1941,6 @@ test "a sheet that's hard-linked while it's open isn't reopened for the other's 
     expect read_file("shown/2") is none and read_file(tea_draft) == measured_label
   })
 }
-
-const widened = "forbid x 0..20\n"
 
 // Types what's in the file `typed`, and makes the file `closed` as its last act.
 fn closing_editor(_program: Str) -> u8 {
