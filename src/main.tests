@@ -29,7 +29,7 @@ fn edited_file() -> Path {
 
 // Stands in for the shell that runs the editor. The nth time, it keeps what it was shown in
 // shown/n, and types what's in typed/n, if there's such a file. It fails if fail/n exists.
-fn fake_editor(_program: Str) -> u8 {
+pub fn fake_editor(_program: Str) -> u8 {
   {
     file = edited_file()
     io.make_folders("shown")
@@ -56,7 +56,7 @@ fn widening_editor(_program: Str) -> u8 {
 }
 
 // Runs the steps in a cell that has `products`, the scene `bin` and any other files that are given.
-fn in_cell(
+pub fn in_cell(
   files: [(Str, [u8])] = [],
   editor: concurrent fn(Str) -> u8 = fake_editor,
   settings: [Str] = ["EDITOR=ed", "TMPDIR=temp"],
@@ -88,7 +88,7 @@ fn edit_during(command: Str, meanwhile: fn()) -> CommandResult {
 }
 
 // A cell of cereal and tea, which has no scenes yet.
-fn in_cartons_cell(steps: fn()) {
+pub fn in_cartons_cell(steps: fn()) {
   in_cell(() => {
     write_file("products.json", `{"cereal": "cartons", "tea": "cartons"}`)
     remove_file("scenes/bin.json")
@@ -109,7 +109,7 @@ fn in_linkable_cell(steps: fn()) {
   })
 }
 
-fn write_products(entries: [Text]) { write_file("products.json", "\{{entries.join(", ")}}") }
+pub fn write_products(entries: [Text]) { write_file("products.json", "\{{entries.join(", ")}}") }
 
 // The name and bytes of each file among the sheets, their copies and the drafts.
 fn rules_files() -> List<(Text, List<u8>)> {
@@ -140,40 +140,6 @@ fn block_tea_copy(obstacle: Obstacle) {
   }
 }
 
-test "rank compares each scene with the planner's choice" with scenarios {
-  in_cell(() => {
-    write_file(cartons_sheet, "forbid x 0..10\n")
-    write_file("scenes/a-gap.json", `{"items": []}`)
-    write_file("scenes/bin.png", "not a recording")
-    expect run_command("rank") == CommandResult {
-      stdout: """
-        Top choice in each scene, compared with the planner's:
-        a-gap: no usable grasp, unchanged
-        bin: a -> b
-          a was usable, and is forbidden (family cartons, line 1)
-          b is usable
-        1 of 2 scenes changed.
-
-        """,
-    }
-  })
-}
-
-test "rank ranks nothing while a saved sheet contradicts itself" with scenarios {
-  in_cell(() => {
-    write_file(tea_sheet, "forbid x 0..10\nprefer x 5..20\n")
-    expect run_command("rank") == CommandResult {
-      exit_code: 1,
-      stderr: """
-        grasp-rules: rules/product/tea.rules:1: disagrees with line 2, which prefers some of the same region
-        grasp-rules: rules/product/tea.rules:2: disagrees with line 1, which forbids some of the same region
-        grasp-rules: the sheet is refused, so no scene was re-ranked
-
-        """,
-    }
-  })
-}
-
 test "a sheet that nothing uses gets a warning" with scenarios {
   in_cell(() => {
     write_file("rules/product/Tea.rules", "forbid\n")
@@ -182,23 +148,6 @@ test "a sheet that nothing uses gets a warning" with scenarios {
     expect result.stderr
       == "grasp-rules: warning: rules/product/Tea.rules isn't used, since products.json has no such product\n"
         + no_sheet
-  })
-}
-
-test "a file that's missing or damaged is named, and nothing is ranked" with scenarios {
-  in_cell(() => {
-    expect run_command("rank --cell elsewhere")
-      == failure("elsewhere/products.json: no such file or folder")
-    write_file("scenes/last.json", bin.replace("tea", "coffee"))
-    expect run_command("rank") == failure("scenes/last.json: product coffee isn't in products.json")
-  })
-}
-
-test "a reader that goes away ends the tool with 141" with scenarios {
-  in_cell(() => {
-    process = start_command("rank")
-    process.close_output()
-    expect process.wait_for_exit(1m) == 141
   })
 }
 
@@ -742,80 +691,6 @@ test "a rules folder that can't be listed doesn't stop the report" with scenario
   })
 }
 
-test "a top choice that's over its family's tilt limit gets a note, before the rows"
-    with scenarios {
-  in_cartons_cell(() => {
-    write_file(cartons_sheet, "# cartons\n{label_rule}max-tilt 20\n")
-    write_file(cereal_sheet, "max-tilt 90 from -x\n")
-    grasps = [("40", straight_down), ("-20", leaning_30), ("-30", straight_down)]
-    write_file("scenes/bin.json", upright_scene("cereal", grasps))
-    expect run_command("rank --full") == CommandResult {
-      stdout: """
-        Top choice in each scene, compared with the planner's:
-        bin: g1 -> g2
-          g1 was usable, and is forbidden (family cartons, line 2)
-          g2 is usable
-          note: g2 tilts 30 degrees, over a limit of 20 (family cartons, line 3) that product cereal overrides
-            1.  g2  cereal  0.8  usable
-            2.  g3  cereal  0.7  usable
-            -   g1  cereal  0.9  forbidden (family cartons, line 2)
-        1 of 1 scene changed.
-
-        """,
-    }
-  })
-}
-
-test "a tilt gets no note at the limit, outside its box, or if it isn't the top choice's"
-    with scenarios {
-  in_cartons_cell(() => {
-    write_file(cartons_sheet, "max-tilt 20 x -50..50\n")
-    write_file(cereal_sheet, "max-tilt 45\n")
-    leaning_10 = "0.1736482, 0, -0.9848078"
-    leaning_20 = "0.3420201, 0, -0.9396926"
-    leaning_40 = "0.6427876, 0, -0.7660444"
-    write_file("scenes/equal.json", upright_scene("cereal", [("0", leaning_20), ("0", leaning_40)]))
-    write_file("scenes/outside.json", upright_scene("cereal", [("50.001", leaning_40)]))
-    write_file("scenes/over.json", upright_scene("cereal", [("50", "0.3421841, 0, -0.9396329")]))
-    write_file("scenes/tea.json", upright_scene("tea", [("0", leaning_30), ("0", leaning_10)]))
-    expect run_command("rank") == CommandResult {
-      stdout: """
-        Top choice in each scene, compared with the planner's:
-        equal: g1, unchanged
-        outside: g1, unchanged
-        over: g1, unchanged
-          note: g1 tilts 20.01 degrees, over a limit of 20 (family cartons, line 1) that product cereal overrides
-        tea: g1 -> g2
-          g1 was usable, and is too tilted: 30 degrees, over 20 (family cartons, line 1)
-          g2 is usable
-        1 of 4 scenes changed.
-
-        """,
-    }
-  })
-}
-
-test "the note on tilt follows the one on a zone, and names the first limit that's exceeded"
-    with scenarios {
-  in_cartons_cell(() => {
-    limits =
-      "max-tilt 35 x 0..40 y -30..0\nmax-tilt 12.5 from -x x 40..80\nmax-tilt 10 x 0..40 y 0..30\n"
-    write_file(cartons_sheet, limits + label_rule)
-    write_file(cereal_sheet, "prefer x 30..50\nmax-tilt 45\n")
-    write_file("scenes/bin.json", upright_scene("cereal", [("40", leaning_30)]))
-    expect run_command("rank") == CommandResult {
-      stdout: """
-        Top choice in each scene, compared with the planner's:
-        bin: g1, unchanged
-          note: g1 is in a forbidden zone (family cartons, line 4) that product cereal overrides
-          note: g1 tilts 60 degrees, over a limit of 12.5 (family cartons, line 2) that product cereal overrides
-        0 of 1 scene changed.
-
-        """,
-    }
-  })
-}
-
 fn not_opened(sheet: Str, line: Int) -> CommandResult {
   failure("{sheet}:{line}: isn't UTF-8, so the sheet wasn't opened")
 }
@@ -916,92 +791,6 @@ test "a save names just the lines with a character that couldn't be read" (comme
   })
 }
 
-test "a bad entry in products.json stops the report, and names its product" with scenarios {
-  in_cartons_cell(() => {
-    write_file(cartons_sheet, "max-tilt 20\n")
-    write_file("scenes/bin.json", labeled_bin)
-    write_products([sized_cereal, sized_tea])
-    expect run_command("rank") == CommandResult { stdout: g1_unchanged }
-
-    write_products([sized_cereal, carton("oolong", "100, 0")])
-    expect run_command("rank")
-      == failure("products.json: oolong.extent_mm.x: has to go from a lower number to a higher one")
-  })
-}
-
-test "show lists a product's rules, then its family's, and with --full its grasps" with scenarios {
-  in_cell(() => {
-    write_products([sized_tea])
-    write_file(cartons_sheet, "# label\nforbid z -5..5 x 0..20.50\nmax-tilt 20.0 from +z\n")
-    write_file(tea_sheet, "max-tilt 90 from -x x 20..30\nprefer x 10..20\n")
-    write_file("scenes/a.json", upright_scene("tea", [
-      ("-0.0001", leaning_30),
-      ("40.5", leaning_30),
-    ]))
-    summary = """
-      tea: x 0..100 y -30..30 z -40..0; 5 grasps
-      product tea, line 1: max-tilt 90 from -x x 20..30; holds 1, decides 0
-      product tea, line 2: prefer x 10..20; holds 1, decides 1
-      family cartons, line 2: forbid x 0..20.5 z -5..5; holds 3, decides 2
-      family cartons, line 3: max-tilt 20; holds 5, decides 1
-
-      """
-    expect run_command("show tea") == CommandResult { stdout: summary }
-    expect run_command("show tea --full").stdout == summary + """
-        a g1 at x 0 y 0 z 0: forbidden (family cartons, line 2)
-        a g2 at x 40.5 y 0 z 0: too tilted: 30 degrees, over 20 (family cartons, line 3)
-        bin a at x 5 y 0 z 0: forbidden (family cartons, line 2)
-        bin b at x 15 y 0 z 0: preferred (product tea, line 2)
-        bin c at x 25 y 0 z 0: usable
-
-      """
-  })
-}
-
-test "show counts only its own product's grasps, which may have no extent" with scenarios {
-  in_cell(() => {
-    write_file("rules/product/mug.rules", "forbid x 40..70.50  # handle\n\nmax-tilt 15\n")
-    write_file(cartons_sheet, label_rule)
-    write_file("scenes/mug.json", upright_scene("mug", [("0", straight_down)]))
-    expect run_command("show mug") == CommandResult {
-      stdout: """
-        mug: no extent; 1 grasp
-        product mug, line 1: forbid x 40..70.5; holds 0, decides 0
-        product mug, line 3: max-tilt 15; holds 1, decides 0
-
-        """,
-    }
-  })
-}
-
-test "show fails and warns as rank does, and only knows the catalog's products" with scenarios {
-  in_cell(() => {
-    (file, text) = each(
-      (tea_sheet, clash),
-      ("scenes/last.json", "damaged"),
-      ("scenes/last.JSON", ""),
-      ("rules/product/Tea.rules", ""),
-    )
-    write_file(file, text)
-    ranked = run_command("rank")
-    expect ranked.stderr != ""
-    expect run_command("show mug") == CommandResult {
-      ..ranked,
-      stdout: if ranked.exit_code == 0 { "mug: no extent; 0 grasps\n" } else { "" },
-    }
-
-    expect run_command("show cartons") == failure("products.json: there's no product cartons")
-  })
-}
-
-test "a recording can't send control characters to the terminal by show" with scenarios {
-  in_cell(() => {
-    write_file("scenes/\u{1b}.json", bin.replace(`"a"`, `"a\u001b[2J"`))
-    result = run_command("show tea --full")
-    expect result.exit_code == 0 and not result.stdout.contains("\u{1b}")
-  })
-}
-
 test "one family's line protects the label on each size of carton" with scenarios {
   in_cartons_cell(() => {
     write_products([sized_cereal, sized_tea])
@@ -1059,40 +848,6 @@ test "overrides and notes go by the boxes as they're placed" with scenarios {
           g2 is usable
           note: g2 tilts 30 degrees, over a limit of 20 (family cartons, line 2) that product tea overrides
         3 of 3 scenes changed.
-
-        """,
-    }
-  })
-}
-
-test "show gives measured ends in millimeters" with scenarios {
-  in_cartons_cell(() => {
-    write_products([sized_cereal, carton("tea", "0, 100", "-30.001, 20", "-40, 0.001")])
-    write_file(cartons_sheet, """
-      # label
-      forbid z -5..max+5 y 50%-20..50%+20 x max-70..max-10
-      max-tilt 20.0 from +z x 10%..max
-      max-tilt 12.50 from -x x min-5..min+5
-      """)
-    write_file(tea_sheet, "prefer x min+10..40%\nforbid z min..50% x 50..max\n")
-    a = ["135, 50, 600", "160, 35, 600"].map(at => (at, straight_up))
-    b = [("95.5, -2.25, 0", leaning_30), ("60, 15.001, 0", straight_down), ("0, 0, -20", "1, 0, 0")]
-    write_file("scenes/a.json", posed_scene("tea", "100, 50, 600", upside_down, a))
-    write_file("scenes/b.json", posed_scene("tea", "0, 0, 0", no_turn, b))
-    write_file("scenes/c.json", labeled_bin)
-    expect run_command("show tea --full") == CommandResult {
-      stdout: """
-        tea: x 0..100 y -30.001..20 z -40..0.001; 5 grasps
-        product tea, line 1: prefer x 10..40; holds 1, decides 1
-        product tea, line 2: forbid x 50..100 z -40..-19.999; holds 0, decides 0
-        family cartons, line 2: forbid x 30..90 y -25..15 z -5..5.001; holds 2, decides 1
-        family cartons, line 3: max-tilt 20 x 10..100; holds 4, decides 1
-        family cartons, line 4: max-tilt 12.5 from -x x -5..5; holds 1, decides 0
-          a g1 at x 35 y 0 z 0: preferred (product tea, line 1)
-          a g2 at x 60 y 15 z 0: forbidden (family cartons, line 2)
-          b g1 at x 95.5 y -2.25 z 0: too tilted: 30 degrees, over 20 (family cartons, line 3)
-          b g2 at x 60 y 15.001 z 0: usable
-          b g3 at x 0 y 0 z -20: usable
 
         """,
     }
