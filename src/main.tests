@@ -11,7 +11,6 @@ import server/scenarios {
 }
 import ./measured_model { MeasuredSheet, ModelExtent, ModelProduct }
 import ./model { Family, ModelItem, ModelRule, ModelSheet, ModelSheets, Product }
-import ./samples { Piece, text_of }
 import ./end_to_end/fixtures {
   bin, carton, cartons_copy, cartons_draft, cartons_sheet, cereal_sheet, clash, french_sheet,
   half_turn, label_rule, labeled_bin, labeled_scene, latin1, leaning_30, measured_label, no_turn,
@@ -44,7 +43,7 @@ pub fn fake_editor(_program: Str) -> u8 {
 }
 
 // Sets what the operator types, each time that the editor opens.
-fn will_type(texts: [Str]) {
+pub fn will_type(texts: [Str]) {
   for index, text in texts { write_file("typed/{index + 1}", text) }
 }
 
@@ -79,7 +78,7 @@ pub fn in_cell(
 
 // Starts a command, does something else while its editor is open for the first time, and waits for
 // the command to end.
-fn edit_during(command: Str, meanwhile: fn()) -> CommandResult {
+pub fn edit_during(command: Str, meanwhile: fn()) -> CommandResult {
   operator = start_command(command)
   wait(500ms)
   meanwhile()
@@ -148,155 +147,6 @@ test "a sheet that nothing uses gets a warning" with scenarios {
     expect result.stderr
       == "grasp-rules: warning: rules/product/Tea.rules isn't used, since products.json has no such product\n"
         + no_sheet
-  })
-}
-
-test "an edit is saved, and compared with the sheet as it was" with scenarios {
-  in_cell(() => {
-    will_type(["forbid x 0..10\n", "forbid x 0..20\n"])
-    expect run_command("family cartons").stdout.contains("bin: a -> b")
-    expect read_file("shown/1") == editing.template(Owner { scope: :family, name: "cartons" })
-
-    expect run_command("family cartons") == CommandResult {
-      stderr: "grasp-rules: saved rules/family/cartons.rules\n",
-      stdout: """
-        Top choice in each scene, compared with the one before this edit:
-        bin: b -> c
-          b was usable, and is forbidden (family cartons, line 1)
-          c is usable
-        1 of 1 scene changed.
-
-        """,
-    }
-
-    expect read_file("shown/2") == "forbid x 0..10\n"
-    expect read_file(cartons_sheet) == "forbid x 0..20\n"
-  })
-}
-
-const clash_with_comments = """
-  forbid x 0..10  #! REFUSED: disagrees with line 2, which prefers some of the same region !#
-  prefer x 5..30  #! REFUSED: disagrees with line 1, which forbids some of the same region !#
-
-  """
-
-test "a refused sheet reopens with comments, which aren't saved" with scenarios {
-  in_cell(() => {
-    will_type([clash, clash_with_comments.replace("5..30", "20..30")])
-    result = run_command("product tea")
-    expect read_file("shown/2") == clash_with_comments
-    expect result.exit_code == 0 and result.stdout.contains("bin: a -> c")
-    expect read_file(tea_sheet) == "forbid x 0..10\nprefer x 20..30\n"
-  })
-}
-
-test "closing a refused sheet unchanged gives up, and nothing is saved or ranked" with scenarios {
-  in_cell(() => {
-    write_file(tea_sheet, "max-tilt 5\n")
-    will_type([clash])
-    result = run_command("product tea")
-    expect result.exit_code == 1 and result.stdout == ""
-    expect read_file("shown/2") == clash_with_comments and read_file("shown/3") is none
-    expect read_file(tea_sheet) == "max-tilt 5\n"
-    expect result.stderr.contains("what you wrote is kept in rules/drafts/product-tea-1.rules")
-    expect read_file("rules/drafts/product-tea-1.rules") == clash
-  })
-}
-
-// Once the sheet has reopened, the operator types this at the very end of its second line.
-fn type_after_complaint(typed: Str, mended: Str) -> Int {
-  will_type([clash])
-  result = edit_during("product tea", () => {
-    wait(1s)
-    shown = read_file("shown/2") else panic("the sheet has reopened")
-    write_file("typed/2", "{shown.trim_end().replace("5..30", mended)}{typed}\n")
-  })
-
-  result.exit_code
-}
-
-test "a note that's typed after a complaint is saved" with scenarios {
-  in_cell(() => {
-    expect type_after_complaint("  # ask Ann first", mended: "20..30") == 0
-    expect read_file(tea_sheet) == "forbid x 0..10\nprefer x 20..30  # ask Ann first\n"
-  })
-}
-
-test "typing after a complaint isn't giving up, and what's typed stays a comment" with scenarios {
-  in_cell(() => {
-    expect type_after_complaint(" y 40..50", mended: "5..30") == 1
-    expect read_file("shown/3") is not none
-    expect read_file("rules/drafts/product-tea-1.rules")
-      == "forbid x 0..10\nprefer x 5..30  # y 40..50\n"
-  })
-}
-
-test "a sheet that was broken by hand opens with its comments, and can be mended" with scenarios {
-  in_cell(() => {
-    write_file(tea_sheet, clash)
-    will_type(["forbid x 0..10\n"])
-    result = run_command("product tea")
-    expect read_file("shown/1") == clash_with_comments
-    expect result.stdout.contains("compared with the planner's:\nbin: a -> b")
-  })
-}
-
-test "a saved sheet that's only refused for what the editor isn't shown is mended by opening it"
-    with scenarios {
-  in_cell(() => {
-    write_file(
-      tea_sheet,
-      each(
-        "\u{feff}\u{feff}forbid x 0..10\n",
-        "forbid x 0..10  #! REFUSED: one !#\r#! REFUSED: two !#\n",
-      ),
-    )
-    expect run_command("rank").exit_code == 1
-    result = run_command("product tea")
-    expect read_file(tea_sheet) == "forbid x 0..10\n"
-    expect result.stdout.contains("compared with the planner's:\nbin: a -> b")
-  })
-}
-
-type Few = Int where 0 <= it <= 3
-
-test "any saved sheet that's closed unchanged is refused just if it was shown with a complaint" (
-  byte_order_marks: Few,
-  pieces: List<Piece>,
-) with scenarios {
-  in_cell(() => {
-    write_file(tea_sheet, "\u{feff}".repeat(byte_order_marks) + text_of(pieces))
-    was_refused = run_command("rank").exit_code == 1
-    result = run_command("product tea")
-    shown = read_file("shown/1") else panic("the editor opened")
-    expect read_file("shown/2") is none
-    if shown != editing.without_complaints(shown) {
-      expect result.exit_code == 1
-    } else {
-      expect result.exit_code == 0
-      expect result.stdout.contains("compared with the planner's") == was_refused
-    }
-  })
-}
-
-test "an unchanged sheet reproduces the ranking" with scenarios {
-  in_cell(() => {
-    will_type(["forbid x 0..10\nprefer x 20..30\n"])
-    first = run_command("--full product tea")
-    again = run_command("--full product tea")
-    expect again.exit_code == 0 and again.stderr == no_cartons_sheet
-    expect again.stdout.contains("bin: c, unchanged")
-    expect ranked_rows(first).size == 3
-    expect ranked_rows(again) == ranked_rows(first)
-    expect ranked_rows(run_command("--full rank")) == ranked_rows(first)
-  })
-}
-
-test "only a product or family in the catalog has a sheet" with scenarios {
-  in_cell(() => {
-    expect run_command("product cartons") == failure("products.json: there's no product cartons")
-    expect run_command("family ../tea") == failure("products.json: there's no family ../tea")
-    expect read_file("shown/1") is none
   })
 }
 
@@ -688,106 +538,6 @@ test "a rules folder that can't be listed doesn't stop the report" with scenario
       stderr: "grasp-rules: warning: rules couldn't be checked for misnamed files: access is denied\n"
         + no_cartons_sheet,
     }
-  })
-}
-
-fn not_opened(sheet: Str, line: Int) -> CommandResult {
-  failure("{sheet}:{line}: isn't UTF-8, so the sheet wasn't opened")
-}
-
-fn unreadable_character(sheet: Str, line: Int) -> Text {
-  "grasp-rules: warning: {sheet}:{line}: has a character that couldn't be read as UTF-8\n"
-}
-
-test "a sheet with a Latin-1 comment isn't opened, and is still used for ranking" with scenarios {
-  in_cell(() => {
-    write_file(cartons_sheet, latin1(french_sheet))
-    will_type([french_sheet + "max-tilt 20\n"])
-    expect run_command("family cartons") == not_opened(cartons_sheet, 4)
-    expect read_file("shown/1") is none
-    expect read_file_bytes(cartons_sheet) == latin1(french_sheet)
-
-    for command in ["rank", "product tea"] {
-      write_file("typed/1", "")
-      result = run_command("--full {command}")
-      expect result.exit_code == 0 and result.stdout.contains("forbidden (family cartons, line 2)")
-      expect not result.stderr.contains("warning")
-    }
-  })
-}
-
-test "a comment that the editor writes in Latin-1 is saved, with a warning at each save"
-    with scenarios {
-  in_cell(() => {
-    saved = "grasp-rules: saved {cartons_sheet}\n" + unreadable_character(cartons_sheet, 4)
-    spoiled = "# cartons\nforbid x 0..10\n\n# \u{fffd}tiquette 20\u{fffd}\n"
-    write_file("typed/1", latin1(french_sheet))
-    first = run_command("family cartons")
-    expect first.exit_code == 0 and first.stderr == saved
-    expect read_file(cartons_sheet) == spoiled
-
-    // Closing it unchanged saves nothing.
-    expect run_command("family cartons").stderr == ""
-
-    // The warning doesn't wait for a report.
-    write_file("typed/3", spoiled + "max-tilt 20\n")
-    write_file("scenes/bin.json", "damaged")
-    last = run_command("family cartons")
-    expect last.exit_code == 2 and last.stderr.starts_with(saved)
-  })
-}
-
-// What generated comments are made of.
-table Character | bytes: [u8]              | is_utf8: Bool {
-  accented      | [0xc3, 0x89]             | true
-  emoji         | [0xf0, 0x9f, 0x93, 0xa6] | true
-  replacement   | [0xef, 0xbf, 0xbd]       | true
-  latin1        | [0xc9]                   | false
-  cut_short     | [0xe2, 0x82]             | false
-  surrogate     | [0xed, 0xa0, 0x80]       | false
-}
-
-type Comment = List<Character> where it.size <= 2
-type Comments = List<Comment> where it.size <= 5
-
-fn commented_sheet(comments: Comments) -> List<u8> {
-  comments.flat_map(comment => {
-    concat(["#", comment.flat_map(character => concat([" ", character.bytes])), "\n"])
-  })
-}
-
-test "adding a rule keeps every byte of a sheet's comments, or else the sheet isn't opened" (
-  comments: Comments,
-) with scenarios {
-  in_cell(() => {
-    saved = commented_sheet(comments)
-    write_file(tea_sheet, saved)
-    result = edit_during("product tea", () => {
-      if read_file("shown/1") is some(text) { write_file("typed/1", "{text}forbid\n") }
-    })
-
-    if comments.find_where(comment => comment.any(character => not character.is_utf8)) is some(at) {
-      expect read_file_bytes(tea_sheet) == saved and read_file("shown/1") is none
-      expect result == not_opened(tea_sheet, at + 1)
-    } else {
-      expect result.exit_code == 0 and read_file_bytes(tea_sheet) == concat([saved, "forbid\n"])
-    }
-  })
-}
-
-test "a save names just the lines with a character that couldn't be read" (comments: Comments)
-    with scenarios {
-  in_cell(() => {
-    write_file("typed/1", commented_sheet(comments))
-    var expected = "grasp-rules: saved {tea_sheet}\n"
-    for index, comment in comments {
-      if comment.any(character => not character.is_utf8 or character is :replacement) {
-        expected += unreadable_character(tea_sheet, index + 1)
-      }
-    }
-
-    result = run_command("product tea")
-    expect result.exit_code == 0 and result.stderr == expected + no_cartons_sheet
   })
 }
 
