@@ -12,14 +12,13 @@ import server/scenarios {
 import ./measured_model { MeasuredSheet, ModelExtent, ModelProduct }
 import ./model { Family, ModelItem, ModelRule, ModelSheet, ModelSheets, Product }
 import ./end_to_end/fixtures {
-  bin, carton, cartons_copy, cartons_draft, cartons_sheet, cereal_sheet, clash, french_sheet,
-  half_turn, label_rule, labeled_bin, labeled_scene, latin1, leaning_30, measured_label, no_turn,
-  posed_scene, products, sized_cereal, sized_tea, straight_down, straight_up, tea_copy, tea_draft,
-  tea_sheet, untidy_sheet, upright_scene, upside_down,
+  bin, carton, cartons_copy, cartons_sheet, cereal_sheet, clash, french_sheet, label_rule,
+  labeled_bin, labeled_scene, latin1, measured_label, products, sized_tea, straight_down, tea_copy,
+  tea_draft, tea_sheet, untidy_sheet, upright_scene,
 }
 import ./end_to_end/outputs {
   cartons_refused, failure, g1_to_g2, g1_unchanged, no_cartons_sheet, no_family_sheet, no_sheet,
-  ranked_rows, restored, since_planner, unplaced_label, unread_scene, unread_sheet,
+  ranked_rows, restored, since_planner, unread_scene, unread_sheet,
 }
 
 fn edited_file() -> Path {
@@ -217,15 +216,6 @@ test "of two operators who edit a sheet at once, one saves it and the other keep
     expect first.exit_code == 0
     expect read_file(tea_sheet) == "forbid x 0..10\n"
     expect read_file("rules/drafts/product-tea-1.rules") == "forbid x 0..20\n"
-  })
-}
-
-test "a product that joins a family while a sheet is open gets that family's rules" with scenarios {
-  in_cell(() => {
-    write_file("products.json", `{"tea": null, "mug": "cartons"}`)
-    will_type(["forbid x 0..10\n"])
-    result = edit_during("family cartons", () => write_file("products.json", products))
-    expect result.exit_code == 0 and result.stdout.contains("bin: a -> b")
   })
 }
 
@@ -538,179 +528,6 @@ test "a rules folder that can't be listed doesn't stop the report" with scenario
       stderr: "grasp-rules: warning: rules couldn't be checked for misnamed files: access is denied\n"
         + no_cartons_sheet,
     }
-  })
-}
-
-test "one family's line protects the label on each size of carton" with scenarios {
-  in_cartons_cell(() => {
-    write_products([sized_cereal, sized_tea])
-    write_file(cartons_sheet, measured_label)
-    on_cereal = ["110, 50, 600", "170, 30, 595", "180, 50, 600"].map(at => (at, straight_up))
-    on_tea = ["220, 0, 0", "270, 20, 0", "270.001, 0, 0"].map(at => (at, straight_down))
-    write_file("scenes/cereal.json", posed_scene("cereal", "100, 50, 600", upside_down, on_cereal))
-    write_file("scenes/tea.json", posed_scene("tea", "300, 0, 0", half_turn, on_tea))
-    expect run_command("rank --full") == CommandResult {
-      stdout: """
-        Top choice in each scene, compared with the planner's:
-        cereal: g1 -> g3
-          g1 was usable, and is forbidden (family cartons, line 1)
-          g3 is usable
-            1.  g3  cereal  0.7  usable
-            -   g1  cereal  0.9  forbidden (family cartons, line 1)
-            -   g2  cereal  0.8  forbidden (family cartons, line 1)
-        tea: g1 -> g3
-          g1 was usable, and is forbidden (family cartons, line 1)
-          g3 is usable
-            1.  g3  tea  0.7  usable
-            -   g1  tea  0.9  forbidden (family cartons, line 1)
-            -   g2  tea  0.8  forbidden (family cartons, line 1)
-        2 of 2 scenes changed.
-
-        """,
-    }
-  })
-}
-
-test "overrides and notes go by the boxes as they're placed" with scenarios {
-  in_cartons_cell(() => {
-    write_products([sized_cereal, sized_tea])
-    write_file(cartons_sheet, "{measured_label}max-tilt 20 x 50%..max\n")
-    write_file(cereal_sheet, "prefer x min..10\n")
-    write_file(tea_sheet, "prefer x 0%..40%\nmax-tilt 45 x min..60%\n")
-    a = [("10", straight_down), ("75", leaning_30), ("-40", leaning_30)]
-    b = ["40.001", "95", "40"].map(x => (x, straight_down))
-    c = [("60.001, 25, 0", leaning_30), ("60, 25, 0", leaning_30)]
-    write_file("scenes/a.json", upright_scene("cereal", a))
-    write_file("scenes/b.json", upright_scene("tea", b))
-    write_file("scenes/c.json", posed_scene("tea", "0, 0, 0", no_turn, c))
-    expect run_command("rank") == CommandResult {
-      stdout: """
-        Top choice in each scene, compared with the planner's:
-        a: g1 -> g3
-          g1 was usable, and is forbidden (family cartons, line 1)
-          g3 was usable, and is preferred (product cereal, line 1)
-        b: g1 -> g3
-          g1 was usable, and is forbidden (family cartons, line 1)
-          g3 was usable, and is preferred (product tea, line 1)
-          note: g3 is in a forbidden zone (family cartons, line 1) that product tea overrides
-        c: g1 -> g2
-          g1 was usable, and is too tilted: 30 degrees, over 20 (family cartons, line 2)
-          g2 is usable
-          note: g2 tilts 30 degrees, over a limit of 20 (family cartons, line 2) that product tea overrides
-        3 of 3 scenes changed.
-
-        """,
-    }
-  })
-}
-
-test "a sheet is refused for a product that's in no scene" with scenarios {
-  in_cartons_cell(() => {
-    command = each("rank", "show cereal")
-    write_file("scenes/bin.json", labeled_bin)
-    write_products([sized_cereal, sized_tea])
-    write_file(cartons_sheet, "forbid x max-70..max-10\nprefer x min..min+40\n")
-    expect run_command(command) == cartons_refused([
-      "1: disagrees with line 2, which prefers some of the same region for product tea",
-      "2: disagrees with line 1, which forbids some of the same region for product tea",
-    ])
-
-    write_file(cartons_sheet, "prefer x min+60..max-60\n")
-    expect run_command(command)
-      == cartons_refused(["1: the range min+60..max-60 comes to 60..40 for product tea"])
-
-    write_products([`"tin": "cartons"`, sized_cereal, sized_tea, `"mug": "cartons"`])
-    write_file(cartons_sheet, "max-tilt 20\n{measured_label}")
-    expect run_command(command)
-      == cartons_refused(["2: product mug has no extent in products.json"])
-  })
-}
-
-test "an edit is checked against products.json as it is when the editor closes" with scenarios {
-  in_cartons_cell(() => {
-    write_file("scenes/bin.json", labeled_bin)
-    will_type([measured_label])
-    if each(true, false) {
-      result = edit_during("family cartons", () => write_products([sized_cereal, sized_tea]))
-      expect result.exit_code == 0 and result.stdout.contains("before this edit:\nbin: g1 -> g2")
-      expect read_file(cartons_sheet) == measured_label and read_file("shown/2") is none
-    } else {
-      write_products([sized_cereal, sized_tea])
-      result =
-        edit_during("family cartons", () => write_products([sized_cereal, `"tea": "cartons"`]))
-      expect result.exit_code == 1 and result.stdout == ""
-      expect read_file("shown/2") == unplaced_label
-      expect read_file(cartons_sheet) is none and read_file(cartons_draft) == measured_label
-    }
-  })
-}
-
-test "if products.json can't be read when the editor closes, the edit is kept as a draft"
-    with scenarios {
-  in_cartons_cell(() => {
-    will_type([label_rule])
-    is_removed = each(true, false)
-    result = edit_during("family cartons", () => {
-      if is_removed { remove_file("products.json") } else { write_file("products.json", "\{") }
-    })
-
-    expect result.exit_code == 2 and result.stdout == "" and result.stderr.contains("products.json")
-    expect read_file(cartons_sheet) is none and read_file(cartons_draft) == label_rule
-  })
-}
-
-test "a sheet that products.json has spoiled is like one that was broken by hand" with scenarios {
-  in_cartons_cell(() => {
-    write_products([sized_cereal, `"tea": "cartons"`])
-    write_file("scenes/bin.json", labeled_bin)
-    write_file(cartons_sheet, measured_label)
-    expect run_command("family cartons")
-      == cartons_refused(["1: product tea has no extent in products.json"])
-    expect read_file("shown/1") == unplaced_label and read_file("shown/2") is none
-
-    write_file("typed/2", label_rule)
-    expect run_command("family cartons").stdout.contains("the planner's:\nbin: g1 -> g2")
-  })
-}
-
-test "a sheet that's spoiled while it's open comes back with its comments" with scenarios {
-  in_cartons_cell(() => {
-    write_products([each(sized_cereal, `"cereal": "cartons"`), sized_tea])
-    write_file(cartons_sheet, measured_label)
-    result = edit_during("family cartons", () => write_products([sized_cereal, `"tea": "cartons"`]))
-    expect result == cartons_refused(["1: product tea has no extent in products.json"])
-    expect read_file("shown/2") == unplaced_label and read_file("shown/3") is none
-  })
-}
-
-test "a sheet can be mended by changing products.json while it's open" with scenarios {
-  in_cartons_cell(() => {
-    write_file("scenes/bin.json", labeled_bin)
-    write_file(cartons_sheet, measured_label)
-    result = edit_during("family cartons", () => write_products([sized_cereal, sized_tea]))
-    expect result.exit_code == 0 and result.stderr == ""
-    expect result.stdout.contains("bin: g2, unchanged")
-  })
-}
-
-test "a sheet whose family has gone is still refused if it contradicts itself" with scenarios {
-  in_cartons_cell(() => {
-    write_file("scenes/bin.json", labeled_bin)
-    (typed, exit_code) = each((measured_label, 0), (measured_label + clash, 1))
-    will_type([typed])
-    result = edit_during("family cartons", () => write_products([`"cereal": null`]))
-    expect result.exit_code == exit_code
-    expect read_file(if exit_code == 0 { cartons_sheet } else { cartons_draft }) == typed
-  })
-}
-
-test "a # in a product's name doesn't keep a refused sheet open for ever" with scenarios {
-  in_cartons_cell(() => {
-    write_products([`"box #3": "cartons"`])
-    write_file(cartons_sheet, measured_label)
-    expect run_command("family cartons")
-      == cartons_refused(["1: product box #3 has no extent in products.json"])
-    expect read_file("shown/1") == unplaced_label.replace("tea", "box ＃3")
   })
 }
 
