@@ -4,7 +4,6 @@ import io
 import sim
 import system
 import tasks
-import unix
 import server/scenarios {
   CommandResult, check_all_or_nothing, check_concurrent, read_file, read_file_bytes, remove_file,
   run_command, start_command, wait, write_file,
@@ -21,7 +20,7 @@ import ./end_to_end/outputs {
   ranked_rows, restored, since_planner, unread_scene, unread_sheet,
 }
 
-fn edited_file() -> Path {
+pub fn edited_file() -> Path {
   "{Env.get("APP_FILE") else panic("std passes the file in this variable")}"
 }
 
@@ -46,9 +45,9 @@ pub fn will_type(texts: [Str]) {
   for index, text in texts { write_file("typed/{index + 1}", text) }
 }
 
-const widened = "forbid x 0..20\n"
+pub const widened = "forbid x 0..20\n"
 
-fn widening_editor(_program: Str) -> u8 {
+pub fn widening_editor(_program: Str) -> u8 {
   io.save(edited_file(), widened) catch _ { return 1 }
   0
 }
@@ -95,7 +94,7 @@ pub fn in_cartons_cell(steps: fn()) {
 }
 
 // Only the tea has an extent. The family has a sheet, and neither product has.
-fn in_linkable_cell(steps: fn()) {
+pub fn in_linkable_cell(steps: fn()) {
   in_cartons_cell(() => {
     write_products([sized_tea, `"cereal": "cartons"`])
     write_file("scenes/bin.json", labeled_bin)
@@ -110,7 +109,7 @@ fn in_linkable_cell(steps: fn()) {
 pub fn write_products(entries: [Text]) { write_file("products.json", "\{{entries.join(", ")}}") }
 
 // The name and bytes of each file among the sheets, their copies and the drafts.
-fn rules_files() -> List<(Text, List<u8>)> {
+pub fn rules_files() -> List<(Text, List<u8>)> {
   var found = List<(Text, List<u8>)>()
   scenarios.main_host().edit_disk((edit disk) => {
     found = disk.files.filter_map((path, bytes) => {
@@ -121,9 +120,9 @@ fn rules_files() -> List<(Text, List<u8>)> {
   found.sorted()
 }
 
-type Obstacle = file_for_folder | folder_for_copy | read_only_copy | read_only_folder
+pub type Obstacle = file_for_folder | folder_for_copy | read_only_copy | read_only_folder
 
-fn block_tea_copy(obstacle: Obstacle) {
+pub fn block_tea_copy(obstacle: Obstacle) {
   match obstacle {
     :file_for_folder => write_file("rules/previous", "")
     :folder_for_copy => write_file("{tea_copy}/notes", "")
@@ -146,82 +145,6 @@ test "a sheet that nothing uses gets a warning" with scenarios {
     expect result.stderr
       == "grasp-rules: warning: rules/product/Tea.rules isn't used, since products.json has no such product\n"
         + no_sheet
-  })
-}
-
-test "an editor that fails changes nothing" with scenarios {
-  in_cell(() => {
-    write_file("fail/1", "")
-    expect run_command("product tea") == failure("the editor failed, so the sheet wasn't saved")
-    expect read_file(tea_sheet) is none
-  })
-}
-
-test "an editor that fails on the second try doesn't lose the first, or an older draft"
-    with scenarios {
-  in_cell(() => {
-    write_file("rules/drafts/product-tea-1.rules", "older")
-    will_type([clash])
-    write_file("fail/2", "")
-    expect run_command("product tea").exit_code == 2
-    expect read_file("rules/drafts/product-tea-1.rules") == "older"
-    expect read_file("rules/drafts/product-tea-2.rules") == clash
-  })
-}
-
-test "an editor that saves and then fails leaves its file" with scenarios {
-  in_cell(() => {
-    will_type(["forbid\n"])
-    write_file("fail/1", "")
-    result = run_command("product tea")
-    expect result.exit_code == 2 and read_file(tea_sheet) is none
-    expect read_file(result.stderr.words().last() else "") == "forbid\n"
-  })
-}
-
-test "if no file can be written, the text is printed" with scenarios {
-  in_cell(() => {
-    write_file("rules/drafts", "a file in the folder's way")
-    will_type([clash])
-    expect run_command("product tea").stderr.contains("here is what you wrote:\n{clash}")
-  })
-}
-
-test "an accepted edit that the disk won't take is kept as a draft" with scenarios {
-  in_cell(() => {
-    write_file(tea_sheet, "max-tilt 5\n")
-    will_type(["forbid\n"])
-    result = edit_during("product tea", () => {
-      scenarios.main_host().edit_disk((edit disk) => disk.denied = [tea_sheet])
-    })
-
-    expect result.exit_code == 2 and result.stdout == ""
-    scenarios.main_host().edit_disk((edit disk) => disk.denied = [])
-    expect read_file(tea_sheet) == "max-tilt 5\n"
-    expect read_file("rules/drafts/product-tea-1.rules") == "forbid\n"
-  })
-}
-
-test "of two operators who edit a sheet at once, one saves it and the other keeps a draft"
-    with scenarios {
-  in_cell(() => {
-    if each(true, false) { write_file(tea_sheet, "max-tilt 5\n") }
-    will_type(["forbid x 0..10\n", "forbid x 0..20\n"])
-    first = edit_during("product tea", () => {
-      second = run_command("product tea")
-      expect second.exit_code == 2
-      expect second.stdout == "" and second.stderr.contains("someone else saved it")
-    })
-
-    expect first.exit_code == 0
-    expect read_file(tea_sheet) == "forbid x 0..10\n"
-    expect read_file("rules/drafts/product-tea-1.rules") == "forbid x 0..20\n"
-  })
-}
-
-test "whatever fails, a sheet is the old one or the new one" with scenarios {
-  in_cell(files: [(tea_sheet, "forbid x 0..10\n")], editor: widening_editor, () => {
-    check_all_or_nothing("product tea", reads: ["--full rank"])
   })
 }
 
@@ -625,90 +548,6 @@ test "show's counts, contacts and verdicts match the model" (
     })
 
     expect unspelled == saved.survey(product, items)
-  })
-}
-
-test "an edit keeps the bytes that it replaces, in place of any earlier copy" with scenarios {
-  in_cell(() => {
-    (command, sheet, kept) =
-      each(("product tea", tea_sheet, tea_copy), ("family cartons", cartons_sheet, cartons_copy))
-    will_type(["forbid\n", "prefer\n"])
-    saved =
-      "grasp-rules: saved {sheet}\n{if sheet == tea_sheet { no_cartons_sheet[..] } else { "" }}"
-    expect run_command(command).stderr == saved
-    expect read_file(kept) == ""
-
-    write_file(sheet, untidy_sheet)
-    expect run_command(command).stderr == saved
-    expect read_file(kept) == untidy_sheet and read_file(sheet) == "prefer\n"
-    expect rules_files().size == 2
-  })
-}
-
-type Unsaved = unchanged | given_up | editor_fails | sheet_is_read_only
-
-test "an edit that saves nothing leaves the copy as it was" with scenarios {
-  in_cell(() => {
-    earlier: Str? = each("max-tilt 5\n", none)
-    if earlier is some(text) { write_file(tea_copy, text) }
-    write_file(tea_sheet, untidy_sheet)
-    before = rules_files()
-    how = each(Unsaved.all)
-    match how {
-      :unchanged => {}
-      :given_up => will_type([clash])
-      :editor_fails => write_file("fail/1", "")
-      :sheet_is_read_only => {
-        will_type(["forbid\n"])
-        file_details.chmod(tea_sheet, 0o444)
-      }
-    }
-
-    expect (run_command("product tea").exit_code == 0) == (how is :unchanged)
-    remove_file(tea_draft)
-    expect rules_files() == before
-  })
-}
-
-test "if the copy can't be written, the sheet stays as it was and the edit is kept as a draft"
-    with scenarios {
-  in_cell(() => {
-    if each(true, false) { write_file(tea_sheet, untidy_sheet) }
-    block_tea_copy(each(Obstacle.all))
-    before = rules_files()
-    will_type(["forbid\n"])
-    result = run_command("product tea")
-    expect result.exit_code == 2 and result.stdout == ""
-    expect result.stderr.contains("rules/previous")
-    expect read_file(tea_draft) == "forbid\n"
-    remove_file(tea_draft)
-    expect rules_files() == before
-  })
-}
-
-test "an edit that a colleague got ahead of leaves the colleague's copy" with scenarios {
-  in_cell(() => {
-    write_file(tea_sheet, untidy_sheet)
-    will_type(["forbid\n"])
-    result = edit_during("product tea", () => {
-      write_file(tea_sheet, "prefer\n")
-      write_file(tea_copy, "max-tilt 5\n")
-    })
-
-    expect result.exit_code == 2
-    expect read_file(tea_sheet) == "prefer\n" and read_file(tea_copy) == "max-tilt 5\n"
-  })
-}
-
-test "copies play no part in rank or show, and get no warning" with scenarios {
-  in_cell(() => {
-    command = each("rank --full", "show tea --full")
-    if each(true, false) { write_file(cartons_sheet, "forbid x 0..10\n") }
-    without = run_command(command)
-    write_file(tea_copy, clash)
-    write_file(cartons_copy, "forbid\n")
-    write_file("rules/previous/notes.txt", "")
-    expect run_command(command) == without
   })
 }
 
@@ -1261,75 +1100,6 @@ test "a sheet that's hard-linked while it's open isn't reopened for the other's 
     result = change_at(:in_editor, "product tea", () => Twin.product.make())
     expect result.exit_code == 2 and result.stderr.contains(cereal_sheet)
     expect read_file("shown/2") is none and read_file(tea_draft) == measured_label
-  })
-}
-
-// Types what's in the file `typed`, and makes the file `closed` as its last act.
-fn closing_editor(_program: Str) -> u8 {
-  {
-    io.save(edited_file(), io.read("typed"), durable: false)
-    io.save("closed", "", durable: false)
-  } catch _ {
-    return 1
-  }
-
-  0
-}
-
-test "wherever a signal comes, what was typed is saved or a draft, and the operator is told which"
-    with scenarios {
-  run_as_written()  // Shorter tests try the command on damaged input.
-  set_time_limit(120s)
-  in_cell(editor: closing_editor, () => {
-    old_text = "forbid x 0..10\n"
-    typed = each(widened, clash, old_text)
-    signal: unix.SignalKind = each(:int, :hup)
-    operation = each(1..=200)
-    write_file(tea_sheet, old_text)
-    write_file("typed", typed)
-    operator = start_command("product tea")
-
-    // The operator is impatient, and a terminal that closes sends its signal more than once.
-    (exit_code, sent) = sim.pause_at_file_operation(
-      operation,
-      1s,
-      () => operator.wait_for_exit(1m),
-      _ => {
-        operator.signal(signal)
-        wait(300ms)
-        operator.signal(signal)
-      },
-    )
-
-    if operation == 200 { expect sent is none }  // So no operation was left out.
-    expect exit_code is not none
-    if read_file("closed") is none {
-      expect read_file(tea_sheet) == old_text and (read_file(tea_draft) else typed) == typed
-      return
-    }
-
-    is_saved = typed != old_text and read_file(tea_sheet) == typed
-    is_draft = typed != old_text and not is_saved
-    expect read_file(tea_sheet) == if is_saved { typed } else { old_text }
-    expect read_file(tea_copy) == if is_saved { old_text } else { none }
-    expect read_file(tea_draft) == if is_draft { typed } else { none }
-    expect operator.stderr().contains("saved {tea_sheet}") == is_saved
-    expect operator.stderr().contains("kept in {tea_draft}") == is_draft
-    expect rules_files().size == if typed == old_text { 1 } else { 2 }
-  })
-}
-
-test "any request to stop ends a wait for a colleague's save at once, with a draft" with scenarios {
-  in_linkable_cell(() => {
-    signal: unix.SignalKind = each(:int, :hup, :term, :quit)
-    will_type([widened])
-    _turn = io.lock("rules/previous/")
-    operator = start_command("product tea")
-    wait(3s)
-    operator.signal(signal)
-    expect operator.wait_for_exit(1s) == Int(signal.exit_code())
-    expect operator.stdout() == "" and operator.stderr().contains("kept in {tea_draft}")
-    expect read_file(tea_sheet) is none and read_file(tea_draft) == widened
   })
 }
 
