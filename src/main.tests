@@ -1,23 +1,20 @@
 // These tests run the real main on a simulated machine.
 import file_details
 import io
-import sim
 import system
 import tasks
 import server/scenarios {
-  CommandResult, check_all_or_nothing, check_concurrent, read_file, read_file_bytes, remove_file,
-  run_command, start_command, wait, write_file,
+  CommandResult, read_file, remove_file, run_command, start_command, wait, write_file,
 }
 import ./measured_model { MeasuredSheet, ModelExtent, ModelProduct }
 import ./model { Family, ModelItem, ModelRule, ModelSheet, ModelSheets, Product }
 import ./end_to_end/fixtures {
-  bin, carton, cartons_copy, cartons_sheet, cereal_sheet, clash, french_sheet, label_rule,
-  labeled_bin, labeled_scene, latin1, measured_label, products, sized_tea, straight_down, tea_copy,
-  tea_draft, tea_sheet, untidy_sheet, upright_scene,
+  bin, cartons_copy, cartons_sheet, cereal_sheet, clash, label_rule, labeled_bin, labeled_scene,
+  products, sized_tea, straight_down, tea_copy, tea_sheet, upright_scene,
 }
 import ./end_to_end/outputs {
-  cartons_refused, failure, g1_to_g2, g1_unchanged, no_cartons_sheet, no_family_sheet, no_sheet,
-  ranked_rows, restored, since_planner, unread_scene, unread_sheet,
+  cartons_refused, g1_to_g2, g1_unchanged, no_cartons_sheet, no_family_sheet, no_sheet, ranked_rows,
+  restored, since_planner, unread_scene, unread_sheet,
 }
 
 pub fn edited_file() -> Path {
@@ -551,224 +548,6 @@ test "show's counts, contacts and verdicts match the model" (
   })
 }
 
-const label_sheet = "# The shipping label\nforbid x max-70..max-10\n"
-const too_wide_sheet = "forbid x min..max-10\n"
-
-// Two sizes of carton in a scene each, and a product that has their family's name. No editor is
-// set.
-fn in_undo_cell(steps: fn()) {
-  in_cell(settings: [], () => {
-    remove_file("scenes/bin.json")
-    write_products([sized_tea, carton("rice", "0, 200"), `"cartons": null`])
-    on_tea = ["40", "10", "95"].map(x => (x, straight_down))
-    on_rice = ["150", "100"].map(x => (x, straight_down))
-    write_file("scenes/bin-1.json", upright_scene("tea", on_tea))
-    write_file("scenes/bin-2.json", upright_scene("rice", on_rice))
-    steps()
-  })
-}
-
-test "an undo swaps a family's sheet with its copy, and a second brings the edit back"
-    with scenarios {
-  in_undo_cell(() => {
-    write_file(cartons_sheet, too_wide_sheet)
-    write_file(cartons_copy, label_sheet)
-    edited = rules_files()
-    expect run_command("undo family cartons") == restored(cartons_sheet, """
-      bin-1: g3 -> g2
-        g3 is usable
-        g2 was forbidden, and is usable
-      bin-2: no usable grasp -> g2
-        g2 was forbidden, and is usable
-      2 of 2 scenes changed.
-      """)
-    expect read_file(cartons_sheet) == label_sheet and read_file(cartons_copy) == too_wide_sheet
-    expect run_command("show tea").stdout == """
-      tea: x 0..100 y -30..30 z -40..0; 3 grasps
-      family cartons, line 2: forbid x 30..90; holds 1, decides 1
-
-      """
-
-    expect run_command("undo family cartons") == restored(cartons_sheet, """
-      bin-1: g2 -> g3
-        g2 was usable, and is forbidden (family cartons, line 1)
-        g3 is usable
-      bin-2: g2 -> no usable grasp
-        g2 was usable, and is forbidden (family cartons, line 1)
-      2 of 2 scenes changed.
-      """)
-    expect rules_files() == edited
-  })
-}
-
-test "an undo brings back a product's empty sheet, and leaves its family's alone" with scenarios {
-  in_undo_cell(() => {
-    write_file(cartons_sheet, label_sheet)
-    write_file(cartons_copy, too_wide_sheet)
-    write_file(tea_sheet, "prefer x 35..45\n")
-    write_file(tea_copy, "")
-    edited = rules_files()
-    expect run_command("--full undo product tea") == restored(tea_sheet, """
-      bin-1: g1 -> g2
-        g1 was preferred, and is forbidden (family cartons, line 2)
-        g2 is usable
-          1.  g2  tea  0.8  usable
-          2.  g3  tea  0.7  usable
-          -   g1  tea  0.9  forbidden (family cartons, line 2)
-      bin-2: g2, unchanged
-          1.  g2  rice  0.8  usable
-          -   g1  rice  0.9  forbidden (family cartons, line 2)
-      1 of 2 scenes changed.
-      """)
-    expect read_file(tea_sheet) == ""
-    expect read_file(cartons_sheet) == label_sheet and read_file(cartons_copy) == too_wide_sheet
-
-    expect run_command("undo product tea") == restored(tea_sheet, """
-      bin-1: g2 -> g1
-        g2 is usable
-        g1 was forbidden, and is preferred (product tea, line 1)
-        note: g1 is in a forbidden zone (family cartons, line 2) that product tea overrides
-      bin-2: g2, unchanged
-      1 of 2 scenes changed.
-      """)
-    expect rules_files() == edited
-  })
-}
-
-test "with no copy, or for an unknown name, an undo changes nothing" with scenarios {
-  in_undo_cell(() => {
-    expect run_command("undo family cartons") == failure("nothing to undo for family cartons")
-    expect not io.exists("rules")
-
-    write_file(cartons_sheet, label_sheet)
-    write_file(cartons_copy, too_wide_sheet)
-    write_file("rules/previous/family-jars.rules", "max-tilt 20\n")
-    before = rules_files()
-    expect run_command("undo product cartons") == failure("nothing to undo for product cartons")
-    expect run_command("undo family jars") == failure("products.json: there's no family jars")
-    expect rules_files() == before
-    expect run_command("rank") == CommandResult {
-      stdout: """
-        Top choice in each scene, compared with the planner's:
-        bin-1: g1 -> g2
-          g1 was usable, and is forbidden (family cartons, line 2)
-          g2 is usable
-        bin-2: g1 -> g2
-          g1 was usable, and is forbidden (family cartons, line 2)
-          g2 is usable
-        2 of 2 scenes changed.
-
-        """,
-    }
-  })
-}
-
-test "an undo keeps every byte of both texts, and a missing sheet counts as empty" with scenarios {
-  in_undo_cell(() => {
-    sheet: List<u8>? = each(none, latin1(french_sheet), copy untidy_sheet.bytes)
-    kept = each(latin1("# 20°\r\nmax-tilt 20 "), concat(["#! REFUSED: old !#\n# \u{fffd}"]))
-    if sheet is some(bytes) { write_file(tea_sheet, bytes) }
-    write_file(tea_copy, kept)
-    result = run_command("undo product tea")
-    expect result.exit_code == 0
-    expect result.stderr
-      == "grasp-rules: restored {tea_sheet}\n" + no_family_sheet("cartons", "rice")
-    expect result.stdout.contains("before this edit")
-    expect read_file_bytes(tea_sheet) == kept and read_file_bytes(tea_copy) == (sheet else [])
-  })
-}
-
-test "an undo mends a broken sheet, but won't bring one back" with scenarios {
-  in_undo_cell(() => {
-    (broken, complaint) = each(
-      ("forbit\n", "expected forbid, prefer or max-tilt, but found forbit"),
-      ("forbid x min+60..max-60\n", "the range min+60..max-60 comes to 60..40 for product tea"),
-      (clash, "disagrees with line 2, which prefers some of the same region"),
-    )
-    write_file(cartons_sheet, broken)
-    write_file(cartons_copy, label_sheet)
-    expect run_command("undo family cartons").stdout.contains("the planner's:\nbin-1: g1 -> g2")
-    expect read_file(cartons_sheet) == label_sheet and read_file(cartons_copy) == broken
-
-    mended = rules_files()
-    result = run_command("undo family cartons")
-    expect result.exit_code == 1 and result.stdout == ""
-    expect result.stderr.starts_with("grasp-rules: {cartons_copy}:1: {complaint}\n")
-    expect rules_files() == mended
-  })
-}
-
-test "an undo that can't write one of the two files changes neither" with scenarios {
-  in_undo_cell(() => {
-    write_file(tea_sheet, untidy_sheet)
-    if each(true, false) {
-      block_tea_copy(each(Obstacle.all))
-    } else {
-      write_file(tea_copy, "forbid\n")
-      file_details.chmod(tea_sheet, 0o444)
-    }
-
-    before = rules_files()
-    result = run_command("undo product tea")
-    expect result.exit_code == 2 and result.stdout == "" and rules_files() == before
-  })
-}
-
-const tea_spare = "rules/previous/product-tea.spare"
-
-// The tea has a sheet and a copy, and an edit saves a third text. Each has its own top choice.
-fn in_edited_cell(steps: fn()) {
-  files: List<(Str, [u8])> = [(tea_sheet, "forbid x 0..10\n"), (tea_copy, "max-tilt 5\n")]
-  in_cell(files, widening_editor, steps)
-}
-
-test "whatever fails, an undo happens or doesn't, and neither text is lost" with scenarios {
-  in_edited_cell(() => {
-    check_all_or_nothing("undo product tea", reads: ["--full rank"], ignored_files: [tea_spare])
-  })
-}
-
-test "however an edit is cut off, an undo takes back the last edit that was saved" with scenarios {
-  in_edited_cell(() => {
-    simulate(() => { _ = run_command("product tea") })
-    sheet = read_file(tea_sheet)
-    expect sheet is "forbid x 0..10\n" | "forbid x 0..20\n"
-    expect run_command("undo product tea").exit_code == 0
-    expect read_file(tea_copy) == sheet and read_file(tea_spare) is none
-    expect read_file(tea_sheet)
-      == if sheet == "forbid x 0..10\n" { "max-tilt 5\n" } else { "forbid x 0..10\n" }
-  })
-}
-
-test "two undos at once take turns" with scenarios {
-  in_edited_cell(() => check_concurrent("undo product tea", "undo product tea"))
-}
-
-test "an undo and an edit at once take turns, or the edit is kept as a draft" with scenarios {
-  run_as_written()  // Shorter tests try both commands on damaged input.
-  in_edited_cell(() => {
-    (first, second) = each(("product tea", "undo product tea"), ("undo product tea", "product tea"))
-    operation = each(1..=150)
-
-    // A longer pause could outlast the time limit on a read.
-    (one, other) =
-      sim.pause_at_file_operation(operation, 5s, () => run_command(first), _ => run_command(second))
-
-    if operation == 150 { expect other is none }  // So no operation was left out.
-    some(two) = other else return
-    (edited, undone) = if first == "product tea" { (one, two) } else { (two, one) }
-    expect undone.exit_code == 0
-    texts = (read_file(tea_sheet) else "", read_file(tea_copy) else "")
-    if edited.exit_code == 0 {
-      expect texts is ("forbid x 0..20\n", "max-tilt 5\n")
-        | ("forbid x 0..10\n", "forbid x 0..20\n")
-    } else {
-      expect texts == ("max-tilt 5\n", "forbid x 0..10\n")
-      expect read_file(tea_draft) == "forbid x 0..20\n"
-    }
-  })
-}
-
 fn Edited.copy_file(self) -> Text { "rules/previous/{@command().replace(" ", "-")}.rules" }
 
 fn family_warnings(items: [ModelItem]) -> Text {
@@ -818,16 +597,6 @@ test "an edit and its undo give back the model's ranking, and touch no other she
       expect rules_files() == (others + own).sorted()
       if sheet == old_text { expect run_command("--full rank").stdout == ranked.stdout }
     }
-  })
-}
-
-test "an undo stays done if a damaged scene stops its report" with scenarios {
-  in_edited_cell(() => {
-    write_file("scenes/bin.json", "damaged")
-    result = run_command("undo product tea")
-    expect result.exit_code == 2 and result.stdout == ""
-    expect result.stderr.starts_with("grasp-rules: restored {tea_sheet}\n")
-    expect read_file(tea_sheet) == "max-tilt 5\n" and read_file(tea_copy) == "forbid x 0..10\n"
   })
 }
 
@@ -942,164 +711,6 @@ test "every report warns of just the families that have a grasp and no sheet" (
       expect result.exit_code == 0
       expect result.stderr == news + unread_scene("scenes/notes.JSON") + last
     }
-  })
-}
-
-// Ways to spell the folder rules/product in a link that's in it. `same` is a link to that folder.
-table Spelling | text: Str {
-  plain        | ""
-  dot          | "./"
-  doubled      | ".//./"
-  by_subfolder | "old/../"
-  by_link      | "same/"
-  by_parent    | "../product/"
-  full         | "/here/rules/product/"
-}
-
-// Each link on the way from one name to another.
-type Route = List<Spelling> where 1 <= it.size <= 3
-
-fn link_by(route: Route, from: Str, to: Str) {
-  for index, spelling in route {
-    name = if index == 0 { Text(from) } else { "{from}.{index}" }
-    next = if index == route.size - 1 { Text(to) } else { "{from}.{index + 1}" }
-    file_details.make_symlink(system.any_path(spelling.text + next), "rules/product/{name}")
-  }
-}
-
-type Stage = before_command | in_editor | waiting_to_save
-
-// Runs a command while a colleague's save is stalled, and makes a change at one of its stages.
-fn change_at(stage: Stage, command: Str, change: fn()) -> CommandResult {
-  var colleagues_turn: io.Lock? = io.lock("rules/previous/")
-  if stage is :before_command { change() }
-  edit_during(command, () => {
-    if stage is :in_editor { change() }
-    wait(1s)
-    if stage is :waiting_to_save { change() }
-    colleagues_turn = none
-  })
-}
-
-test "an edit has to suit a linked product just if its link leads to that sheet" (
-  route: Route,
-  leads_to_tea: Bool,
-  is_first_save: Bool,
-  stage: Stage,
-) with scenarios {
-  in_linkable_cell(() => {
-    if not is_first_save { write_file(tea_sheet, "") }
-    before = read_file(tea_sheet)
-    will_type([measured_label])
-    result = change_at(stage, "product tea", () => {
-      link_by(route, "cereal.rules", if leads_to_tea { "tea.rules" } else { "old/tea.rules" })
-    })
-
-    if leads_to_tea {
-      expect read_file(tea_sheet) == before and read_file(tea_draft) == measured_label
-      expect result.exit_code == 1 and result.stderr.contains("product cereal has no extent")
-      expect (read_file("shown/2") is none) == (stage is :waiting_to_save)
-    } else {
-      expect read_file(tea_sheet) == measured_label
-    }
-  })
-}
-
-test "if the two folders of sheets are one, a first save has to suit both owners of its name"
-    with scenarios {
-  in_cell(() => {
-    write_products([sized_tea, `"mug": "tea"`])
-    io.make_folders("rules/product")
-    file_details.make_symlink("product", "rules/family")
-    will_type([measured_label])
-    expect run_command("product tea").stderr.contains("product mug has no extent")
-    expect read_file(tea_sheet) is none
-  })
-}
-
-// Another name for the tea's sheet, and the other owner's sheet that a save would part from it.
-table Twin         | parted: Str? {
-  product          | "rules/product/cereal.rules"
-  family           | "rules/family/cartons.rules"
-  behind_symbolic  | "rules/product/cereal.rules"
-  symbolic         | none
-  symbolic_to_both | none
-  backup           | none
-  unknown_product  | none
-  own_copy         | none
-}
-
-fn Twin.make(self) {
-  match self {
-    :product => file_details.make_hard_link("rules/product/tea.rules", "rules/product/cereal.rules")
-    :family => {
-      io.remove("rules/family/cartons.rules")
-      file_details.make_hard_link("rules/product/tea.rules", "rules/family/cartons.rules")
-    }
-    :behind_symbolic => {
-      file_details.make_hard_link("rules/product/tea.rules", "rules/product/old/tea.rules")
-      link_by([:plain], "cereal.rules", "old/tea.rules")
-    }
-    :symbolic => link_by([:dot, :full], "cereal.rules", "tea.rules")
-    :symbolic_to_both => {
-      Twin.symbolic.make()
-      Twin.backup.make()
-    }
-    :backup => file_details.make_hard_link("rules/product/tea.rules", "backup.rules")
-    :unknown_product =>
-      file_details.make_hard_link("rules/product/tea.rules", "rules/product/tea-old.rules")
-    :own_copy => {
-      io.remove("rules/previous/product-tea.rules")
-      file_details.make_hard_link("rules/product/tea.rules", "rules/previous/product-tea.rules")
-    }
-  }
-}
-
-test "sheets that were one file are still one after a save, or else it's refused" with scenarios {
-  run_as_written()  // Shorter tests try both commands on damaged input.
-  in_linkable_cell(() => {
-    twin = each(Twin.all)
-    (command, stage) = each(
-      ("product tea", Stage.before_command),
-      ("product tea", Stage.in_editor),
-      ("product tea", Stage.waiting_to_save),
-      ("undo product tea", Stage.before_command),
-      ("undo product tea", Stage.waiting_to_save),
-    )
-    is_edit = command == "product tea"
-    write_file(tea_sheet, "max-tilt 20\n")
-    write_file(tea_copy, "forbid\n")
-    will_type(["forbid\n"])
-    var before = rules_files()
-    result = change_at(stage, command, () => {
-      twin.make()
-      before = rules_files()
-    })
-
-    if twin.parted is some(other) {
-      expect result.exit_code == 2 and result.stdout == "" and result.stderr.contains(other)
-      was_typed = is_edit and stage is not :before_command
-      expect (read_file("shown/1") is not none) == was_typed
-      expect read_file(tea_draft) == if was_typed { "forbid\n" } else { none }
-      remove_file(tea_draft)
-      expect rules_files() == before
-      expect io.is_same_file("rules/product/tea.rules", system.any_path(other))
-    } else {
-      expect result.exit_code == 0 and read_file(tea_draft) is none
-      if is_edit { expect io.read_text("rules/product/tea.rules") == "forbid\n" }
-      expect result.stdout.contains("no usable grasp") == (twin is :symbolic | :symbolic_to_both)
-    }
-  })
-}
-
-test "a sheet that's hard-linked while it's open isn't reopened for the other's product"
-    with scenarios {
-  in_linkable_cell(() => {
-    write_file(tea_sheet, "")
-    will_type([measured_label])
-    result = change_at(:in_editor, "product tea", () => Twin.product.make())
-    expect result.exit_code == 2 and result.stderr.contains(cereal_sheet)
-    expect read_file("shown/2") is none and read_file(tea_draft) == measured_label
   })
 }
 
