@@ -5,7 +5,23 @@ import ./fixtures {
   bin, carton, cartons_sheet, cereal_sheet, label_rule, labeled_bin, leaning_30, sized_cereal,
   sized_tea, straight_down, tea_sheet, upright_scene,
 }
-import ./outputs { failure, g1_unchanged }
+import ./outputs { cartons_refused, failure, g1_unchanged }
+
+// t1 and m1 touch the same point, which is in the tea's forbidden zone. The tea's rotation and t1's
+// approach don't have a length of 1.
+const tea_beside_mug = `
+  {"items": [
+    {"product": "tea",
+      "pose": {"position_mm": [100, 0, 0], "rotation": {"x": 0, "y": 0, "z": 3, "w": 3}},
+      "grasps": [
+        {"id": "t1", "score": 0.9, "contact_mm": [100, 40, 0], "approach": [0, 0, -5]},
+        {"id": "t2", "score": 0.5, "contact_mm": [140, 0, 0], "approach": [0, 0, -1]}]},
+    {"product": "mug",
+      "pose": {"position_mm": [60, 40, 0], "rotation": {"x": 0, "y": 0, "z": 0, "w": 1}},
+      "grasps": [
+        {"id": "m1", "score": 0.5, "contact_mm": [100, 40, 0], "approach": [0, 0, -1]},
+        {"id": "m0", "score": 0.5, "contact_mm": [60, 40, 0], "approach": [0, 0, -1]}]}]}
+  `
 
 test "rank compares each scene with the planner's choice" with scenarios {
   in_cell(() => {
@@ -20,6 +36,29 @@ test "rank compares each scene with the planner's choice" with scenarios {
           a was usable, and is forbidden (family cartons, line 1)
           b is usable
         1 of 2 scenes changed.
+
+        """,
+    }
+  })
+}
+
+test "in a cell that -C names, a neighbor's zone doesn't count, and ties keep their order"
+    with scenarios {
+  in_cell(() => {
+    write_file("line-2/products.json", `{"tea": "cartons", "mug": null}`)
+    write_file("line-2/{cartons_sheet}", "forbid x 10..70 y -30..30\n")
+    write_file("line-2/scenes/bin.json", tea_beside_mug)
+    expect run_command("-C line-2 rank --full") == CommandResult {
+      stdout: """
+        Top choice in each scene, compared with the planner's:
+        bin: t1 -> t2
+          t1 was usable, and is forbidden (family cartons, line 1)
+          t2 is usable
+            1.  t2  tea  0.5  usable
+            2.  m1  mug  0.5  usable
+            3.  m0  mug  0.5  usable
+            -   t1  tea  0.9  forbidden (family cartons, line 1)
+        1 of 1 scene changed.
 
         """,
     }
@@ -41,12 +80,30 @@ test "rank ranks nothing while a saved sheet contradicts itself" with scenarios 
   })
 }
 
+test "equal tilt limits from different sides disagree" with scenarios {
+  in_cell(() => {
+    write_file(cartons_sheet, "max-tilt 20\n# the flap\nmax-tilt 20 from -x x -85..-75\n")
+    expect run_command("rank") == cartons_refused([
+      "1: disagrees with line 3, which sets max-tilt 20 from -x in some of the same region",
+      "3: disagrees with line 1, which sets max-tilt 20 from +z in some of the same region",
+    ])
+  })
+}
+
 test "a file that's missing or damaged is named, and nothing is ranked" with scenarios {
   in_cell(() => {
     expect run_command("rank --cell elsewhere")
       == failure("elsewhere/products.json: no such file or folder")
     write_file("scenes/last.json", bin.replace("tea", "coffee"))
     expect run_command("rank") == failure("scenes/last.json: product coffee isn't in products.json")
+  })
+}
+
+test "two items of a scene can't share a grasp's id" with scenarios {
+  in_cell(() => {
+    write_file(cartons_sheet, "forbid x 10..70\n")
+    write_file("scenes/late.json", tea_beside_mug.replace("m1", "t1"))
+    expect run_command("rank") == failure("scenes/late.json: two grasps have the id t1")
   })
 }
 

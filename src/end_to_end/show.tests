@@ -86,6 +86,38 @@ test "show gives measured ends in millimeters" with scenarios {
   })
 }
 
+test "on a face that two boxes share, both hold a grasp and the stricter decides" with scenarios {
+  in_cell(() => {
+    write_file("products.json", `{"tea": null}`)
+    write_file(tea_sheet, """
+      prefer x 0..10
+      forbid x 10..20
+      max-tilt 45 x 20..30
+      max-tilt 15 x 30..40
+      """)
+    write_file("scenes/bin.json", upright_scene("tea", [
+      ("10", straight_down),
+      ("9.999", straight_down),
+      ("30", leaning_30),
+      ("29.999", leaning_30),
+    ]))
+    expect run_command("show tea --full") == CommandResult {
+      stdout: """
+        tea: no extent; 4 grasps
+        product tea, line 1: prefer x 0..10; holds 2, decides 1
+        product tea, line 2: forbid x 10..20; holds 1, decides 1
+        product tea, line 3: max-tilt 45 x 20..30; holds 2, decides 0
+        product tea, line 4: max-tilt 15 x 30..40; holds 1, decides 1
+          bin g1 at x 10 y 0 z 0: forbidden (product tea, line 2)
+          bin g2 at x 9.999 y 0 z 0: preferred (product tea, line 1)
+          bin g3 at x 30 y 0 z 0: too tilted: 30 degrees, over 15 (product tea, line 4)
+          bin g4 at x 29.999 y 0 z 0: usable
+
+        """,
+    }
+  })
+}
+
 test "show fails and warns as rank does, and only knows the catalog's products" with scenarios {
   in_cell(() => {
     (file, text) = each(

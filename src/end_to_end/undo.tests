@@ -11,7 +11,7 @@ import ./fixtures {
   carton, cartons_copy, cartons_sheet, clash, french_sheet, latin1, sized_tea, straight_down,
   tea_copy, tea_draft, tea_sheet, untidy_sheet, upright_scene,
 }
-import ./outputs { failure, no_family_sheet, restored }
+import ./outputs { failure, g1_to_g2, no_family_sheet, restored, since_planner }
 
 const label_sheet = "# The shipping label\nforbid x max-70..max-10\n"
 const too_wide_sheet = "forbid x min..max-10\n"
@@ -37,6 +37,9 @@ fn in_edited_cell(steps: fn()) {
   files: List<(Str, [u8])> = [(tea_sheet, "forbid x 0..10\n"), (tea_copy, "max-tilt 5\n")]
   in_cell(files, widening_editor, steps)
 }
+
+// A zone from 10 to 70 holds g1, and one from -30 to 70 holds g2 as well.
+const three_on_tea = upright_scene("tea", ["40", "-20", "-60"].map(x => (x, straight_down)))
 
 test "an undo swaps a family's sheet with its copy, and a second brings the edit back"
     with scenarios {
@@ -168,6 +171,27 @@ test "an undo mends a broken sheet, but won't bring one back" with scenarios {
   })
 }
 
+test "a misspelled sheet that an undo has mended stays mended" with scenarios {
+  in_cell(() => {
+    write_file("scenes/bin.json", three_on_tea)
+    write_file(cartons_sheet, "forbit x -30..70\n")
+    write_file(cartons_copy, "forbid x 10..70\n")
+    expect run_command("undo family cartons") == CommandResult {
+      stderr: "grasp-rules: restored {cartons_sheet}\n",
+      stdout: "{since_planner}\nbin: {g1_to_g2}\n1 of 1 scene changed.\n",
+    }
+
+    again = run_command("undo family cartons")
+    expect again.exit_code == 1 and again.stdout == ""
+    expect again.stderr.contains(
+      "{cartons_copy}:1: expected forbid, prefer or max-tilt, but found forbit"
+    )
+    expect run_command("show tea") == CommandResult {
+      stdout: "tea: no extent; 3 grasps\nfamily cartons, line 1: forbid x 10..70; holds 1, decides 1\n",
+    }
+  })
+}
+
 test "an undo that can't write one of the two files changes neither" with scenarios {
   in_undo_cell(() => {
     write_file(tea_sheet, untidy_sheet)
@@ -209,6 +233,21 @@ test "however an edit is cut off, an undo takes back the last edit that was save
     expect read_file(tea_copy) == sheet and read_file(tea_spare) is none
     expect read_file(tea_sheet)
       == if sheet == "forbid x 0..10\n" { "max-tilt 5\n" } else { "forbid x 0..10\n" }
+  })
+}
+
+test "if the copy has the sheet's own text, an undo takes the spare" with scenarios {
+  in_cell(() => {
+    write_file("scenes/bin.json", three_on_tea)
+    write_file(cartons_sheet, "forbid x -30..70\n")
+    write_file(cartons_copy, "forbid x -30..70\n")
+    write_file("rules/previous/family-cartons.spare", "forbid x 10..70\n")
+    expect run_command("undo family cartons") == restored(cartons_sheet, """
+      bin: g3 -> g2
+        g3 is usable
+        g2 was forbidden, and is usable
+      1 of 1 scene changed.
+      """)
   })
 }
 
