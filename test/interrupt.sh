@@ -1,39 +1,33 @@
 #!/bin/sh
-# Interrupts the built program, $PROGRAM, after the editor has closed. It runs in an empty folder.
-set -eu
-example=$(dirname "$0")/../example
+# Interrupts the built program after the editor has closed.
+. "$(dirname "$0")/helpers.sh"
 draft=cell/rules/drafts/family-cartons-1.rules
 
-fail() {
-  echo "$1: $(cat err)"
-  exit 1
-}
-
-# Adds a line to the cartons' sheet, and sends the signal a moment after the editor has closed.
+# Adds a line to the cartons' sheet, and sends the signal a moment after the editor has closed. Takes
+# the signal's name, the exit code that a shell gives for it, and the line.
 interrupt() {
   rm -rf cell/rules/drafts signaled
   cp cell/rules/family/cartons.rules before
   cat > editor <<END
-echo '$2' >> "\$1"
+echo '$3' >> "\$1"
 (sleep 1; date +%s > signaled; kill -s $1 "\$(cat pid)") &
 END
-  code=0
-  VISUAL='sh editor' env --default-signal sh -c 'echo $$ > pid; exec "$@"' sh \
-    "$PROGRAM" --cell cell family cartons > out 2> err || code=$?
+  expect_exit "$2" env --default-signal VISUAL='sh editor' sh -c 'echo $$ > pid; exec "$@"' sh \
+    "$PROGRAM" --cell cell family cartons
   test $(($(date +%s) - $(cat signaled))) -le 4 || fail "$1 was slow to stop it"
-  test "$code" -gt 128 || fail "$1 ended it with $code"
-  grep -qxF "$2" "$draft" || fail "$1 lost the line"
-  grep -qF "kept in ${draft#cell/}" err || fail "$1 didn't say where the line is"
+  grep -qxF "$3" "$draft" || fail "$1 lost the line: $(cat err)"
+  expect_text err "kept in ${draft#cell/}"
   cmp before cell/rules/family/cartons.rules
   test ! -s out
 }
 
 # A colleague's save has stalled.
-cp -R "$example" cell
+copy_example cell
 mkdir cell/rules/previous
 exec 9< cell/rules/previous
 flock 9
-for signal in INT HUP; do interrupt $signal 'forbid y 1..234'; done
+interrupt INT 130 'forbid y 1..234'
+interrupt HUP 129 'forbid y 1..234'
 exec 9<&-
 
 # It would take about half a minute to refuse this family's sheet.
@@ -44,4 +38,4 @@ awk 'BEGIN {
   print "}" > "cell/products.json"
   for (i = 0; i < 500; i++) print "forbid x min+" i "..min+" i ".5" > "cell/rules/family/cartons.rules"
 }'
-interrupt INT forbd
+interrupt INT 130 forbd

@@ -1,6 +1,6 @@
 #!/bin/sh
 # Re-ranks half a million grasps in 1,000 scenes, with 500 rules on each of two sheets.
-set -eu
+. "$(dirname "$0")/helpers.sh"
 
 mkdir -p scenes rules/family rules/product
 echo '{"tea": "cartons"}' > products.json
@@ -23,8 +23,8 @@ awk 'BEGIN {
 }'
 
 # The grasps with odd numbers are in the family's zones.
-unset VISUAL
-EDITOR='echo prefer x 10..13 >>' "$PROGRAM" --full product tea > out
+export EDITOR='echo prefer x 10..13 >>'
+expect_exit 0 "$PROGRAM" --full product tea
 test "$(grep -c ': g498 -> g12$' out)" = 1000
 test "$(grep -c 'forbidden (family' out)" = 249000
 test "$(tail -n 1 out)" = '1,000 of 1,000 scenes changed.'
@@ -39,20 +39,18 @@ awk 'BEGIN {
 }'
 
 # Only the shortest cartons have room for those ranges.
-code=0
-"$PROGRAM" show tea 2> err || code=$?
-test "$code" = 1
+expect_exit 1 "$PROGRAM" show tea
 test "$(grep -c 'comes to .* for product p1$' err)" = 500
 
 sed 's/max-[0-9]*[.][.]min+\([0-9]*\)/min+\1..min+\1/' rules/family/cartons.rules > mended
 mv mended rules/family/cartons.rules
-"$PROGRAM" --full show tea > out
+expect_exit 0 "$PROGRAM" --full show tea
 test "$(head -n 1 out)" = 'tea: x 0..500 y -9..9 z -9..0; 500,000 grasps'
 grep -qx 'family cartons, line 2: forbid x 1..1.5; holds 1,000, decides 1,000' out
 grep -qx 'family cartons, line 12: forbid x 11..11.5; holds 1,000, decides 0' out
 test "$(grep -c 'forbidden (family' out)" = 249000
 
 # An undo takes back the edit at the top.
-"$PROGRAM" --full undo product tea > out
+expect_exit 0 "$PROGRAM" --full undo product tea
 test "$(grep -c ': g12 -> g498$' out)" = 1000
 test "$(grep -c 'forbidden (family' out)" = 250000

@@ -1,25 +1,8 @@
 #!/bin/sh
-# Tests the output and exit codes of the built program, $PROGRAM. It runs in an empty folder.
-set -eu
-example=$(dirname "$0")/../example
+# Tests the output and exit codes of the built program, with a real shell as its editor.
+. "$(dirname "$0")/helpers.sh"
 
-# Runs a command, saves what it prints in the files out and err, and checks its exit code.
-expect_exit() {
-  expected_code=$1
-  shift
-  code=0
-  "$@" > out 2> err || code=$?
-  if [ "$code" != "$expected_code" ]; then
-    echo "$*: expected exit code $expected_code, but got $code: $(cat err)"
-    exit 1
-  fi
-}
-
-expect_text() {
-  grep -qF -- "$2" "$1" || { echo "expected '$2' in $1, but got: $(cat "$1")"; exit 1; }
-}
-
-cp -R "$example" cell
+copy_example cell
 
 expect_exit 0 "$PROGRAM" --cell cell rank
 expect_text out 'bin-01: g1 -> g3'
@@ -35,7 +18,6 @@ else
   echo 'prefer x -70..20' >> "$1"
 fi
 END
-unset VISUAL
 export EDITOR='sh editor'
 expect_exit 0 "$PROGRAM" --cell cell --full family cartons
 expect_text reopened '# shipping label  #! REFUSED: disagrees with line 4'
@@ -61,8 +43,7 @@ export EDITOR='echo forbid >>'
 export EDITOR='touch opened; true'
 for sheet in family/cartons product/aspirin; do
   for link in rules "rules/${sheet%/*}" "rules/$sheet.rules"; do
-    rm -rf unmounted
-    cp -R "$example" unmounted
+    copy_example unmounted
     rm -r "unmounted/$link"
     ln -s gone "unmounted/$link"
 
@@ -82,12 +63,17 @@ for sheet in family/cartons product/aspirin; do
 done
 
 # Two products share a sheet, so editing it changes the scenes of both.
-cp -R "$example" linked
+copy_example linked
 touch linked/rules/product/tea.rules
 ln -s tea.rules linked/rules/product/cereal.rules
 export EDITOR='echo forbid >>'
 expect_exit 0 "$PROGRAM" --cell linked product tea
 expect_text out 'bin-01: g3 -> no usable grasp'
+
+# A report has a line for each scene, such as "bin-01: g1 -> g3" or "bin-02: g2, unchanged". These
+# print the top choices before and after, as in "bin-01: g1", from the report in the file out.
+old_choices() { sed -n 's/, unchanged$//; s/ -> .*//; /^bin-/p' out; }
+new_choices() { sed -n 's/, unchanged$//; s/: .* -> /: /; /^bin-/p' out; }
 
 # However sheets are linked, an edit is compared with the top choices that rank gave before it, and
 # its undo gives them back.
@@ -97,24 +83,23 @@ for link in \
   'ln product/tea.rules ../backup; ln -s tea.rules product/cereal.rules' \
   'mv family/* product; rmdir family; ln -s product family; ln -s tea.rules family/blister-packs.rules'
 do
-  rm -rf linked
-  cp -R "$example" linked
+  copy_example linked
   (cd linked/rules && echo 'max-tilt 20' > product/tea.rules && eval "$link")
   expect_exit 0 "$PROGRAM" --cell linked rank
-  sed -n 's/, unchanged$//; s/: .* -> /: /; /^bin-/p' out > before
+  new_choices > before
   expect_exit 0 "$PROGRAM" --cell linked product tea
-  sed -n 's/, unchanged$//; s/ -> .*//; /^bin-/p' out | diff before -
+  old_choices | diff before -
   test "$(wc -l < before)" = 3
-  sed -n 's/, unchanged$//; s/: .* -> /: /; /^bin-/p' out > edited
+  new_choices > edited
   expect_exit 0 "$PROGRAM" --cell linked undo product tea
-  sed -n 's/, unchanged$//; s/ -> .*//; /^bin-/p' out | diff edited -
-  sed -n 's/, unchanged$//; s/: .* -> /: /; /^bin-/p' out | diff before -
+  old_choices | diff edited -
+  new_choices | diff before -
 done
 
 # An undo doesn't write through a link to another sheet or copy.
 for link in product/cereal.rules:tea.rules previous/product-cereal.rules:product-tea.rules; do
-  rm -rf linked untouched
-  cp -R "$example" linked
+  rm -rf untouched
+  copy_example linked
   expect_exit 0 "$PROGRAM" --cell linked product tea
   expect_exit 0 "$PROGRAM" --cell linked product cereal
   echo 'max-tilt 20' > linked/rules/previous/product-tea.rules
@@ -138,8 +123,7 @@ sized() {
 
 export EDITOR='echo forbid x min+60..max-60 >'
 for saved in 'touch' 'rm -f'; do
-  rm -rf linked
-  cp -R "$example" linked
+  copy_example linked
   ln -s tea.rules linked/rules/product/cereal.rules
   $saved linked/rules/product/tea.rules
   echo "{\"tea\": $(sized '0, 200'), \"cereal\": $(sized '0, 100'), \"aspirin\": null}" > linked/products.json
@@ -164,8 +148,7 @@ expect_exit 0 "$PROGRAM" --cell linked show cereal
 expect_text out 'product cereal, line 1: forbid x -20..20;'
 
 # A sheet's link can't lead out of its own folder.
-rm -rf linked
-cp -R "$example" linked
+copy_example linked
 ln -sf ../product/aspirin.rules linked/rules/family/cartons.rules
 expect_exit 2 "$PROGRAM" --cell linked rank
 expect_text err 'cartons.rules: access is denied'
@@ -177,7 +160,7 @@ expect_exit 2 "$PROGRAM" --cell linked product tea
 expect_text err 'saved rules/product/tea.rules'
 
 # Links and odd names get their warnings and no others, and change nothing in the report.
-cp -R "$example" cluttered
+copy_example cluttered
 touch cluttered/rules/family/blister-packs.rules
 expect_exit 0 "$PROGRAM" --cell cluttered rank
 test ! -s err
