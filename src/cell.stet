@@ -6,6 +6,7 @@ import system
 import ./catalog { Catalog, Owner, Product }
 import ./fitting { FittedSheet, WrittenRule }
 import ./links { Place }
+import ./messages { warn }
 import ./ranking { Policy }
 import ./scenes { Candidate }
 import ./sheet_text { Complaint }
@@ -39,10 +40,6 @@ fn copy_path(cell: Path, owner: Owner) -> Path {
 // Holds the earlier copy while a save is under way.
 fn spare_path(cell: Path, owner: Owner) -> Path {
   "{copies_folder(cell)}/{owner.scope.name}-{owner.name}.spare"
-}
-
-pub fn warn(message: Str) {
-  Log.line("grasp-rules: warning: {system.unquoted_line(message)}")
 }
 
 pub fn read_catalog(cell: Path) -> Catalog {

@@ -9,6 +9,7 @@ import ./catalog { Owner }
 import ./cell
 import ./editing
 import ./interrupts
+import ./messages { tell, warn }
 import ./ranking { Policy }
 import ./report
 import ./sheet_text
@@ -89,12 +90,12 @@ const exit_failed: u8 = 2
 fn print_with_warnings(folder: Path, policy: Policy, grasped: Set<Text>, text: Str) {
   cell.warn_of_misnamed_files(folder)
   if policy.sheets.is_empty() {
-    cell.warn("no rule sheet was found, so every grasp is usable")
+    warn("no rule sheet was found, so every grasp is usable")
   } else {
     missing = policy.families_without_sheets(grasped)
     for family in missing.keys().sorted() {
       product = missing[family]
-      cell.warn("family {family} has no sheet, so no family rule applies to product {product}")
+      warn("family {family} has no sheet, so no family rule applies to product {product}")
     }
   }
 
@@ -276,8 +277,6 @@ fn run(command: Command, folder: Path, is_full: Bool) {
     :show(name) => show(folder, name, is_full)
   }
 }
-
-fn tell(message: Str) { Log.line("grasp-rules: {system.unquoted_line(message)}") }
 
 fn give_up(message: Str) -> u8 {
   tell(message)
