@@ -5,6 +5,10 @@ import io
 import system
 import ./catalog { Catalog, Owner, Product }
 import ./fitting { FittedSheet, WrittenRule }
+import ./layout {
+  BadFile, check_reachable, copies_folder, copy_name, copy_path, is_hidden, rules_folder,
+  sheet_folder, sheet_folder_name, sheet_name, sheet_path, spare_path,
+}
 import ./links { Place }
 import ./messages { warn }
 import ./ranking { Policy }
@@ -12,35 +16,9 @@ import ./scenes { Candidate }
 import ./sheet_text { Complaint }
 import ./verdicts { Scope }
 
-// A file that can't be used as it is.
-pub data BadFile { name: Text, problem: Text }
-
 pub data RefusedSheet { name: Text, complaints: List<Complaint> }
 
 pub data NothingToUndo { owner: Owner }
-
-// The name of a sheet's file, within the cell's folder.
-pub fn sheet_name(owner: Owner) -> Text { "rules/{owner.scope.name}/{owner.name}.rules" }
-
-pub fn copy_name(owner: Owner) -> Text { "rules/previous/{owner.scope.name}-{owner.name}.rules" }
-
-fn sheet_folder(cell: Path, scope: Scope) -> Path { "{cell}/rules/{scope.name}" }
-
-fn sheet_path(cell: Path, owner: Owner) -> Path {
-  "{sheet_folder(cell, owner.scope)}/{owner.name}.rules"
-}
-
-fn copies_folder(cell: Path) -> Path { "{cell}/rules/previous" }
-
-// Holds the text that the sheet's last save replaced.
-fn copy_path(cell: Path, owner: Owner) -> Path {
-  "{copies_folder(cell)}/{owner.scope.name}-{owner.name}.rules"
-}
-
-// Holds the earlier copy while a save is under way.
-fn spare_path(cell: Path, owner: Owner) -> Path {
-  "{copies_folder(cell)}/{owner.scope.name}-{owner.name}.spare"
-}
 
 pub fn read_catalog(cell: Path) -> Catalog {
   source = io.read("{cell}/products.json")
@@ -49,16 +27,6 @@ pub fn read_catalog(cell: Path) -> Catalog {
     place = if e.path.is_empty() { "" } else { "{e.path}: " }
     fail BadFile { name: "products.json", problem: "{place}{e.reason}" }
   }
-}
-
-// Macs and editors leave such files beside the real ones.
-fn is_hidden(file: Str) -> Bool { file.starts_with(".") }
-
-fn is_broken_link(path: Path) -> Bool { io.exists(path) and io.stat(path) is none }
-
-// Sheets on a disk that isn't mounted mustn't pass for sheets that were never written.
-fn is_behind_broken_link(cell: Path, scope: Scope) -> Bool {
-  is_broken_link("{cell}/rules") or is_broken_link(sheet_folder(cell, scope))
 }
 
 // The folder for the owner's sheet was missing, or was listed and didn't have that file.
@@ -93,10 +61,7 @@ fn owners_with_sheets(cell: Path, scope: Scope) -> List<Owner> {
   }
 
   files = io.list_names(sheet_folder(cell, scope)) catch io.Error { reason: :missing, .. } {
-    if is_behind_broken_link(cell, scope) {
-      fail BadFile { name: "rules/{scope.name}", problem: "it's behind a broken link" }
-    }
-
+    check_reachable(sheet_folder_name(scope), [rules_folder(cell), sheet_folder(cell, scope)])
     return []
   }
 
@@ -249,10 +214,8 @@ pub fn snapshot_sheet(cell: Path, owner: Owner) -> Snapshot {
     last file_changes.snapshot(sheet_path(cell, owner), _) returned seen and identical(result, seen)
   }
 
-  if is_behind_broken_link(cell, owner.scope) or is_broken_link(sheet_path(cell, owner)) {
-    fail BadFile { name: sheet_name(owner), problem: "it's behind a broken link" }
-  }
-
+  way = [rules_folder(cell), sheet_folder(cell, owner.scope), sheet_path(cell, owner)]
+  check_reachable(sheet_name(owner), way)
   file_changes.snapshot(sheet_path(cell, owner))
 }
 
@@ -291,10 +254,7 @@ pub fn wait_to_save(cell: Path) -> io.Lock {
 pub fn wait_to_undo(cell: Path, owner: Owner) -> io.Lock {
   claim never uses files except [files.read, io.lock]
 
-  if is_broken_link("{cell}/rules") or is_broken_link(copies_folder(cell)) {
-    fail BadFile { name: copy_name(owner), problem: "it's behind a broken link" }
-  }
-
+  check_reachable(copy_name(owner), [rules_folder(cell), copies_folder(cell)])
   if io.stat(copies_folder(cell))?.kind != :folder { fail NothingToUndo { owner } }
   io.lock("{copies_folder(cell)}/")
 }
@@ -458,6 +418,8 @@ fn is_folder_of_sheets(entry: io.Entry) -> Bool {
   is_folder(entry) and entry.name is "product" | "family" | "drafts" | "previous"
 }
 
+fn is_misnamed_sheet(entry: io.Entry) -> Bool { not entry.name.ends_with(".rules") }
+
 fn is_misnamed_scene(entry: io.Entry) -> Bool {
   not entry.name.ends_with(".json")
     and (is_folder(entry) or entry.name.lower_ascii().contains(".json"))
@@ -481,10 +443,9 @@ fn misnamed_in(folder: Path, name: Str, is_misnamed: fn(io.Entry) -> Bool) -> Li
 
 // Names what may have been meant as a sheet or a scene, in order of its path.
 pub fn warn_of_misnamed_files(cell: Path) {
-  var paths = misnamed_in("{cell}/rules", "rules", entry => not is_folder_of_sheets(entry))
+  var paths = misnamed_in(rules_folder(cell), "rules", entry => not is_folder_of_sheets(entry))
   for scope in Scope.all {
-    folder = sheet_folder(cell, scope)
-    paths += misnamed_in(folder, "rules/{scope.name}", entry => not entry.name.ends_with(".rules"))
+    paths += misnamed_in(sheet_folder(cell, scope), sheet_folder_name(scope), is_misnamed_sheet)
   }
 
   for path in paths.sorted() {

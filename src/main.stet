@@ -9,6 +9,7 @@ import ./catalog { Owner }
 import ./cell
 import ./editing
 import ./interrupts
+import ./layout
 import ./messages { tell, warn }
 import ./ranking { Policy }
 import ./report
@@ -125,7 +126,7 @@ fn compare_with_planner(folder: Path, policy: Policy, is_full: Bool) {
 
 fn check_known(folder: Path, owner: Owner) {
   if not cell.read_catalog(folder).has(owner) {
-    fail cell.BadFile { name: "products.json", problem: "there's no {owner.title()}" }
+    fail layout.BadFile { name: "products.json", problem: "there's no {owner.title()}" }
   }
 }
 
@@ -173,7 +174,7 @@ fn edit_sheet(folder: Path, owner: Owner) -> Text {
   var text = copy original
   {
     products = editing.revise(edit text, folder, owner) catch sheet_text.Refused(refused) {
-      fail cell.RefusedSheet { name: cell.sheet_name(owner), complaints: refused.complaints }
+      fail cell.RefusedSheet { name: layout.sheet_name(owner), complaints: refused.complaints }
     }
 
     // Tidying a sheet for the editor may be all that it took to mend it.
@@ -182,12 +183,12 @@ fn edit_sheet(folder: Path, owner: Owner) -> Text {
 
       // The wait can be long, and a link may have been made meanwhile.
       if not cell.linked_owners(folder, owner).is_empty() {
-        check_text(folder, owner, text, cell.sheet_name(owner))
+        check_text(folder, owner, text, layout.sheet_name(owner))
       }
 
       // A save that was canceled partway could leave it in doubt whether the sheet was replaced.
       tasks.uncanceled(forever, () => cell.save_sheet(folder, owner, opened, text, turn))
-      tell("saved {cell.sheet_name(owner)}")
+      tell("saved {layout.sheet_name(owner)}")
       cell.warn_of_replaced_characters(owner, text)
     } else if opened.bytes is not none {
       cell.sync_sheet(folder, owner)
@@ -207,9 +208,9 @@ fn undo_sheet(folder: Path, owner: Owner) -> Text {
   kept = cell.read_copy(folder, owner, opened) else fail cell.NothingToUndo { owner }
 
   // The edit may have mended a broken sheet, or products.json may have changed since.
-  check_text(folder, owner, kept.utf8_lossy(), cell.copy_name(owner))
+  check_text(folder, owner, kept.utf8_lossy(), layout.copy_name(owner))
   cell.save_sheet(folder, owner, opened, kept, turn)
-  tell("restored {cell.sheet_name(owner)}")
+  tell("restored {layout.sheet_name(owner)}")
   (opened.bytes else []).utf8_lossy()
 }
 
@@ -313,7 +314,7 @@ fn main() -> u8 {
   run(options.command, folder, options.full) catch failure {
     return match failure {
       cell.RefusedSheet(refused) => report_refusal(refused)
-      cell.BadFile(bad) => give_up("{bad.name}: {bad.problem}")
+      layout.BadFile(bad) => give_up("{bad.name}: {bad.problem}")
       cell.NothingToUndo(nothing) => give_up("nothing to undo for {nothing.owner.title()}")
       editing.EditorFailure(e) => give_up(editor_message(e))
       interrupts.Interrupted(interrupted) => end_by(interrupted.signal)
