@@ -1,6 +1,5 @@
 // A picking cell's folder: its products, its recorded scenes and its rule sheets.
 import file_changes { Snapshot }
-import file_details
 import io
 import system
 import ./catalog { Catalog, Owner, Product }
@@ -9,7 +8,7 @@ import ./layout {
   BadFile, check_reachable, copies_folder, copy_name, copy_path, is_hidden, rules_folder,
   sheet_folder, sheet_folder_name, sheet_name, sheet_path, spare_path,
 }
-import ./links { Place }
+import ./links { check_not_hard_linked }
 import ./messages { warn }
 import ./ranking { Policy }
 import ./scenes { Candidate }
@@ -53,7 +52,7 @@ spec fn was_read(cell: Path, owner: Owner, rules: [WrittenRule]) -> Bool {
   }
 }
 
-fn owners_with_sheets(cell: Path, scope: Scope) -> List<Owner> {
+pub fn owners_with_sheets(cell: Path, scope: Scope) -> List<Owner> {
   claim if succeeds {
     every owner: Owner {
       if owner.scope == scope { result.has(owner) or was_found_absent(cell, owner) }
@@ -120,92 +119,6 @@ pub fn read_policy(cell: Path) -> Policy {
   }
 
   policy
-}
-
-// One owner's sheet may be a link to another's, and then an edit changes both.
-pub fn share_a_sheet(cell: Path, first: Owner, second: Owner) -> Bool {
-  io.is_same_file(sheet_path(cell, first), sheet_path(cell, second))
-}
-
-fn share_a_folder(cell: Path, first: Owner, second: Owner) -> Bool {
-  io.is_same_file(sheet_folder(cell, first.scope), sheet_folder(cell, second.scope))
-}
-
-// Where the sheet's text is, or will be once it has been saved.
-fn sheet_end(cell: Path, owner: Owner) -> Place {
-  Place { folder: sheet_folder(cell, owner.scope), name: "{owner.name}.rules" }.end()
-}
-
-// A sheet that can't be reached stops the report, but not the saving of another. So it's passed
-// over.
-fn is_out_of_reach(e: io.Error) -> Bool { e.reason is :denied | :invalid | :not_folder }
-
-// The other owners whose sheets pass the test.
-fn others_where(cell: Path, owner: Owner, passes: fn(Owner) -> Bool fails io.Error) -> List<Owner> {
-  var found = List<Owner>()
-  for scope in Scope.all {
-    var others = owners_with_sheets(cell, scope) catch failure {
-      if failure is io.Error(e) and not is_out_of_reach(e) { fail e }
-      continue
-    }
-
-    // If one folder is a link to the other, a first save gives a sheet to both owners of its name.
-    others.push_unique(Owner { scope, name: owner.name })
-    found += others.filter(other => {
-      other != owner
-        and (passes(other) catch e {
-          if is_out_of_reach(e) { false } else { fail e }
-        })
-    })
-  }
-
-  found
-}
-
-// The owners whose sheets are links to this one. A link may have been made before the sheet's first
-// save, when there's no file to compare.
-pub fn linked_owners(cell: Path, owner: Owner) -> List<Owner> {
-  end = sheet_end(cell, owner)
-  others_where(cell, owner, other => {
-    (sheet_end(cell, other).is_same(end) and share_a_folder(cell, owner, other))
-      or share_a_sheet(cell, owner, other)
-  })
-}
-
-// A save gives the sheet a new file, so another sheet that's a hard link would keep the old rules.
-pub fn check_not_hard_linked(cell: Path, owner: Owner) {
-  file = file_details.metadata(sheet_path(cell, owner), follow: true) else return
-  if file.links == 1 { return }
-
-  end = sheet_end(cell, owner)
-  parted = others_where(cell, owner, other => {
-    share_a_sheet(cell, owner, other) and not sheet_end(cell, other).is_same(end)
-  })
-
-  if parted.is_empty() { return }
-
-  products = read_catalog(cell)
-  other = parted.first_where(other => products.has(other)) else return
-  fail BadFile {
-    name: sheet_name(owner),
-    problem: "it's hard-linked to {sheet_name(other)}, which a save would leave behind",
-  }
-}
-
-// The products that an edit has to suit, by products.json as it is now. They include those of any
-// sheet that's a link to this one.
-pub fn covered_products(cell: Path, owner: Owner) -> List<Product> {
-  claim if succeeds {
-    last read_catalog(cell) returned products and every name, _ in products.families {
-      if products.is_owner_of(owner, name) {
-        result.has(Product { name, extent: products.extent_of(name) })
-      }
-    }
-  }
-
-  products = read_catalog(cell)
-  linked = linked_owners(cell, owner).flat_map(other => products.products_of(other))
-  products.products_of(owner) + linked
 }
 
 // Reads a sheet that's about to be changed. Its bytes are none if it was never saved.

@@ -4,7 +4,7 @@ import io
 import tasks
 import user
 import ./catalog { Owner, Product }
-import ./cell
+import ./links
 import ./sheet_text { Complaint }
 
 // Complaints go at the ends of their lines, so the line numbers in them stay true. Each has a mark
@@ -121,14 +121,14 @@ fn open_editor(edit text: Text, complaints: [Complaint]) {
 pub fn revise(edit text: Text, folder: Path, owner: Owner) -> List<Product> {
   claim if succeeds { sheet_text.parse(text, result) returned _ }
 
-  var complaints = complaints_about(text, cell.covered_products(folder, owner))
+  var complaints = complaints_about(text, links.covered_products(folder, owner))
   loop {
     earlier = copy text
     open_editor(edit text, complaints)
 
     // The links and products.json may have changed while the editor was open.
-    cell.check_not_hard_linked(folder, owner)
-    products = cell.covered_products(folder, owner)
+    links.check_not_hard_linked(folder, owner)
+    products = links.covered_products(folder, owner)
     shown = replace(edit complaints, complaints_about(text, products))
     if complaints.is_empty() { return products }
     if text == earlier and complaints == shown { fail sheet_text.Refused { complaints } }

@@ -10,6 +10,7 @@ import ./cell
 import ./editing
 import ./interrupts
 import ./layout
+import ./links
 import ./messages { tell, warn }
 import ./ranking { Policy }
 import ./report
@@ -18,7 +19,7 @@ import ./survey { Survey }
 
 // Only text that was accepted as a sheet, for the products that it covers, is saved as one.
 claim before cell.save_sheet(folder, owner, _, text, _) {
-  last cell.covered_products(folder, owner) returned products
+  last links.covered_products(folder, owner) returned products
     and sheet_text.parse(text.utf8_lossy(), products) returned _
 }
 
@@ -157,7 +158,7 @@ fn keep_draft(folder: Path, owner: Owner, text: Str) {
 
 // Fails unless the text suits the sheet's products as they are now. `name` is the text's file.
 fn check_text(folder: Path, owner: Owner, text: Str, name: Str) {
-  complaints = editing.complaints_about(text, cell.covered_products(folder, owner))
+  complaints = editing.complaints_about(text, links.covered_products(folder, owner))
   if not complaints.is_empty() { fail cell.RefusedSheet { name, complaints } }
 }
 
@@ -182,7 +183,7 @@ fn edit_sheet(folder: Path, owner: Owner) -> Text {
       turn = cell.wait_to_save(folder)
 
       // The wait can be long, and a link may have been made meanwhile.
-      if not cell.linked_owners(folder, owner).is_empty() {
+      if not links.linked_owners(folder, owner).is_empty() {
         check_text(folder, owner, text, layout.sheet_name(owner))
       }
 
@@ -219,7 +220,7 @@ fn policy_before(folder: Path, edited: Owner, old_text: Str, after: Policy) -> P
   var before = copy after
   before.sheets[edited] = sheet_text.parse(old_text, after.products.products_of(edited))
   for other, _ in after.sheets {
-    if other != edited and cell.share_a_sheet(folder, edited, other) {
+    if other != edited and links.share_a_sheet(folder, edited, other) {
       before.sheets[other] = sheet_text.parse(old_text, after.products.products_of(other))
     }
   }
@@ -243,7 +244,7 @@ fn edit_and_rank(folder: Path, owner: Owner, is_full: Bool) {
   claim before ranking.rank(_, _) { editing.revise returned _ }
 
   check_known(folder, owner)
-  cell.check_not_hard_linked(folder, owner)
+  links.check_not_hard_linked(folder, owner)
   old_text = interrupts.cancel_at_signal(() => edit_sheet(folder, owner))
   compare_with_old_text(folder, owner, old_text, is_full)
 }
@@ -264,7 +265,7 @@ fn undo_and_rank(folder: Path, owner: Owner, is_full: Bool) {
   claim before ranking.rank(_, _) { cell.save_sheet returned _ }
 
   check_known(folder, owner)
-  cell.check_not_hard_linked(folder, owner)
+  links.check_not_hard_linked(folder, owner)
   compare_with_old_text(folder, owner, undo_sheet(folder, owner), is_full)
 }
 
