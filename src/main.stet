@@ -7,6 +7,7 @@ import unix
 import user
 import ./catalog { Owner }
 import ./cell
+import ./drafts
 import ./editing
 import ./interrupts
 import ./layout
@@ -14,30 +15,31 @@ import ./links
 import ./messages { tell, warn }
 import ./ranking { Policy }
 import ./report
+import ./saving
 import ./sheet_text
 import ./survey { Survey }
 
 // Only text that was accepted as a sheet, for the products that it covers, is saved as one.
-claim before cell.save_sheet(folder, owner, _, text, _) {
+claim before saving.save_sheet(folder, owner, _, text, _) {
   last links.covered_products(folder, owner) returned products
     and sheet_text.parse(text.utf8_lossy(), products) returned _
 }
 
 // They're the products in the catalog as it was read after the editor last closed.
-claim before cell.save_sheet(_, _, _, _, _) {
+claim before saving.save_sheet(_, _, _, _, _) {
   after user.any_editor returned _ { cell.read_catalog returned _ }
 }
 
 // A save is checked against that same sheet as it was before the editor opened.
-claim before cell.save_sheet(folder, owner, opened, _, _) {
-  last cell.snapshot_sheet(folder, owner) returned seen and identical(seen, opened)
+claim before saving.save_sheet(folder, owner, opened, _, _) {
+  last saving.snapshot_sheet(folder, owner) returned seen and identical(seen, opened)
 }
 
-claim before cell.snapshot_sheet(_, _) { editing.revise never called }
+claim before saving.snapshot_sheet(_, _) { editing.revise never called }
 
 // The editor is only started on a sheet that can be shown without replacing any of its bytes.
 claim before editing.revise(_, _, _) {
-  last cell.snapshot_sheet returned seen and if seen.bytes is some(bytes) { is_utf8(bytes) }
+  last saving.snapshot_sheet returned seen and if seen.bytes is some(bytes) { is_utf8(bytes) }
 }
 
 // A scene is ranked as it was read, by the catalog and the sheets as they were read after any edit.
@@ -53,15 +55,15 @@ claim before Survey.new(_, policy) {
 }
 
 claim before editing.revise(_, _, _) { cell.read_policy never called }
-claim before cell.save_sheet(_, _, _, _, _) { cell.read_policy never called }
+claim before saving.save_sheet(_, _, _, _, _) { cell.read_policy never called }
 
 claim never uses files except [
   files.read,
-  cell.wait_to_save,
-  cell.wait_to_undo,
-  cell.save_sheet,
-  cell.sync_sheet,
-  cell.save_draft,
+  saving.wait_to_save,
+  saving.wait_to_undo,
+  saving.save_sheet,
+  saving.sync_sheet,
+  drafts.save_draft,
   user.any_editor,
 ]
 
@@ -146,16 +148,6 @@ fn show(folder: Path, product: Str, is_full: Bool) {
   print_with_warnings(folder, policy, grasped, survey.text(policy))
 }
 
-fn keep_draft(folder: Path, owner: Owner, text: Str) {
-  name = tasks.uncanceled(forever, () => cell.save_draft(folder, owner, text)) catch e {
-    tell("couldn't keep a draft ({e.unquoted()}), so here is what you wrote:")
-    io.print_error(text)
-    return
-  }
-
-  tell("what you wrote is kept in {name}")
-}
-
 // Fails unless the text suits the sheet's products as they are now. `name` is the text's file.
 fn check_text(folder: Path, owner: Owner, text: Str, name: Str) {
   complaints = editing.complaints_about(text, links.covered_products(folder, owner))
@@ -164,7 +156,7 @@ fn check_text(folder: Path, owner: Owner, text: Str, name: Str) {
 
 // Returns the text that was saved before the edit, which is empty if there was none.
 fn edit_sheet(folder: Path, owner: Owner) -> Text {
-  opened = cell.snapshot_sheet(folder, owner)
+  opened = saving.snapshot_sheet(folder, owner)
   saved = if opened.bytes is some(bytes) { cell.text_to_edit(owner, bytes) } else { "" }
   original = if opened.bytes is none {
     editing.template(owner)
@@ -180,7 +172,7 @@ fn edit_sheet(folder: Path, owner: Owner) -> Text {
 
     // Tidying a sheet for the editor may be all that it took to mend it.
     if text != original or not editing.complaints_about(saved, products).is_empty() {
-      turn = cell.wait_to_save(folder)
+      turn = saving.wait_to_save(folder)
 
       // The wait can be long, and a link may have been made meanwhile.
       if not links.linked_owners(folder, owner).is_empty() {
@@ -188,14 +180,14 @@ fn edit_sheet(folder: Path, owner: Owner) -> Text {
       }
 
       // A save that was canceled partway could leave it in doubt whether the sheet was replaced.
-      tasks.uncanceled(forever, () => cell.save_sheet(folder, owner, opened, text, turn))
+      tasks.uncanceled(forever, () => saving.save_sheet(folder, owner, opened, text, turn))
       tell("saved {layout.sheet_name(owner)}")
       cell.warn_of_replaced_characters(owner, text)
     } else if opened.bytes is not none {
-      cell.sync_sheet(folder, owner)
+      saving.sync_sheet(folder, owner)
     }
   } catch failure {
-    if text != original { keep_draft(folder, owner, text) }
+    if text != original { drafts.keep(folder, owner, text) }
     fail failure
   }
 
@@ -204,13 +196,13 @@ fn edit_sheet(folder: Path, owner: Owner) -> Text {
 
 // Swaps the sheet's text with its copy's, and returns the text that the sheet had.
 fn undo_sheet(folder: Path, owner: Owner) -> Text {
-  turn = cell.wait_to_undo(folder, owner)
-  opened = cell.snapshot_sheet(folder, owner)
-  kept = cell.read_copy(folder, owner, opened) else fail cell.NothingToUndo { owner }
+  turn = saving.wait_to_undo(folder, owner)
+  opened = saving.snapshot_sheet(folder, owner)
+  kept = saving.read_copy(folder, owner, opened) else fail saving.NothingToUndo { owner }
 
   // The edit may have mended a broken sheet, or products.json may have changed since.
   check_text(folder, owner, kept.utf8_lossy(), layout.copy_name(owner))
-  cell.save_sheet(folder, owner, opened, kept, turn)
+  saving.save_sheet(folder, owner, opened, kept, turn)
   tell("restored {layout.sheet_name(owner)}")
   (opened.bytes else []).utf8_lossy()
 }
@@ -251,18 +243,18 @@ fn edit_and_rank(folder: Path, owner: Owner, is_full: Bool) {
 
 fn undo_and_rank(folder: Path, owner: Owner, is_full: Bool) {
   claim never uses programs
-  claim never uses files except [files.read, cell.wait_to_undo, cell.save_sheet]
+  claim never uses files except [files.read, saving.wait_to_undo, saving.save_sheet]
 
   // Only the named sheet is saved, and it gets the very bytes that were read as its copy.
-  claim before cell.save_sheet(saved_in, saved_for, _, text, _) {
+  claim before saving.save_sheet(saved_in, saved_for, _, text, _) {
     saved_in == folder
       and saved_for == owner
-      and last cell.read_copy(folder, owner, _) returned some(kept)
+      and last saving.read_copy(folder, owner, _) returned some(kept)
       and kept == text
   }
 
   // No scene is re-ranked unless the undo was saved.
-  claim before ranking.rank(_, _) { cell.save_sheet returned _ }
+  claim before ranking.rank(_, _) { saving.save_sheet returned _ }
 
   check_known(folder, owner)
   links.check_not_hard_linked(folder, owner)
@@ -316,7 +308,7 @@ fn main() -> u8 {
     return match failure {
       cell.RefusedSheet(refused) => report_refusal(refused)
       layout.BadFile(bad) => give_up("{bad.name}: {bad.problem}")
-      cell.NothingToUndo(nothing) => give_up("nothing to undo for {nothing.owner.title()}")
+      saving.NothingToUndo(nothing) => give_up("nothing to undo for {nothing.owner.title()}")
       editing.EditorFailure(e) => give_up(editor_message(e))
       interrupts.Interrupted(interrupted) => end_by(interrupted.signal)
       io.Error(e) => give_up("{e.unquoted()}")
