@@ -12,6 +12,7 @@ import ./ranking { Policy }
 import ./scenes { Candidate }
 import ./sheet_text { Complaint }
 import ./verdicts { Scope }
+import ./warnings
 
 pub data RefusedSheet { name: Text, complaints: List<Complaint> }
 
@@ -104,10 +105,8 @@ pub fn read_policy(cell: Path) -> Policy {
       if policy.products.has(done) { policy.sheets.has(done) }
     }
 
-    // A product that was renamed would otherwise lose its rules without a word.
     if not policy.products.has(owner) {
-      if is_hidden("{owner.name}.rules") { continue }
-      warn("{sheet_name(owner)} isn't used, since products.json has no such {owner.scope.name}")
+      warnings.warn_of_unused_sheet(owner)
       continue
     }
 
@@ -155,58 +154,5 @@ pub fn read_scene(cell: Path, name: Str, products: Catalog) -> List<Candidate> {
   source = io.read("{cell}/scenes/{name}.json")
   scenes.parse(source, products) catch damaged {
     fail BadFile { name: "scenes/{name}.json", problem: damaged.message }
-  }
-}
-
-fn is_editors_leftover(name: Str) -> Bool {
-  is_hidden(name) or name.starts_with("#") or name.ends_with("~")
-}
-
-// A link may lead out of the cell, where this program can't look, so it's judged by its name.
-// Pictures and point clouds have an extension.
-fn is_folder(entry: io.Entry) -> Bool {
-  entry.stat.kind is :folder or (entry.stat.kind is :link and not entry.name.contains("."))
-}
-
-fn is_folder_of_sheets(entry: io.Entry) -> Bool {
-  is_folder(entry) and entry.name is "product" | "family" | "drafts" | "previous"
-}
-
-fn is_misnamed_sheet(entry: io.Entry) -> Bool { not entry.name.ends_with(".rules") }
-
-fn is_misnamed_scene(entry: io.Entry) -> Bool {
-  not entry.name.ends_with(".json")
-    and (is_folder(entry) or entry.name.lower_ascii().contains(".json"))
-}
-
-// Returns paths within the cell, where the folder is called `name`. It never fails, since a warning
-// mustn't cost the report.
-fn misnamed_in(folder: Path, name: Str, is_misnamed: fn(io.Entry) -> Bool) -> List<Text> {
-  entries = io.list(folder) catch e {
-    if e.reason is not :missing {
-      warn("{name} couldn't be checked for misnamed files: {e.reason}")
-    }
-
-    return []
-  }
-
-  entries
-    .filter(entry => is_misnamed(entry) and not is_editors_leftover(entry.name))
-    .map(entry => "{name}/{entry.name}")
-}
-
-// Names what may have been meant as a sheet or a scene, in order of its path.
-pub fn warn_of_misnamed_files(cell: Path) {
-  var paths = misnamed_in(rules_folder(cell), "rules", entry => not is_folder_of_sheets(entry))
-  for scope in Scope.all {
-    paths += misnamed_in(sheet_folder(cell, scope), sheet_folder_name(scope), is_misnamed_sheet)
-  }
-
-  for path in paths.sorted() {
-    warn("{path} isn't read; sheets are rules/product/NAME.rules and rules/family/NAME.rules")
-  }
-
-  for path in misnamed_in("{cell}/scenes", "scenes", is_misnamed_scene) {
-    warn("{path} isn't read; scenes are scenes/NAME.json")
   }
 }

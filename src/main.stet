@@ -12,12 +12,13 @@ import ./editing
 import ./interrupts
 import ./layout
 import ./links
-import ./messages { tell, warn }
+import ./messages { tell }
 import ./ranking { Policy }
 import ./report
 import ./saving
 import ./sheet_text
 import ./survey { Survey }
+import ./warnings
 
 // Only text that was accepted as a sheet, for the products that it covers, is saved as one.
 claim before saving.save_sheet(folder, owner, _, text, _) {
@@ -92,17 +93,7 @@ const exit_failed: u8 = 2
 
 // `grasped` has the products that have a grasp in some scene.
 fn print_with_warnings(folder: Path, policy: Policy, grasped: Set<Text>, text: Str) {
-  cell.warn_of_misnamed_files(folder)
-  if policy.sheets.is_empty() {
-    warn("no rule sheet was found, so every grasp is usable")
-  } else {
-    missing = policy.families_without_sheets(grasped)
-    for family in missing.keys().sorted() {
-      product = missing[family]
-      warn("family {family} has no sheet, so no family rule applies to product {product}")
-    }
-  }
-
+  warnings.warn_before_report(folder, policy, grasped)
   io.with_stdout(add => add(text))
 }
 

@@ -94,6 +94,18 @@ test "a sheet that nothing uses gets a warning" with scenarios {
   })
 }
 
+test "a report that's stopped still warns of an unused sheet, but not of a misnamed one"
+    with scenarios {
+  in_cell(() => {
+    write_file("rules/product/Tea.rules", "forbid\n")
+    write_file("rules/product/tea.txt", "forbid\n")
+    write_file("scenes/last.json", bin.replace("tea", "coffee"))
+    expect run_command("rank").stderr
+      == "grasp-rules: warning: rules/product/Tea.rules isn't used, since products.json has no such product\n"
+        + "grasp-rules: scenes/last.json: product coffee isn't in products.json\n"
+  })
+}
+
 test "a misnamed sheet, or folder of sheets, gets a warning" with scenarios {
   in_cartons_cell(() => {
     (file, named) = each(
