@@ -25,6 +25,12 @@ pub fn read_catalog(cell: Path) -> Catalog {
   }
 }
 
+pub fn check_known(cell: Path, owner: Owner) {
+  if not read_catalog(cell).has(owner) {
+    fail BadFile { name: "products.json", problem: "there's no {owner.title()}" }
+  }
+}
+
 // The folder for the owner's sheet was missing, or was listed and didn't have that file.
 spec fn was_found_absent(cell: Path, owner: Owner) -> Bool {
   folder = sheet_folder(cell, owner.scope)

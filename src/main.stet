@@ -7,18 +7,18 @@ import unix
 import user
 import ./catalog { Owner }
 import ./cell
+import ./cell_report
 import ./drafts
 import ./editing
 import ./interrupts
 import ./layout
 import ./links
 import ./messages { tell }
-import ./ranking { Policy }
+import ./ranking
 import ./report
 import ./saving
 import ./sheet_text
 import ./survey { Survey }
-import ./warnings
 
 // Only text that was accepted as a sheet, for the products that it covers, is saved as one.
 claim before saving.save_sheet(folder, owner, _, text, _) {
@@ -91,54 +91,6 @@ Options is cli.Cli { cell as "-C --cell FOLDER", command as "COMMAND" }
 const exit_refused: u8 = 1
 const exit_failed: u8 = 2
 
-// `grasped` has the products that have a grasp in some scene.
-fn print_with_warnings(folder: Path, policy: Policy, grasped: Set<Text>, text: Str) {
-  warnings.warn_before_report(folder, policy, grasped)
-  io.with_stdout(add => add(text))
-}
-
-// Prints nothing unless every scene can be read, so a partial report can't pass for a whole one.
-fn print_changes(folder: Path, baseline: Str, before: Policy, after: Policy, is_full: Bool) {
-  var text = "Top choice in each scene, compared with {baseline}:\n", changed = 0
-  var grasped = Set<Text>()
-  names = cell.scene_names(folder)
-  for name in names {
-    candidates = cell.read_scene(folder, name, after.products)
-    for candidate in candidates { grasped.add(candidate.product) }
-    comparison = report.compare(name, candidates, before, after, is_full)
-    text += comparison.text
-    if comparison.has_changed { changed += 1 }
-  }
-
-  text += "{changed.with_commas()} of {names.size.with_noun("scene", "scenes")} changed.\n"
-  print_with_warnings(folder, after, grasped, text)
-}
-
-fn compare_with_planner(folder: Path, policy: Policy, is_full: Bool) {
-  print_changes(folder, "the planner's", Policy { products: policy.products }, policy, is_full)
-}
-
-fn check_known(folder: Path, owner: Owner) {
-  if not cell.read_catalog(folder).has(owner) {
-    fail layout.BadFile { name: "products.json", problem: "there's no {owner.title()}" }
-  }
-}
-
-fn show(folder: Path, product: Str, is_full: Bool) {
-  claim never uses files except [files.read]
-
-  check_known(folder, Owner { scope: :product, name: product })
-  policy = cell.read_policy(folder)
-  var survey = Survey.new(product, policy), grasped = Set<Text>()
-  for name in cell.scene_names(folder) {
-    candidates = cell.read_scene(folder, name, policy.products)
-    for candidate in candidates { grasped.add(candidate.product) }
-    survey.add_scene(name, candidates, policy, is_full)
-  }
-
-  print_with_warnings(folder, policy, grasped, survey.text(policy))
-}
-
 // Fails unless the text suits the sheet's products as they are now. `name` is the text's file.
 fn check_text(folder: Path, owner: Owner, text: Str, name: Str) {
   complaints = editing.complaints_about(text, links.covered_products(folder, owner))
@@ -198,38 +150,14 @@ fn undo_sheet(folder: Path, owner: Owner) -> Text {
   (opened.bytes else []).utf8_lossy()
 }
 
-// Puts the old text back in place of the edited sheet, under each name that leads to it.
-fn policy_before(folder: Path, edited: Owner, old_text: Str, after: Policy) -> Policy {
-  var before = copy after
-  before.sheets[edited] = sheet_text.parse(old_text, after.products.products_of(edited))
-  for other, _ in after.sheets {
-    if other != edited and links.share_a_sheet(folder, edited, other) {
-      before.sheets[other] = sheet_text.parse(old_text, after.products.products_of(other))
-    }
-  }
-
-  before
-}
-
-fn compare_with_old_text(folder: Path, owner: Owner, old_text: Str, is_full: Bool) {
-  after = cell.read_policy(folder)
-
-  // A sheet that was refused never had a ranking to compare with.
-  before = policy_before(folder, owner, old_text, after) catch sheet_text.Refused(_) {
-    return compare_with_planner(folder, after, is_full)
-  }
-
-  print_changes(folder, "the one before this edit", before, after, is_full)
-}
-
 fn edit_and_rank(folder: Path, owner: Owner, is_full: Bool) {
   // No scene is re-ranked after the operator gives up on a refused sheet.
   claim before ranking.rank(_, _) { editing.revise returned _ }
 
-  check_known(folder, owner)
+  cell.check_known(folder, owner)
   links.check_not_hard_linked(folder, owner)
   old_text = interrupts.cancel_at_signal(() => edit_sheet(folder, owner))
-  compare_with_old_text(folder, owner, old_text, is_full)
+  cell_report.compare_with_old_text(folder, owner, old_text, is_full)
 }
 
 fn undo_and_rank(folder: Path, owner: Owner, is_full: Bool) {
@@ -247,9 +175,9 @@ fn undo_and_rank(folder: Path, owner: Owner, is_full: Bool) {
   // No scene is re-ranked unless the undo was saved.
   claim before ranking.rank(_, _) { saving.save_sheet returned _ }
 
-  check_known(folder, owner)
+  cell.check_known(folder, owner)
   links.check_not_hard_linked(folder, owner)
-  compare_with_old_text(folder, owner, undo_sheet(folder, owner), is_full)
+  cell_report.compare_with_old_text(folder, owner, undo_sheet(folder, owner), is_full)
 }
 
 fn run(command: Command, folder: Path, is_full: Bool) {
@@ -258,8 +186,8 @@ fn run(command: Command, folder: Path, is_full: Bool) {
     :family(name) => edit_and_rank(folder, Owner { scope: :family, name }, is_full)
     :undo(:product(name)) => undo_and_rank(folder, Owner { scope: :product, name }, is_full)
     :undo(:family(name)) => undo_and_rank(folder, Owner { scope: :family, name }, is_full)
-    :rank => compare_with_planner(folder, cell.read_policy(folder), is_full)
-    :show(name) => show(folder, name, is_full)
+    :rank => cell_report.rank(folder, is_full)
+    :show(name) => cell_report.show(folder, name, is_full)
   }
 }
 
