@@ -1,4 +1,4 @@
-// A picking cell's folder: its products, its recorded scenes and its rule sheets.
+// Reads a picking cell's folder: its products, its recorded scenes and its rule sheets.
 import io
 import system
 import ./catalog { Catalog, Owner, Product }
@@ -7,7 +7,6 @@ import ./layout {
   BadFile, check_reachable, is_hidden, rules_folder, sheet_folder, sheet_folder_name, sheet_name,
   sheet_path,
 }
-import ./messages { warn }
 import ./ranking { Policy }
 import ./scenes { Candidate }
 import ./sheet_text { Complaint }
@@ -70,16 +69,25 @@ pub fn owners_with_sheets(cell: Path, scope: Scope) -> List<Owner> {
   files.filter_map(file => Owner { scope, name: try file.strip_suffix(".rules") })
 }
 
+// Fails unless the text is accepted for the products. `name` is the file that it came from.
+pub fn parse_sheet(name: Str, text: Str, products: [Product]) -> FittedSheet {
+  claim if succeeds { sheet_text.are_rules_of(text.lines(), result.written) }
+  claim if succeeds {
+    every product in products { result.fits(product.extent) }
+  }
+
+  sheet_text.parse(text, products) catch refused {
+    fail RefusedSheet { name, complaints: refused.complaints }
+  }
+}
+
 fn read_sheet(cell: Path, owner: Owner, products: [Product]) -> FittedSheet {
   claim if succeeds { was_read(cell, owner, result.written) }
   claim if succeeds {
     every product in products { result.fits(product.extent) }
   }
 
-  text = io.read(sheet_path(cell, owner)).utf8_lossy()
-  sheet_text.parse(text, products) catch refused {
-    fail RefusedSheet { name: sheet_name(owner), complaints: refused.complaints }
-  }
+  parse_sheet(sheet_name(owner), io.read(sheet_path(cell, owner)).utf8_lossy(), products)
 }
 
 // Reads the catalog and every sheet, and fails at the first that's refused.
@@ -120,29 +128,6 @@ pub fn read_policy(cell: Path) -> Policy {
   }
 
   policy
-}
-
-// Ranking can pass over a comment that isn't UTF-8, but an edit would save it spoiled.
-pub fn text_to_edit(owner: Owner, bytes: [u8]) -> Text {
-  claim succeeds == is_utf8(bytes)
-  claim if succeeds { result.bytes == bytes }
-
-  if bytes.utf8() is some(text) { return text }
-  index = bytes.split('\n').list().find_where(line => line.utf8() is none)
-    else panic("lines that are all UTF-8 join up to UTF-8")
-  fail BadFile {
-    name: "{sheet_name(owner)}:{index + 1}",
-    problem: "isn't UTF-8, so the sheet wasn't opened",
-  }
-}
-
-// What an editor writes comes back with U+FFFD in place of any bytes that aren't UTF-8.
-pub fn warn_of_replaced_characters(owner: Owner, text: Str) {
-  for index, line in text.lines() {
-    if line.contains("\u{fffd}") {
-      warn("{sheet_name(owner)}:{index + 1}: has a character that couldn't be read as UTF-8")
-    }
-  }
 }
 
 // The names are sorted, so a report doesn't depend on the order of files on the disk.

@@ -2,23 +2,25 @@
 import cli
 import io
 import system
-import tasks
 import unix
 import user
 import ./catalog { Owner }
 import ./cell
 import ./cell_report
 import ./drafts
+import ./edit_command
 import ./editing
 import ./interrupts
 import ./layout
 import ./links
 import ./messages { tell }
-import ./ranking
 import ./report
 import ./saving
 import ./sheet_text
 import ./survey { Survey }
+import ./undo_command
+
+// The claims up to the options are about every command, so they have to be in this file.
 
 // Only text that was accepted as a sheet, for the products that it covers, is saved as one.
 claim before saving.save_sheet(folder, owner, _, text, _) {
@@ -91,101 +93,12 @@ Options is cli.Cli { cell as "-C --cell FOLDER", command as "COMMAND" }
 const exit_refused: u8 = 1
 const exit_failed: u8 = 2
 
-// Fails unless the text suits the sheet's products as they are now. `name` is the text's file.
-fn check_text(folder: Path, owner: Owner, text: Str, name: Str) {
-  complaints = editing.complaints_about(text, links.covered_products(folder, owner))
-  if not complaints.is_empty() { fail cell.RefusedSheet { name, complaints } }
-}
-
-// Returns the text that was saved before the edit, which is empty if there was none.
-fn edit_sheet(folder: Path, owner: Owner) -> Text {
-  opened = saving.snapshot_sheet(folder, owner)
-  saved = if opened.bytes is some(bytes) { cell.text_to_edit(owner, bytes) } else { "" }
-  original = if opened.bytes is none {
-    editing.template(owner)
-  } else {
-    editing.without_complaints(saved)
-  }
-
-  var text = copy original
-  {
-    products = editing.revise(edit text, folder, owner) catch sheet_text.Refused(refused) {
-      fail cell.RefusedSheet { name: layout.sheet_name(owner), complaints: refused.complaints }
-    }
-
-    // Tidying a sheet for the editor may be all that it took to mend it.
-    if text != original or not editing.complaints_about(saved, products).is_empty() {
-      turn = saving.wait_to_save(folder)
-
-      // The wait can be long, and a link may have been made meanwhile.
-      if not links.linked_owners(folder, owner).is_empty() {
-        check_text(folder, owner, text, layout.sheet_name(owner))
-      }
-
-      // A save that was canceled partway could leave it in doubt whether the sheet was replaced.
-      tasks.uncanceled(forever, () => saving.save_sheet(folder, owner, opened, text, turn))
-      tell("saved {layout.sheet_name(owner)}")
-      cell.warn_of_replaced_characters(owner, text)
-    } else if opened.bytes is not none {
-      saving.sync_sheet(folder, owner)
-    }
-  } catch failure {
-    if text != original { drafts.keep(folder, owner, text) }
-    fail failure
-  }
-
-  saved
-}
-
-// Swaps the sheet's text with its copy's, and returns the text that the sheet had.
-fn undo_sheet(folder: Path, owner: Owner) -> Text {
-  turn = saving.wait_to_undo(folder, owner)
-  opened = saving.snapshot_sheet(folder, owner)
-  kept = saving.read_copy(folder, owner, opened) else fail saving.NothingToUndo { owner }
-
-  // The edit may have mended a broken sheet, or products.json may have changed since.
-  check_text(folder, owner, kept.utf8_lossy(), layout.copy_name(owner))
-  saving.save_sheet(folder, owner, opened, kept, turn)
-  tell("restored {layout.sheet_name(owner)}")
-  (opened.bytes else []).utf8_lossy()
-}
-
-fn edit_and_rank(folder: Path, owner: Owner, is_full: Bool) {
-  // No scene is re-ranked after the operator gives up on a refused sheet.
-  claim before ranking.rank(_, _) { editing.revise returned _ }
-
-  cell.check_known(folder, owner)
-  links.check_not_hard_linked(folder, owner)
-  old_text = interrupts.cancel_at_signal(() => edit_sheet(folder, owner))
-  cell_report.compare_with_old_text(folder, owner, old_text, is_full)
-}
-
-fn undo_and_rank(folder: Path, owner: Owner, is_full: Bool) {
-  claim never uses programs
-  claim never uses files except [files.read, saving.wait_to_undo, saving.save_sheet]
-
-  // Only the named sheet is saved, and it gets the very bytes that were read as its copy.
-  claim before saving.save_sheet(saved_in, saved_for, _, text, _) {
-    saved_in == folder
-      and saved_for == owner
-      and last saving.read_copy(folder, owner, _) returned some(kept)
-      and kept == text
-  }
-
-  // No scene is re-ranked unless the undo was saved.
-  claim before ranking.rank(_, _) { saving.save_sheet returned _ }
-
-  cell.check_known(folder, owner)
-  links.check_not_hard_linked(folder, owner)
-  cell_report.compare_with_old_text(folder, owner, undo_sheet(folder, owner), is_full)
-}
-
 fn run(command: Command, folder: Path, is_full: Bool) {
   match command {
-    :product(name) => edit_and_rank(folder, Owner { scope: :product, name }, is_full)
-    :family(name) => edit_and_rank(folder, Owner { scope: :family, name }, is_full)
-    :undo(:product(name)) => undo_and_rank(folder, Owner { scope: :product, name }, is_full)
-    :undo(:family(name)) => undo_and_rank(folder, Owner { scope: :family, name }, is_full)
+    :product(name) => edit_command.run(folder, Owner { scope: :product, name }, is_full)
+    :family(name) => edit_command.run(folder, Owner { scope: :family, name }, is_full)
+    :undo(:product(name)) => undo_command.run(folder, Owner { scope: :product, name }, is_full)
+    :undo(:family(name)) => undo_command.run(folder, Owner { scope: :family, name }, is_full)
     :rank => cell_report.rank(folder, is_full)
     :show(name) => cell_report.show(folder, name, is_full)
   }
