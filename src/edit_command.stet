@@ -1,4 +1,5 @@
 // The `product` and `family` commands, which edit a sheet, save it and re-rank the scenes.
+import file_changes { Snapshot }
 import tasks
 import ./catalog { Owner }
 import ./cell
@@ -11,7 +12,6 @@ import ./links
 import ./messages { tell, warn }
 import ./ranking
 import ./saving
-import ./sheet_text
 
 // Ranking can pass over a comment that isn't UTF-8, but an edit would save it spoiled.
 fn text_to_edit(owner: Owner, bytes: [u8]) -> Text {
@@ -36,50 +36,51 @@ fn warn_of_replaced_characters(owner: Owner, text: Str) {
   }
 }
 
-// Fails unless the text suits the sheet's products as they are now. `name` is the text's file.
-fn check_text(folder: Path, owner: Owner, text: Str, name: Str) {
+// The wait for a turn to save can be long, and a link to the sheet may have been made meanwhile.
+// Its products weren't among those that the text was accepted for when the editor closed. A sheet
+// with no link isn't checked again, since that can be slow.
+fn check_again_if_linked(folder: Path, owner: Owner, text: Str) {
+  if links.linked_owners(folder, owner).is_empty() { return }
+
   complaints = editing.complaints_about(text, links.covered_products(folder, owner))
-  if not complaints.is_empty() { fail cell.RefusedSheet { name, complaints } }
+  if not complaints.is_empty() {
+    fail cell.RefusedSheet { name: sheet_name(owner), complaints }
+  }
 }
 
-// Returns the text that was saved before the edit, which is empty if there was none.
-fn edit_sheet(folder: Path, owner: Owner) -> Text {
-  opened = saving.snapshot_sheet(folder, owner)
-  saved = if opened.bytes is some(bytes) { text_to_edit(owner, bytes) } else { "" }
-  original = if opened.bytes is none {
-    editing.template(owner)
-  } else {
-    editing.without_complaints(saved)
-  }
+fn save_edit(folder: Path, owner: Owner, snapshot: Snapshot, text: Str) {
+  turn = saving.wait_to_save(folder)
+  check_again_if_linked(folder, owner, text)
 
-  var text = copy original
+  // A save that was canceled partway could leave it in doubt whether the sheet was replaced.
+  tasks.uncanceled(forever, () => saving.save_sheet(folder, owner, snapshot, text, turn))
+  tell("saved {sheet_name(owner)}")
+  warn_of_replaced_characters(owner, text)
+}
+
+// Returns the text that the sheet had before the edit, which is empty if there was no sheet.
+fn edit_sheet(folder: Path, owner: Owner) -> Text {
+  snapshot = saving.snapshot_sheet(folder, owner)
+  is_new = snapshot.bytes is none
+  old_text = text_to_edit(owner, snapshot.bytes else [])
+  first_shown = if is_new { editing.template(owner) } else { editing.without_complaints(old_text) }
+
+  var typed = copy first_shown
   {
-    products = editing.revise(edit text, folder, owner) catch sheet_text.Refused(refused) {
-      fail cell.RefusedSheet { name: sheet_name(owner), complaints: refused.complaints }
-    }
+    products = editing.revise(edit typed, folder, owner)
 
     // Tidying a sheet for the editor may be all that it took to mend it.
-    if text != original or not editing.complaints_about(saved, products).is_empty() {
-      turn = saving.wait_to_save(folder)
-
-      // The wait can be long, and a link may have been made meanwhile.
-      if not links.linked_owners(folder, owner).is_empty() {
-        check_text(folder, owner, text, sheet_name(owner))
-      }
-
-      // A save that was canceled partway could leave it in doubt whether the sheet was replaced.
-      tasks.uncanceled(forever, () => saving.save_sheet(folder, owner, opened, text, turn))
-      tell("saved {sheet_name(owner)}")
-      warn_of_replaced_characters(owner, text)
-    } else if opened.bytes is not none {
+    if typed != first_shown or not editing.complaints_about(old_text, products).is_empty() {
+      save_edit(folder, owner, snapshot, typed)
+    } else if not is_new {
       saving.sync_sheet(folder, owner)
     }
   } catch failure {
-    if text != original { drafts.keep(folder, owner, text) }
+    if typed != first_shown { drafts.keep(folder, owner, typed) }
     fail failure
   }
 
-  saved
+  old_text
 }
 
 pub fn run(folder: Path, owner: Owner, is_full: Bool) {

@@ -4,6 +4,8 @@ import io
 import tasks
 import user
 import ./catalog { Owner, Product }
+import ./cell { RefusedSheet }
+import ./layout { sheet_name }
 import ./links
 import ./sheet_text { Complaint }
 
@@ -131,6 +133,8 @@ pub fn revise(edit text: Text, folder: Path, owner: Owner) -> List<Product> {
     products = links.covered_products(folder, owner)
     shown = replace(edit complaints, complaints_about(text, products))
     if complaints.is_empty() { return products }
-    if text == earlier and complaints == shown { fail sheet_text.Refused { complaints } }
+    if text == earlier and complaints == shown {
+      fail RefusedSheet { name: sheet_name(owner), complaints }
+    }
   }
 }

@@ -34,8 +34,8 @@ claim before saving.save_sheet(_, _, _, _, _) {
 }
 
 // A save is checked against that same sheet as it was before the editor opened.
-claim before saving.save_sheet(folder, owner, opened, _, _) {
-  last saving.snapshot_sheet(folder, owner) returned seen and identical(seen, opened)
+claim before saving.save_sheet(folder, owner, snapshot, _, _) {
+  last saving.snapshot_sheet(folder, owner) returned seen and identical(seen, snapshot)
 }
 
 claim before saving.snapshot_sheet(_, _) { editing.revise never called }

@@ -70,7 +70,7 @@ spec fn is_copy_or_spare(cell: Path, owner: Owner, path: Path) -> Bool {
 
 // Replaces the sheet, and keeps what it held as its copy. Fails if someone else has saved the sheet
 // since the snapshot.
-pub fn save_sheet(cell: Path, owner: Owner, opened: Snapshot, text: [u8], _turn: io.Lock) {
+pub fn save_sheet(cell: Path, owner: Owner, snapshot: Snapshot, text: [u8], _turn: io.Lock) {
   claim never uses files except [
     files.read,
     sync_sheet,
@@ -82,7 +82,7 @@ pub fn save_sheet(cell: Path, owner: Owner, opened: Snapshot, text: [u8], _turn:
   ]
 
   claim before Snapshot.replace_if_unchanged(seen, path, bytes, _) {
-    identical(seen, opened) and path == sheet_path(cell, owner) and bytes == text
+    identical(seen, snapshot) and path == sheet_path(cell, owner) and bytes == text
   }
 
   claim if succeeds { Snapshot.replace_if_unchanged returned _ }
@@ -96,7 +96,7 @@ pub fn save_sheet(cell: Path, owner: Owner, opened: Snapshot, text: [u8], _turn:
   claim before Snapshot.replace_if_unchanged(_, _, _, _) {
     last io.save(path, bytes, _) returned _
       and path == copy_path(cell, owner)
-      and bytes == (opened.bytes else [])
+      and bytes == (snapshot.bytes else [])
   }
 
   // Apart from the sheet, only this owner's copy and spare are written.
@@ -111,22 +111,22 @@ pub fn save_sheet(cell: Path, owner: Owner, opened: Snapshot, text: [u8], _turn:
 
   check_not_hard_linked(cell, owner)
   io.make_folders(sheet_folder(cell, owner.scope))
-  if file_changes.snapshot(sheet_path(cell, owner)).bytes != opened.bytes {
+  if file_changes.snapshot(sheet_path(cell, owner)).bytes != snapshot.bytes {
     fail saved_by_someone_else(owner)
   }
 
   // The spare and the copy are about to be replaced, and may have the sheet's only synced text.
-  if opened.bytes is not none { sync_sheet(cell, owner) }
+  if snapshot.bytes is not none { sync_sheet(cell, owner) }
 
-  earlier = read_copy(cell, owner, opened)
+  earlier = read_copy(cell, owner, snapshot)
   match earlier {
     some(bytes) => io.save(spare_path(cell, owner), bytes)
     none => io.remove(spare_path(cell, owner))
   }
 
   {
-    io.save(copy_path(cell, owner), opened.bytes else [])
-    opened.replace_if_unchanged(sheet_path(cell, owner), text)
+    io.save(copy_path(cell, owner), snapshot.bytes else [])
+    snapshot.replace_if_unchanged(sheet_path(cell, owner), text)
   } catch failure {
     put_copy_back(cell, owner, earlier, text) catch e { warn(e.unquoted()) }
     if failure.reason is :changed { fail saved_by_someone_else(owner) }
