@@ -42,7 +42,7 @@ fn warn_of_replaced_characters(owner: Owner, text: Str) {
 fn check_again_if_linked(folder: Path, owner: Owner, text: Str) {
   if links.linked_owners(folder, owner).is_empty() { return }
 
-  complaints = editing.complaints_about(text, links.covered_products(folder, owner))
+  complaints = editing.check_interruptibly(text, links.covered_products(folder, owner))
   if not complaints.is_empty() {
     fail cell.RefusedSheet { name: sheet_name(owner), complaints }
   }
@@ -70,7 +70,7 @@ fn edit_sheet(folder: Path, owner: Owner) -> Text {
     products = editing.revise(edit typed, folder, owner)
 
     // Tidying a sheet for the editor may be all that it took to mend it.
-    if typed != first_shown or not editing.complaints_about(old_text, products).is_empty() {
+    if typed != first_shown or not editing.check_interruptibly(old_text, products).is_empty() {
       save_edit(folder, owner, snapshot, typed)
     } else if not is_new {
       saving.sync_sheet(folder, owner)

@@ -5,6 +5,7 @@ import tasks
 import user
 import ./catalog { Owner, Product }
 import ./cell { RefusedSheet }
+import ./interrupts { Canceled }
 import ./layout { sheet_name }
 import ./links
 import ./sheet_text { Complaint }
@@ -84,10 +85,10 @@ fn with_complaints(text: Str, complaints: [Complaint]) -> Text {
   lines.map(line => line + "\n").join("")
 }
 
-// A large family's sheet can take a minute to check, so this stops if it's canceled.
-pub fn complaints_about(text: Str, products: [Product]) -> List<Complaint> {
-  cores.compute(() => sheet_text.complaints_about(text, products))
-    else fail io.error(".", :canceled)
+// Returns no complaints if the sheet is accepted. A large family's sheet can take a minute to
+// check, so a signal can cancel this.
+pub fn check_interruptibly(text: Str, products: [Product]) -> List<Complaint> {
+  cores.compute(() => sheet_text.complaints_about(text, products)) else fail Canceled {}
 }
 
 // A signal can come as the editor closes, before its file has been read back.
@@ -99,6 +100,8 @@ fn rescue(edit text: Text, file: Path) {
 fn open_editor(edit text: Text, complaints: [Complaint]) {
   folder = io.temp_folder()
   result = user.any_editor(with_complaints(text, complaints), folder, ".rules") catch e {
+    // Only the error says which file in the folder the editor had. Its path is plain text, which
+    // can't be opened, so the file's name is cut from it and put back under the folder's Path.
     if e.reason is :canceled and e.path.cut_last('/') is (_, some(name)) {
       rescue(edit text, "{folder}/{name}")
     }
@@ -123,7 +126,7 @@ fn open_editor(edit text: Text, complaints: [Complaint]) {
 pub fn revise(edit text: Text, folder: Path, owner: Owner) -> List<Product> {
   claim if succeeds { sheet_text.parse(text, result) returned _ }
 
-  var complaints = complaints_about(text, links.covered_products(folder, owner))
+  var complaints = check_interruptibly(text, links.covered_products(folder, owner))
   loop {
     earlier = copy text
     open_editor(edit text, complaints)
@@ -131,7 +134,7 @@ pub fn revise(edit text: Text, folder: Path, owner: Owner) -> List<Product> {
     // The links and products.json may have changed while the editor was open.
     links.check_not_hard_linked(folder, owner)
     products = links.covered_products(folder, owner)
-    shown = replace(edit complaints, complaints_about(text, products))
+    shown = replace(edit complaints, check_interruptibly(text, products))
     if complaints.is_empty() { return products }
     if text == earlier and complaints == shown {
       fail RefusedSheet { name: sheet_name(owner), complaints }
