@@ -52,11 +52,8 @@ pub fn rank(folder: Path, is_full: Bool) {
 // Puts the old text back in place of the edited sheet, under each name that leads to it.
 fn policy_before(folder: Path, edited: Owner, old_text: Str, after: Policy) -> Policy {
   var before = copy after
-  before.sheets[edited] = sheet_text.parse(old_text, after.products.products_of(edited))
-  for other, _ in after.sheets {
-    if other != edited and links.share_a_sheet(folder, edited, other) {
-      before.sheets[other] = sheet_text.parse(old_text, after.products.products_of(other))
-    }
+  for owner in [edited] + links.linked_among(folder, edited, after.sheets.keys()) {
+    before.sheets[owner] = sheet_text.parse(old_text, after.products.products_of(owner))
   }
 
   before

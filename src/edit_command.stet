@@ -88,7 +88,10 @@ pub fn run(folder: Path, owner: Owner, is_full: Bool) {
   claim before ranking.rank(_, _) { editing.revise returned _ }
 
   cell.check_known(folder, owner)
+
+  // The operator shouldn't type an edit that can't be saved.
   links.check_not_hard_linked(folder, owner)
+
   old_text = interrupts.cancel_at_signal(() => edit_sheet(folder, owner))
   cell_report.compare_with_old_text(folder, owner, old_text, is_full)
 }

@@ -131,8 +131,11 @@ pub fn revise(edit text: Text, folder: Path, owner: Owner) -> List<Product> {
     earlier = copy text
     open_editor(edit text, complaints)
 
-    // The links and products.json may have changed while the editor was open.
+    // If the sheet was hard-linked while it was open, no mending could get it saved, so it mustn't
+    // reopen with complaints about the other sheet's products.
     links.check_not_hard_linked(folder, owner)
+
+    // Symbolic links and products.json may have changed too.
     products = links.covered_products(folder, owner)
     shown = replace(edit complaints, check_interruptibly(text, products))
     if complaints.is_empty() { return products }

@@ -2,6 +2,7 @@
 import file_details
 import io
 import system
+import unix
 import ./catalog { Owner, Product }
 import ./cell { owners_with_sheets, read_catalog }
 import ./layout { BadFile, sheet_folder, sheet_name, sheet_path }
@@ -34,70 +35,102 @@ fn Place.is_same(self, other: Place) -> Bool {
   @name == other.name and io.is_same_file(@folder, other.folder)
 }
 
-// One owner's sheet may be a link to another's, and then an edit changes both.
-pub fn share_a_sheet(cell: Path, first: Owner, second: Owner) -> Bool {
-  io.is_same_file(sheet_path(cell, first), sheet_path(cell, second))
-}
-
-fn share_a_folder(cell: Path, first: Owner, second: Owner) -> Bool {
-  io.is_same_file(sheet_folder(cell, first.scope), sheet_folder(cell, second.scope))
-}
-
 // Where the sheet's text is, or will be once it has been saved.
 fn sheet_end(cell: Path, owner: Owner) -> Place {
   Place { folder: sheet_folder(cell, owner.scope), name: "{owner.name}.rules" }.end()
+}
+
+// Returns none if the sheet was never saved.
+fn sheet_file(cell: Path, owner: Owner) -> unix.Metadata? {
+  file_details.metadata(sheet_path(cell, owner), follow: true)
+}
+
+// How two owners can have one sheet. A save gives a new file to the place where the sheet ends, so
+// all that matters is whether the other sheet ends there too.
+type Link =
+  | symbolic  // It does, by a link to the sheet or to its folder, so it follows each save.
+  | hard      // It's the same file in another place, so a save would leave it with the old rules.
+
+// The sheet that the others are compared with.
+data Target { folder: Path, end: Place, file: unix.Metadata? }
+
+// Returns none if the other owner's sheet is a separate one.
+fn Target.link_from(self, cell: Path, other: Owner) -> Link? {
+  ends_here = sheet_end(cell, other).is_same(@end)
+
+  // A link within the folder counts without comparing files. There's none before the first save,
+  // and a link that leaves the folder and comes back can't be opened.
+  if ends_here and io.is_same_file(@folder, sheet_folder(cell, other.scope)) { return :symbolic }
+
+  file = try @file
+  if not file.is_same_file(try sheet_file(cell, other)) { return none }
+  if ends_here { :symbolic } else { :hard }
 }
 
 // A sheet that can't be reached stops the report, but not the saving of another. So it's passed
 // over.
 fn is_out_of_reach(e: io.Error) -> Bool { e.reason is :denied | :invalid | :not_folder }
 
-// The other owners whose sheets pass the test.
-fn others_where(cell: Path, owner: Owner, passes: fn(Owner) -> Bool fails io.Error) -> List<Owner> {
-  var found = List<Owner>()
+// Finds which of these owners have this owner's sheet too, and how each of them does.
+fn links_among(cell: Path, owner: Owner, others: [Owner]) -> List<(Owner, Link)> {
+  target = Target {
+    folder: sheet_folder(cell, owner.scope),
+    end: sheet_end(cell, owner),
+    file: sheet_file(cell, owner) catch e {
+      if is_out_of_reach(e) { none } else { fail e }
+    },
+  }
+
+  others.filter_map(other => {
+    if other == owner { return none }
+    link = target.link_from(cell, other) catch e {
+      if is_out_of_reach(e) { none } else { fail e }
+    }
+
+    (other, try link)
+  })
+}
+
+// Those of the others who have this owner's sheet too, by either kind of link.
+pub fn linked_among(cell: Path, owner: Owner, others: [Owner]) -> List<Owner> {
+  links_among(cell, owner, others).map(((other, _)) => other)
+}
+
+// Everyone who has a sheet, or could get one by this owner's first save, with products first.
+fn possible_sharers(cell: Path, owner: Owner) -> List<Owner> {
+  var owners = List<Owner>()
   for scope in Scope.all {
-    var others = owners_with_sheets(cell, scope) catch failure {
+    owners += owners_with_sheets(cell, scope) catch failure {
       if failure is io.Error(e) and not is_out_of_reach(e) { fail e }
       continue
     }
 
     // If one folder is a link to the other, a first save gives a sheet to both owners of its name.
-    others.push_unique(Owner { scope, name: owner.name })
-    found += others.filter(other => {
-      other != owner
-        and (passes(other) catch e {
-          if is_out_of_reach(e) { false } else { fail e }
-        })
-    })
+    owners.push_unique(Owner { scope, name: owner.name })
   }
 
-  found
+  owners
 }
 
-// The owners whose sheets are links to this one. A link may have been made before the sheet's first
-// save, when there's no file to compare.
+// Everyone else in the cell who has this owner's sheet, by either kind of link.
 pub fn linked_owners(cell: Path, owner: Owner) -> List<Owner> {
-  end = sheet_end(cell, owner)
-  others_where(cell, owner, other => {
-    (sheet_end(cell, other).is_same(end) and share_a_folder(cell, owner, other))
-      or share_a_sheet(cell, owner, other)
-  })
+  linked_among(cell, owner, possible_sharers(cell, owner))
 }
 
-// A save gives the sheet a new file, so another sheet that's a hard link would keep the old rules.
+// Fails if a save would leave behind the sheet of another product or family in products.json. The
+// call in saving.save_sheet is what prevents that. The others stop a command sooner, and each says
+// why.
 pub fn check_not_hard_linked(cell: Path, owner: Owner) {
-  file = file_details.metadata(sheet_path(cell, owner), follow: true) else return
+  // Nearly every file has one name, and then there's no need to look at the other sheets.
+  file = sheet_file(cell, owner) else return
   if file.links == 1 { return }
 
-  end = sheet_end(cell, owner)
-  parted = others_where(cell, owner, other => {
-    share_a_sheet(cell, owner, other) and not sheet_end(cell, other).is_same(end)
-  })
-
+  linked = links_among(cell, owner, possible_sharers(cell, owner))
+  parted = linked.filter(((_, link)) => link is :hard)
   if parted.is_empty() { return }
 
   products = read_catalog(cell)
-  other = parted.first_where(other => products.has(other)) else return
+  (other, _) = parted.first_where(((other, _)) => products.has(other)) else return
   fail BadFile {
     name: sheet_name(owner),
     problem: "it's hard-linked to {sheet_name(other)}, which a save would leave behind",

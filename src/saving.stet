@@ -109,7 +109,9 @@ pub fn save_sheet(cell: Path, owner: Owner, snapshot: Snapshot, text: [u8], _tur
   // Once the sheet has been replaced, the copy stays.
   claim if succeeds { put_copy_back never called }
 
+  // A hard link may have been made during the wait for this turn.
   check_not_hard_linked(cell, owner)
+
   io.make_folders(sheet_folder(cell, owner.scope))
   if file_changes.snapshot(sheet_path(cell, owner)).bytes != snapshot.bytes {
     fail saved_by_someone_else(owner)

@@ -39,6 +39,9 @@ pub fn run(folder: Path, owner: Owner, is_full: Bool) {
   claim before ranking.rank(_, _) { saving.save_sheet returned _ }
 
   cell.check_known(folder, owner)
+
+  // A hard link is reported even if there's no copy, or the copy would be refused.
   links.check_not_hard_linked(folder, owner)
+
   cell_report.compare_with_old_text(folder, owner, undo_sheet(folder, owner), is_full)
 }

@@ -5,6 +5,7 @@ import system
 import server/scenarios { CommandResult, read_file, remove_file, run_command, wait, write_file }
 import ../main { edit_during, in_cell, in_linkable_cell, rules_files, will_type, write_products }
 import ./fixtures { cereal_sheet, measured_label, sized_tea, tea_copy, tea_draft, tea_sheet }
+import ./outputs { failure }
 
 // Ways to spell the folder rules/product in a link that's in it. `same` is a link to that folder.
 table Spelling | text: Str {
@@ -161,5 +162,14 @@ test "a sheet that's hard-linked while it's open isn't reopened for the other's 
     result = change_at(:in_editor, "product tea", () => Twin.product.make())
     expect result.exit_code == 2 and result.stderr.contains(cereal_sheet)
     expect read_file("shown/2") is none and read_file(tea_draft) == measured_label
+  })
+}
+
+test "an undo names a hard link even if there's no copy" with scenarios {
+  in_linkable_cell(() => {
+    write_file(tea_sheet, "")
+    Twin.product.make()
+    expect run_command("undo product tea")
+      == failure("{tea_sheet}: it's hard-linked to {cereal_sheet}, which a save would leave behind")
   })
 }
