@@ -3,8 +3,8 @@ import printf
 import unicode
 import ./catalog { Owner }
 import ./ranking { Entry, Policy }
+import ./rule_printing { degrees_text }
 import ./scenes { Candidate }
-import ./sheet_text { degrees_text }
 import ./sheets { Rule }
 import ./verdicts { Scope, Verdict }
 

@@ -2,6 +2,7 @@
 import ./catalog { Product }
 import ./extents { Bounds, End, Extent, Length, Percent, Range }
 import ./fitting { FittedSheet, WrittenRule }
+import ./rule_printing
 import ./sheets { Conflict, Degrees, Effect, Rule, Side, Tilt, TiltLimit }
 import ./zones { Millimeters, Span, Zone }
 
@@ -186,41 +187,12 @@ fn parse_rule(line: Size, text: Str) -> WrittenRule? {
   }
 }
 
-pub fn degrees_text(degrees: Degrees) -> Text { degrees.text().without_trailing_zeros() }
-
-pub fn length_text(length: Millimeters) -> Text { length.text().without_trailing_zeros() }
-
-fn range_text(low: Millimeters, high: Millimeters) -> Text {
-  "{length_text(low)}..{length_text(high)}"
-}
-
-// An axis with no bounds is left out.
-pub fn zone_words(zone: Zone) -> List<Text> {
-  var words = List<Text>()
-  for (axis, span) in [("x", zone.x), ("y", zone.y), ("z", zone.z)] {
-    if span != zones.whole_axis { words += [Text(axis), range_text(span.low, span.high)] }
-  }
-
-  words
-}
-
-// Writes a rule as the operator could have typed it.
-pub fn rule_text(rule: Rule) -> Text {
-  effect: Text = match rule.effect {
-    :forbid => "forbid"
-    :prefer => "prefer"
-    :max_tilt(limit) if limit.side is :plus_z => "max-tilt {degrees_text(limit.largest)}"
-    :max_tilt(limit) => "max-tilt {degrees_text(limit.largest)} from {limit.side.label}"
-  }
-
-  ([effect] + zone_words(rule.zone)).join(" ")
-}
-
 fn describe(effect: Effect) -> Text {
   match effect {
     :forbid => "forbids"
     :prefer => "prefers"
-    :max_tilt(limit) => "sets max-tilt {degrees_text(limit.largest)} from {limit.side.label} in"
+    :max_tilt(limit) =>
+      "sets max-tilt {rule_printing.degrees_text(limit.largest)} from {limit.side.label} in"
   }
 }
 
@@ -241,8 +213,7 @@ fn complain_of_misfit(rule: WrittenRule, product: Product) -> Complaint? {
       line: rule.line,
       message: match misfit {
         :no_extent => "product {product.name} has no extent in products.json"
-        :flat_or_backward(word, low, high) =>
-          "the range {word} comes to {range_text(low, high)} for product {product.name}"
+        :flat_or_backward(word, low, high) => "the range {word} comes to {rule_printing.range_text(low, high)} for product {product.name}"
       },
     }
   }

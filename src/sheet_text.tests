@@ -97,17 +97,6 @@ test "a damaged line is read as a rule or complained about, and never skipped" (
   expect sheet.rules.size == 1
 }
 
-test "a rule that's written out reads back as the same rule" (
-  effect: Effect,
-  x: Span?,
-  y: Span?,
-  z: Span?,
-) {
-  all = zones.whole_axis
-  rule = Rule { line: 1, effect, zone: Zone { x: x else all, y: y else all, z: z else all } }
-  expect fixed_sheet(rule_text(rule)).rules == [rule]
-}
-
 fn carton(name: Str, length: Length) -> Product {
   side = Reach { min: -30, max: 30 }
   Product { name, extent: Extent { x: Reach { min: 0, max: length }, y: side, z: side } }

@@ -2,8 +2,8 @@
 import printf
 import ./ranking { Policy }
 import ./report
+import ./rule_printing { length_text }
 import ./scenes { Candidate }
-import ./sheet_text { length_text }
 import ./verdicts { Reason, Verdict }
 
 // How many of the product's grasps are in a rule's box, and how many verdicts cite the rule.
@@ -58,7 +58,7 @@ pub fn Survey.add_scene(
 
 pub fn Survey.text(self, policy: Policy) -> Text {
   size = if policy.products.extent_of(@product) is some(extent) {
-    sheet_text.zone_words(extent.zone()).join(" ")
+    rule_printing.zone_words(extent.zone()).join(" ")
   } else {
     "no extent"
   }
@@ -67,7 +67,7 @@ pub fn Survey.text(self, policy: Policy) -> Text {
   for Tally { reason, holds, decides } in @tallies {
     place = report.source(reason.scope, reason.rule.line, @product, policy)
     counts = "holds {holds.with_commas()}, decides {decides.with_commas()}"
-    text += "{place}: {sheet_text.rule_text(reason.rule)}; {counts}\n"
+    text += "{place}: {rule_printing.rule_text(reason.rule)}; {counts}\n"
   }
 
   text + @grasp_lines
