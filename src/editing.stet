@@ -8,6 +8,7 @@ import ./cell { RefusedSheet }
 import ./interrupts { Canceled }
 import ./layout { sheet_name }
 import ./links
+import ./rule_parsing
 import ./sheet_text { Complaint }
 
 // Complaints go at the ends of their lines, so the line numbers in them stay true. Each has a mark
@@ -42,7 +43,7 @@ pub fn template(owner: Owner) -> Text {
 // closing mark is gone, since there's then no telling which words are the operator's.
 fn after_complaint(text: Str) -> Str? {
   (message, after) = text.cut_text(closing)
-  if message.has('#') or sheet_text.find_stray_break(message) is not none { return none }
+  if message.has('#') or rule_parsing.find_stray_break(message) is not none { return none }
   after
 }
 
@@ -58,7 +59,7 @@ fn line_without_complaints(line: Str) -> Text {
 
     // The editor showed what follows on this line as a comment, so it has to stay one.
     rest = typed.trim_start_chars(" ")
-    is_at_end = rest.is_blank() or sheet_text.find_stray_break(rest) == 0
+    is_at_end = rest.is_blank() or rule_parsing.find_stray_break(rest) == 0
     if not is_at_end and not rest.starts_with("#") { kept += "# " }
   }
 
