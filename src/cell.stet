@@ -9,7 +9,8 @@ import ./layout {
 }
 import ./ranking { Policy }
 import ./scenes { Candidate }
-import ./sheet_text { Complaint }
+import ./faults { Complaint }
+import ./sheet_text
 import ./verdicts { Scope }
 import ./warnings
 

@@ -5,11 +5,12 @@ import tasks
 import user
 import ./catalog { Owner, Product }
 import ./cell { RefusedSheet }
+import ./faults { Complaint }
 import ./interrupts { Canceled }
 import ./layout { sheet_name }
 import ./links
 import ./rule_parsing
-import ./sheet_text { Complaint }
+import ./sheet_text
 
 // Complaints go at the ends of their lines, so the line numbers in them stay true. Each has a mark
 // at its end too, which tells it from what the operator types after it.

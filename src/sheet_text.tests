@@ -1,5 +1,7 @@
-import ./extents { Reach }
+import ./extents { Extent, Length, Reach }
 import ./samples { fixed_sheet }
+import ./sheets { Rule, TiltLimit }
+import ./zones { Millimeters, Span, Zone }
 
 fn messages(text: Str, products: [Product] = []) -> List<Text> {
   complaints_about(text, products).map(complaint => "{complaint.line}: {complaint.message}")
