@@ -50,6 +50,7 @@ pub spec fn misfits(rule: WrittenRule, products: [Product]) -> Bool {
   any product in products { rule.on(product.extent) is none }
 }
 
+// For some product, the rule can't be placed or disagrees with another.
 pub spec fn is_at_fault(rule: WrittenRule, written: [WrittenRule], products: [Product]) -> Bool {
   misfits(rule, products) or any other in written { clash(rule, other, products) }
 }
@@ -59,7 +60,8 @@ pub spec fn are_placed(written: [WrittenRule], extent: Extent?, rules: [Rule]) -
   rules.size == written.size and every index, rule in written { rule.on(extent) == rules[index] }
 }
 
-fn sheet_on(written: [WrittenRule], extent: Extent?) -> Sheet? {
+// Returns none if a rule can't be placed on this extent, or two disagree there.
+fn place_all(written: [WrittenRule], extent: Extent?) -> Sheet? {
   claim if result is some(sheet) { are_placed(written, extent, sheet.rules) }
   claim (result is none) == any rule in written {
     rule.on(extent) is none or any other in written { disagree_on(rule, other, extent) }
@@ -90,7 +92,7 @@ pub fn FittedSheet.of(written: [WrittenRule], products: [Product]) -> FittedShee
   }
 
   if not has_measured_end(written) {
-    return FittedSheet { written, placements: :fixed(try sheet_on(written, none)) }
+    return FittedSheet { written, placements: :fixed(try place_all(written, none)) }
   }
 
   if Sheet.of(placed(written, none)) is none { return none }
@@ -100,10 +102,10 @@ pub fn FittedSheet.of(written: [WrittenRule], products: [Product]) -> FittedShee
 
   var by_extent = Map<Extent?, Sheet>()
   for product in products {
-    invariant every extent, _ in by_extent { sheet_on(written, extent) is not none }
+    invariant every extent, _ in by_extent { place_all(written, extent) is not none }
 
     if by_extent.has(product.extent) { continue }
-    by_extent[product.extent] = try sheet_on(written, product.extent)
+    by_extent[product.extent] = try place_all(written, product.extent)
   }
 
   FittedSheet { written, placements: :by_extent(by_extent) }

@@ -35,7 +35,8 @@ pub spec fn Policy.is_fitted_to(self, product: Str) -> Bool {
   }
 }
 
-fn Policy.sheet_on(self, owner: Owner, extent: Extent?) -> read Sheet {
+// The owner's sheet as it was placed on this extent, which is empty if the owner has none.
+fn Policy.sheet_of(self, owner: Owner, extent: Extent?) -> read Sheet {
   from self
 
   if @sheets.get(owner) is some(sheet) { sheet.on(extent) } else { no_rules }
@@ -47,9 +48,9 @@ pub fn Policy.rulebook(self, product: Str) -> Rulebook {
 
   extent = @products.extent_of(product)
   Rulebook {
-    product: @sheet_on(Owner { scope: :product, name: product }, extent),
+    product: @sheet_of(Owner { scope: :product, name: product }, extent),
     family: if @products.family_of(product) is some(owner) {
-      @sheet_on(owner, extent)
+      @sheet_of(owner, extent)
     } else {
       no_rules
     },

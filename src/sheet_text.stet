@@ -28,7 +28,7 @@ spec fn is_on_its_line(lines: [Str], rule: WrittenRule) -> Bool {
 }
 
 // The line can't be read, or for some product its rule can't be placed or disagrees with another's.
-spec fn is_at_fault(lines: [Str], products: [Product], number: Size) -> Bool {
+spec fn is_bad_line(lines: [Str], products: [Product], number: Size) -> Bool {
   is_unreadable(lines, number) or any rule: WrittenRule {
     rule.line == number
       and is_on_its_line(lines, rule)
@@ -68,32 +68,32 @@ fn parse_lines(lines: [Str]) -> (List<WrittenRule>, List<Complaint>) {
   (rules, mistakes)
 }
 
-// Reads a sheet for the products that it covers, and fails with every line that's at fault.
+// Reads a sheet for the products that it covers, and fails with a complaint for each bad line.
 pub fn parse(text: Str, products: [Product]) -> FittedSheet {
   claim if succeeds { are_rules_of(text.lines(), result.written) }
   claim if succeeds {
     every product in products { result.fits(product.extent) }
   }
 
-  // A sheet is refused just when a line is at fault, and the complaints are about just those lines.
-  claim fails == any number: Size { is_at_fault(text.lines(), products, number) }
+  // A sheet is refused just when it has a bad line, and the complaints are about just those lines.
+  claim fails == any number: Size { is_bad_line(text.lines(), products, number) }
   claim if fails Refused(refused) {
     every number: Size {
-      mentions(refused.complaints, number) == is_at_fault(text.lines(), products, number)
+      mentions(refused.complaints, number) == is_bad_line(text.lines(), products, number)
     }
   }
 
   (rules, mistakes) = parse_lines(text.lines())
   if mistakes.is_empty() and FittedSheet.of(rules, products) is some(sheet) { return sheet }
 
-  // Either a mistake or a rule names a line that's at fault.
+  // Either a mistake or a rule names a bad line.
   prove if mistakes.first() is some(first) {
-    mentions(mistakes, first.line) and is_at_fault(text.lines(), products, first.line)
+    mentions(mistakes, first.line) and is_bad_line(text.lines(), products, first.line)
   }
 
   prove every rule in rules {
     if fitting.is_at_fault(rule, rules, products) {
-      is_on_its_line(text.lines(), rule) and is_at_fault(text.lines(), products, rule.line)
+      is_on_its_line(text.lines(), rule) and is_bad_line(text.lines(), products, rule.line)
     }
   }
 
