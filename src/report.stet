@@ -72,11 +72,11 @@ fn change_line(candidate: Candidate, before: Policy, after: Policy) -> Text {
 fn override_notes(top: Candidate, policy: Policy) -> Text {
   rules = policy.rulebook(top.product)
   var notes = ""
-  if rules.family_ban(top.grasp.contact) is some(ban) {
-    notes += "  note: {id_text(top)} is in a forbidden zone {overridden(ban.line, top, policy)}"
+  if rules.broken_family_zone(top.grasp) is some(Rule { line, .. }) {
+    notes += "  note: {id_text(top)} is in a forbidden zone {overridden(line, top, policy)}"
   }
 
-  if rules.exceeded_family_limit(top.grasp) is some(Rule { line, effect: :max_tilt(limit), .. }) {
+  if rules.broken_family_limit(top.grasp) is some(Rule { line, effect: :max_tilt(limit), .. }) {
     tilt = degrees_text(top.grasp.tilt_from(limit.side))
     excess = "tilts {tilt} degrees, over a limit of {degrees_text(limit.largest)}"
     notes += "  note: {id_text(top)} {excess} {overridden(line, top, policy)}"

@@ -68,6 +68,10 @@ pub spec fn is_forbidden(rules: ItemRules, point: Point) -> Bool {
     }
 }
 
+spec fn trespasses(grasp: Grasp, rule: Rule) -> Bool {
+  rule.effect is :forbid and rule.zone.contains(grasp.contact)
+}
+
 spec fn exceeds(grasp: Grasp, rule: Rule) -> Bool {
   rule.effect is :max_tilt(limit)
     and rule.zone.contains(grasp.contact)
@@ -76,7 +80,7 @@ spec fn exceeds(grasp: Grasp, rule: Rule) -> Bool {
 
 // The rule would refuse the grasp, if nothing overrode it.
 pub spec fn breaks(grasp: Grasp, rule: Rule) -> Bool {
-  (rule.effect is :forbid and rule.zone.contains(grasp.contact)) or exceeds(grasp, rule)
+  trespasses(grasp, rule) or exceeds(grasp, rule)
 }
 
 // The grasp exceeds the product's limit, or the family's where the product sets none.
@@ -134,20 +138,15 @@ pub fn Rulebook.judge(self, grasp: Grasp) -> Verdict {
   :allowed
 }
 
-// Finds a forbidden zone of the family that has this point, whether or not it's overridden there.
-pub fn Rulebook.family_ban(self, point: Point) -> Rule? {
-  claim (result is not none)
-    == any rule in @family.rules { rule.effect is :forbid and rule.zone.contains(point) }
+// Finds the family's first forbidden zone that the grasp is in, whether or not it's overridden.
+pub fn Rulebook.broken_family_zone(self, grasp: Grasp) -> Rule? {
+  claim result == @family.rules.first_where(rule => trespasses(grasp, rule))
 
-  claim if result is some(ban) {
-    @family.rules.has(ban) and ban.effect is :forbid and ban.zone.contains(point)
-  }
-
-  @family.rules.first_where(rule => rule.effect is :forbid and rule.zone.contains(point))
+  @family.rules.first_where(rule => rule.effect is :forbid and rule.zone.contains(grasp.contact))
 }
 
-// Finds the first tilt limit of the family that the grasp is over, whether or not it's overridden.
-pub fn Rulebook.exceeded_family_limit(self, grasp: Grasp) -> Rule? {
+// Finds the family's first tilt limit that the grasp is over, whether or not it's overridden.
+pub fn Rulebook.broken_family_limit(self, grasp: Grasp) -> Rule? {
   claim result == @family.rules.first_where(rule => exceeds(grasp, rule))
 
   @family.rules.first_where(rule => {
