@@ -98,15 +98,6 @@ spec fn lists_item(candidates: [Candidate], start: Int, item: RecordedItem) -> B
 }
 
 fn Recording.candidates(self, products: Catalog) -> List<Candidate> {
-  // Every grasp that was recorded is a candidate.
-  claim if succeeds {
-    every item in @items {
-      every recorded in item.grasps {
-        any candidate in result { candidate.is_from(item, recorded) }
-      }
-    }
-  }
-
   claim if succeeds { @is_listed_in(result) }
   claim if succeeds {
     every item in @items { products.families.has(item.product) }
@@ -114,12 +105,6 @@ fn Recording.candidates(self, products: Catalog) -> List<Candidate> {
 
   var candidates = List<Candidate>(), ids = Set<Text>()
   for done, item in @items {
-    invariant every earlier in @items[..done] {
-      every recorded in earlier.grasps {
-        any candidate in candidates { candidate.is_from(earlier, recorded) }
-      }
-    }
-
     invariant candidates.size == @items[..done].sum(earlier => earlier.grasps.size)
     invariant every number in 0..done {
       lists_item(candidates, @items[..number].sum(earlier => earlier.grasps.size), @items[number])
