@@ -51,8 +51,9 @@ pub fn rank(folder: Path, is_full: Bool) {
 
 // Puts the old text back in place of the edited sheet, under each name that leads to it.
 fn policy_before(folder: Path, edited: Owner, old_text: Str, after: Policy) -> Policy {
+  linked = links.linked_among(folder, edited, after.sheets.keys(), links.Link.all)
   var before = copy after
-  for owner in [edited] + links.linked_among(folder, edited, after.sheets.keys()) {
+  for owner in [edited] + linked {
     before.sheets[owner] = sheet_text.parse(old_text, after.products.products_of(owner))
   }
 

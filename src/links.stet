@@ -47,32 +47,39 @@ fn sheet_file(cell: Path, owner: Owner) -> unix.Metadata? {
 
 // How two owners can have one sheet. A save gives a new file to the place where the sheet ends, so
 // all that matters is whether the other sheet ends there too.
-type Link =
+pub type Link =
   | symbolic  // It does, by a link to the sheet or to its folder, so it follows each save.
   | hard      // It's the same file in another place, so a save would leave it with the old rules.
 
 // The sheet that the others are compared with.
 data Target { folder: Path, end: Place, file: unix.Metadata? }
 
-// Returns none if the other owner's sheet is a separate one.
-fn Target.link_from(self, cell: Path, other: Owner) -> Link? {
-  ends_here = sheet_end(cell, other).is_same(@end)
+fn Target.is_end_of(self, cell: Path, other: Owner) -> Bool { sheet_end(cell, other).is_same(@end) }
 
-  // A link within the folder counts without comparing files. There's none before the first save,
-  // and a link that leaves the folder and comes back can't be opened.
-  if ends_here and io.is_same_file(@folder, sheet_folder(cell, other.scope)) { return :symbolic }
+fn Target.is_file_of(self, cell: Path, other: Owner) -> Bool {
+  @file is some(own) and sheet_file(cell, other) is some(theirs) and own.is_same_file(theirs)
+}
 
-  file = try @file
-  if not file.is_same_file(try sheet_file(cell, other)) { return none }
-  if ends_here { :symbolic } else { :hard }
+fn Target.is_in_folder_of(self, cell: Path, other: Owner) -> Bool {
+  io.is_same_file(@folder, sheet_folder(cell, other.scope))
+}
+
+fn Target.is_linked(self, cell: Path, other: Owner, link: Link) -> Bool {
+  match link {
+    // A link within the folder counts without comparing files. There's none before the first save,
+    // and a link that leaves the folder and comes back can't be opened.
+    :symbolic =>
+      @is_end_of(cell, other) and (@is_in_folder_of(cell, other) or @is_file_of(cell, other))
+    :hard => @is_file_of(cell, other) and not @is_end_of(cell, other)
+  }
 }
 
 // A sheet that can't be reached stops the report, but not the saving of another. So it's passed
 // over.
 fn is_out_of_reach(e: io.Error) -> Bool { e.reason is :denied | :invalid | :not_folder }
 
-// Finds which of these owners have this owner's sheet too, and how each of them does.
-fn links_among(cell: Path, owner: Owner, others: [Owner]) -> List<(Owner, Link)> {
+// Those of the others who have this owner's sheet too, by any of these kinds of link.
+pub fn linked_among(cell: Path, owner: Owner, others: [Owner], kinds: [Link]) -> List<Owner> {
   target = Target {
     folder: sheet_folder(cell, owner.scope),
     end: sheet_end(cell, owner),
@@ -81,19 +88,12 @@ fn links_among(cell: Path, owner: Owner, others: [Owner]) -> List<(Owner, Link)>
     },
   }
 
-  others.filter_map(other => {
-    if other == owner { return none }
-    link = target.link_from(cell, other) catch e {
-      if is_out_of_reach(e) { none } else { fail e }
+  others.filter(other => {
+    if other == owner { return false }
+    kinds.any(link => target.is_linked(cell, other, link)) catch e {
+      if is_out_of_reach(e) { false } else { fail e }
     }
-
-    (other, try link)
   })
-}
-
-// Those of the others who have this owner's sheet too, by either kind of link.
-pub fn linked_among(cell: Path, owner: Owner, others: [Owner]) -> List<Owner> {
-  links_among(cell, owner, others).map(((other, _)) => other)
 }
 
 // Everyone who has a sheet, or could get one by this owner's first save, with products first.
@@ -114,7 +114,7 @@ fn possible_sharers(cell: Path, owner: Owner) -> List<Owner> {
 
 // Everyone else in the cell who has this owner's sheet, by either kind of link.
 pub fn linked_owners(cell: Path, owner: Owner) -> List<Owner> {
-  linked_among(cell, owner, possible_sharers(cell, owner))
+  linked_among(cell, owner, possible_sharers(cell, owner), Link.all)
 }
 
 // Fails if a save would leave behind the sheet of another product or family in products.json. The
@@ -125,12 +125,11 @@ pub fn check_not_hard_linked(cell: Path, owner: Owner) {
   file = sheet_file(cell, owner) else return
   if file.links == 1 { return }
 
-  linked = links_among(cell, owner, possible_sharers(cell, owner))
-  parted = linked.filter(((_, link)) => link is :hard)
+  parted = linked_among(cell, owner, possible_sharers(cell, owner), [:hard])
   if parted.is_empty() { return }
 
   products = read_catalog(cell)
-  (other, _) = parted.first_where(((other, _)) => products.has(other)) else return
+  other = parted.first_where(other => products.has(other)) else return
   fail BadFile {
     name: sheet_name(owner),
     problem: "it's hard-linked to {sheet_name(other)}, which a save would leave behind",
