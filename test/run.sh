@@ -2,8 +2,21 @@
 # Tests the output and exit codes of the built program, with a real shell as its editor.
 . "$(dirname "$0")/helpers.sh"
 
-copy_example cell
+# Checks that the last command printed what README.md shows below the line that ends with this text.
+expect_as_in_readme() {
+  awk -v end="$1\$" '/^$/ { below = 0 } below { print substr($0, 5) } $0 ~ end { below = 1 }' \
+    "$example/../README.md" > shown
+  cat err out | diff shown -
+}
 
+# The example in README.md runs as it's shown.
+copy_example cell
+expect_exit 0 env VISUAL='echo prefer x -70..-40 >>' "$PROGRAM" --cell cell product cereal
+expect_as_in_readme 'tmp/cell product cereal'
+expect_exit 0 "$PROGRAM" --cell cell undo product cereal
+expect_as_in_readme 'tmp/cell undo product cereal'
+
+copy_example cell
 expect_exit 0 "$PROGRAM" --cell cell rank
 expect_text out 'bin-01: g1 -> g3'
 expect_text out '2 of 3 scenes changed.'
