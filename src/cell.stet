@@ -1,7 +1,7 @@
 // Reads a picking cell's folder: its products, its recorded scenes and its rule sheets.
 import io
-import system
 import ./catalog { Catalog, Owner, Product }
+import ./faults { Complaint }
 import ./fitting { FittedSheet, WrittenRule }
 import ./layout {
   BadFile, check_reachable, is_hidden, rules_folder, sheet_folder, sheet_folder_name, sheet_name,
@@ -9,7 +9,6 @@ import ./layout {
 }
 import ./ranking { Policy }
 import ./scenes { Candidate }
-import ./faults { Complaint }
 import ./sheet_text
 import ./verdicts { Scope }
 import ./warnings
